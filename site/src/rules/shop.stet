@@ -1,0 +1,24 @@
+// The nine shops, and who watches whom.
+import json { Json }
+
+pub const shop_count = 9
+
+pub table Shop | title: Str {
+  acme         | "Acme"
+  blotto       | "Blotto"
+  cedar        | "Cedar"
+  doodle       | "Doodle"
+  etch         | "Etch"
+  folio        | "Folio"
+  gumbo        | "Gumbo"
+  hexa         | "Hexa"
+  inky         | "Inky"
+}
+
+pub Shop is Json
+
+pub fn Shop.others(self) -> List<Shop> { Shop.all.filter(other => other != self) }
+
+// The watcher's bot reads the rival's price. On the map, it's an arrow from watcher to rival.
+pub data Link { watcher: Shop, rival: Shop } where watcher != rival
+pub Link is Json
