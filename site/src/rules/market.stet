@@ -1,0 +1,99 @@
+// A market, how it moves from round to round, and the experiment of pinning one price.
+import json { Json }
+import ./formula { Formula, Prices, reads_only_its_rivals }
+import ./money { Cents }
+import ./shop { Link, Shop, shop_count }
+
+pub data Market { formulas: [Formula; shop_count], opening: Prices }
+
+// One shop, frozen at one price.
+pub data Pin { shop: Shop, price: Cents }
+pub Pin is Json
+
+pub fn Market.formula(self, shop: Shop) -> Formula { @formulas[Int(shop)] }
+
+pub fn Market.links(self) -> List<Link> {
+  var links = List<Link>()
+  for watcher in Shop.all {
+    for rival in watcher.others() {
+      if @formula(watcher).rivals().has(rival) { links.push(Link { watcher, rival }) }
+    }
+  }
+
+  links
+}
+
+// All shops update together, so none of them sees a price from the round that it's in.
+pub fn Market.next_round(self, previous: Prices) -> Prices {
+  claim every shop: Shop { result.at(shop) == @formula(shop).price(previous) }
+
+  var next = previous
+  for i in 0..shop_count { next.cents[i] = @formulas[i].price(previous) }
+  next
+}
+
+// Gives the prices of each round, where the first is `start`.
+pub fn Market.run(self, start: Prices, rounds: u8) -> List<Prices> {
+  claim result.size == rounds + 1 and result[0] == start
+  claim every round in 1..result.size { result[round] == @next_round(result[round - 1]) }
+
+  var history: List<Prices> = [start]
+  for round in 0..Int(rounds) { history.push(@next_round(history[round])) }
+  history
+}
+
+// Gives the prices three rounds after the opening, with one shop pinned throughout, or with none.
+pub fn Market.experiment(self, pin: Pin?) -> Prices {
+  spec start = pinned(@opening, pin)
+  claim result == @pinned_round(@pinned_round(@pinned_round(start, pin), pin), pin)
+  claim if pin is some(held) { result.at(held.shop) == held.price }
+
+  var prices = pinned(@opening, pin)
+  for _ in 0..3 { prices = @pinned_round(prices, pin) }
+  prices
+}
+
+fn Market.pinned_round(self, previous: Prices, pin: Pin?) -> Prices {
+  claim every shop: Shop {
+    pin?.shop == shop or result.at(shop) == @formula(shop).price(previous)
+  }
+
+  pinned(@next_round(previous), pin)
+}
+
+fn pinned(prices: Prices, pin: Pin?) -> Prices {
+  claim every shop: Shop { pin?.shop == shop or result.at(shop) == prices.at(shop) }
+  claim if pin is some(held) { result.at(held.shop) == held.price }
+
+  var changed = prices
+  if pin is some(held) { changed.cents[Int(held.shop)] = held.price }
+  changed
+}
+
+// An experiment never misleads: if nobody watches a shop, then pinning it moves nobody else.
+pub proof fn unwatched_pin_moves_nobody(market: Market, pin: Pin) {
+  require every shop: Shop { not market.formula(shop).rivals().has(pin.shop) }
+  claim agree_apart_from(pin.shop, market.experiment(pin), market.experiment(none))
+
+  (held, free) = (pinned(market.opening, pin), pinned(market.opening, none))
+  still_agree(market, pin, held, free)
+  (held_1, free_1) = (market.pinned_round(held, pin), market.pinned_round(free, none))
+  still_agree(market, pin, held_1, free_1)
+  still_agree(market, pin, market.pinned_round(held_1, pin), market.pinned_round(free_1, none))
+}
+
+proof fn still_agree(market: Market, pin: Pin, held: Prices, free: Prices) {
+  require every shop: Shop { not market.formula(shop).rivals().has(pin.shop) }
+  require agree_apart_from(pin.shop, held, free)
+  claim agree_apart_from(pin.shop, market.pinned_round(held, pin), market.pinned_round(free, none))
+
+  prove every shop: Shop {
+    market.formula(shop).price(held) == market.formula(shop).price(free)
+  } by {
+    reads_only_its_rivals(market.formula(shop), held, free)
+  }
+}
+
+spec fn agree_apart_from(exception: Shop, one: Prices, another: Prices) -> Bool {
+  every shop: Shop { shop == exception or one.at(shop) == another.at(shop) }
+}
