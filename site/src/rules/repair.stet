@@ -1,0 +1,76 @@
+// Changing one shop's formula, and judging whether that brought the pencil back to earth.
+import json { Json }
+import ./formula { Formula, Prices, Watch }
+import ./market { Market }
+import ./money { Cents, Percent }
+import ./shop { Shop }
+
+// The bots run wild until today. A fix then has ten rounds to work before it's scored.
+pub const today = 60
+pub const first_scored_round = 71
+pub const last_round = 100
+
+// This is "earth": no price may be above $20 in a scored round.
+pub const ceiling = 2000
+
+// No shop will give up its bot, so the new formula has to watch a rival.
+pub data Fix { shop: Shop, percent: Percent, watch: Watch } where not watch.rivals().has(shop)
+pub Fix is Json
+
+pub fn Fix.formula(self) -> Formula { :bot(@percent, @watch) }
+
+fn with_fix(market: Market, fix: Fix) -> Market {
+  claim every shop: Shop {
+    result.formula(shop) == if shop == fix.shop { fix.formula() } else { market.formula(shop) }
+  }
+
+  var fixed = market
+  fixed.formulas[Int(fix.shop)] = fix.formula()
+  fixed
+}
+
+// Gives every round from the opening until today.
+pub fn history(market: Market) -> List<Prices> { market.run(market.opening, today) }
+
+// Gives every round from the opening to the last, with the fix in force from tomorrow.
+pub fn trial(market: Market, fix: Fix) -> List<Prices> {
+  claim result.size == last_round + 1 and result[0] == market.opening
+  claim every round in 1..=last_round {
+    every shop: Shop {
+      spec is_fixed = round > today and shop == fix.shop
+      spec formula = if is_fixed { fix.formula() } else { market.formula(shop) }
+      result[round].at(shop) == formula.price(result[round - 1])
+    }
+  }
+
+  past = history(market)
+  future = with_fix(market, fix).run(past[today], last_round - today)
+  past + future[1..]
+}
+
+pub fn holds(market: Market, fix: Fix) -> Bool {
+  claim result == every round in first_scored_round..=last_round {
+    every shop: Shop { trial(market, fix)[round].at(shop) <= ceiling }
+  }
+
+  trial(market, fix)[first_scored_round..].all(prices => prices.highest() <= ceiling)
+}
+
+// Gives the highest price that any shop charges in the scored period.
+pub fn scored_peak(market: Market, fix: Fix) -> Cents {
+  scored = trial(market, fix)[first_scored_round..].map(prices => prices.highest())
+  scored.max() else panic("some rounds are scored")
+}
+
+// Looks for the plainest fix that works at this shop, which is to match one rival.
+pub fn find_fix(market: Market, shop: Shop) -> Fix? {
+  claim if result is some(fix) { fix.shop == shop and holds(market, fix) }
+
+  for rival in Shop.all {
+    if rival == shop { continue }
+    fix = Fix { shop, percent: 100, watch: :one(rival) }
+    if holds(market, fix) { return fix }
+  }
+
+  none
+}
