@@ -12,6 +12,17 @@ pub Pin is Json
 
 pub fn Market.formula(self, shop: Shop) -> Formula { @formulas[Int(shop)] }
 
+pub fn Market.with_formula(self, changed: Shop, formula: Formula) -> Market {
+  claim result.opening == @opening
+  claim every shop: Shop {
+    result.formula(shop) == if shop == changed { formula } else { @formula(shop) }
+  }
+
+  var market = self
+  market.formulas[Int(changed)] = formula
+  market
+}
+
 pub fn Market.links(self) -> List<Link> {
   var links = List<Link>()
   for watcher in Shop.all {

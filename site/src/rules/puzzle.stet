@@ -1,9 +1,9 @@
 // What a market has to be like to be kept as a puzzle.
-import ./formula { Formula }
-import ./market { Market, Pin }
-import ./money { Cents, lowest_price, million_dollars, percent_of }
+import ./evidence { exposes, is_fair }
+import ./market { Market }
+import ./money { million_dollars }
 import ./repair { Fix, ceiling, find_fix, history, holds, today }
-import ./shop { Link, Shop, shop_count }
+import ./shop { Shop, shop_count }
 
 // Only `keep` can make one of these. `fix` is a repair that's known to work.
 pub type Puzzle { pub readonly market: Market, pub readonly fix: Fix }
@@ -29,35 +29,6 @@ fn runs_away(market: Market) -> Bool {
 
   peak = history(market)[today].highest()
   market.opening.highest() <= ceiling and million_dollars <= peak < 100 * million_dollars
-}
-
-// Every arrow can be found, by pinning the shop that it points to at one extreme or the other.
-fn is_fair(market: Market) -> Bool {
-  market.links().all(link => {
-    exposes(market, link, million_dollars) or exposes(market, link, lowest_price)
-  })
-}
-
-// A pin exposes a link if the watcher lands on its own percentage of the pinned price, and would
-// have landed somewhere else without that link.
-pub fn exposes(market: Market, link: Link, price: Cents) -> Bool {
-  :bot(percent, _) = market.formula(link.watcher) else return false
-  pin = Pin { shop: link.rival, price }
-  seen = market.experiment(pin).at(link.watcher)
-  seen == percent_of(percent, price)
-    and seen != without(market, link).experiment(pin).at(link.watcher)
-}
-
-fn without(market: Market, link: Link) -> Market {
-  formula = market.formula(link.watcher)
-  other = formula.rivals().first_where(rival => rival != link.rival)
-  var cut = market
-  cut.formulas[Int(link.watcher)] = match (formula, other) {
-    (:bot(percent, _), some(rival)) => Formula.bot(percent, :one(rival))
-    else => Formula.steady(market.opening.at(link.watcher))
-  }
-
-  cut
 }
 
 // Par allows a high pin for each shop, a low one for each shop that needs it, and four to waste.

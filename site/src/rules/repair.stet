@@ -19,16 +19,6 @@ pub Fix is Json
 
 pub fn Fix.formula(self) -> Formula { :bot(@percent, @watch) }
 
-fn with_fix(market: Market, fix: Fix) -> Market {
-  claim every shop: Shop {
-    result.formula(shop) == if shop == fix.shop { fix.formula() } else { market.formula(shop) }
-  }
-
-  var fixed = market
-  fixed.formulas[Int(fix.shop)] = fix.formula()
-  fixed
-}
-
 // Gives every round from the opening until today.
 pub fn history(market: Market) -> List<Prices> { market.run(market.opening, today) }
 
@@ -44,7 +34,7 @@ pub fn trial(market: Market, fix: Fix) -> List<Prices> {
   }
 
   past = history(market)
-  future = with_fix(market, fix).run(past[today], last_round - today)
+  future = market.with_formula(fix.shop, fix.formula()).run(past[today], last_round - today)
   past + future[1..]
 }
 

@@ -1,0 +1,88 @@
+import ./cases { all_cases, first_case }
+import ./market { Pin }
+import ./money { lowest_price, million_dollars }
+import ./repair { Fix, find_fix, holds }
+
+fn fixable_shops(market: Market) -> List<Shop> {
+  Shop.all.filter(shop => find_fix(market, shop) is not none)
+}
+
+test "every case is dealt, and no two are alike" {
+  expect Set.of(all_cases().map(case => deal(case).market.links())).size == 60
+}
+
+test "the shops that can be fixed are those on every runaway loop" {
+  case = each(all_cases())
+  market = deal(case).market
+  loops = runaway_loops(market)
+  expect fixable_shops(market) == Shop.all.filter(shop => loops.all(found => found.shops.has(shop)))
+  if case.grade == :hard { expect fixable_shops(market).size == 1 }
+}
+
+test "every case has a tripwire, which no everyday price trips" {
+  market = deal(each(all_cases())).market
+  expect market.formulas.any(formula => match formula {
+    :bot(_, :spike(_, _, above)) => above > ceiling
+    :bot(_, :crash(_, _, below)) => below < 100
+    else => false
+  })
+}
+
+test "no case calms down if its formulas are left as they are" {
+  market = deal(each(all_cases())).market
+  for shop in Shop.all {
+    if market.formula(shop) is :bot(percent, watch) {
+      expect not holds(market, Fix { shop, percent, watch })
+    }
+  }
+}
+
+const extreme_pins = Shop.all.flat_map(shop => {
+  [Pin { shop, price: million_dollars }, Pin { shop, price: lowest_price }]
+})
+
+fn every_watch(shop: Shop) -> List<Watch> {
+  var watches = List<Watch>()
+  for a in shop.others() {
+    watches.push(:one(a))
+    for b in shop.others().filter(other => other != a) {
+      watches.extend([:cheaper(a, b), :dearer(a, b), :spike(a, b, 100_000), :crash(a, b, 25)])
+    }
+  }
+
+  watches
+}
+
+// No evidence can rule out an extra arrow that never has an effect, so the page says how many
+// arrows there are.
+test "no bot could leave the same evidence without watching each of its true rivals" {
+  for case in all_cases() {
+    market = deal(case).market
+    for shop in Shop.all {
+      :bot(percent, _) = market.formula(shop) else continue
+      for watch in every_watch(shop) {
+        var other = copy market
+        set_bot(edit other, shop, percent, watch)
+        if extreme_pins.all(pin => other.experiment(pin) == market.experiment(pin)) {
+          expect market.formula(shop).rivals().all(rival => watch.rivals().has(rival))
+        }
+      }
+    }
+  }
+}
+
+// Saved notes and shared links name a case, so they'd be wrong if its market ever changed.
+test "the cases stay as they were first dealt" {
+  expect deal(first_case).market.formulas.map(formula => formula.in_words()) == [
+    "133% of Gumbo",
+    "133% of Folio, or of Cedar while that's over $25,000",
+    "83% of the cheaper of Doodle and Gumbo",
+    "always $2.09",
+    "133% of Inky",
+    "159% of Acme",
+    "99% of Folio",
+    "121% of Blotto",
+    "87% of Folio",
+  ]
+  expect all_cases().sum(case => history(deal(case).market)[today].cents.sum()) == 371898975718
+}

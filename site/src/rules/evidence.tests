@@ -1,0 +1,21 @@
+import ./samples { sample }
+
+test "a link is exposed at one extreme and not the other" {
+  link = Link { watcher: :gumbo, rival: :acme }
+  expect exposes(sample, link, lowest_price)
+  expect not exposes(sample, link, million_dollars)
+}
+
+test "moving with a pin at second hand isn't being exposed" {
+  expect sample.experiment(Pin { shop: :acme, price: 5000 }).at(:cedar) == 5000
+  expect not exposes(sample, Link { watcher: :cedar, rival: :acme }, 5000)
+}
+
+test "a market is unfair if a player couldn't tell which of two rivals is watched" {
+  expect is_fair(sample)
+
+  // Inky reacts only to a crash, and Doodle and Etch watch each other, so they crash together.
+  market = sample.with_formula(:doodle, :bot(90, :one(:etch)))
+  expect has_look_alike(market, :inky)
+  expect not is_fair(market)
+}
