@@ -1,6 +1,7 @@
 // A market that's small enough to work out by hand.
 import ./formula { Prices }
 import ./market { Market }
+import ./repair { Fix }
 
 // Acme, Blotto and Cedar are a loop that doubles every three rounds. Doodle and Etch hang off it in
 // a chain, and Folio is steady. Gumbo, Hexa and Inky only notice the loop at extreme prices.
@@ -18,3 +19,6 @@ pub const sample = Market {
   ],
   opening: Prices { cents: [200, 210, 220, 230, 240, 150, 160, 170, 180] },
 }
+
+pub const good_fix = Fix { shop: :acme, percent: 100, watch: :one(:folio) }
+pub const bad_fix = Fix { shop: :doodle, percent: 100, watch: :one(:folio) }

@@ -1,0 +1,63 @@
+// All that a player has done in one case. Results aren't kept, since the market gives them again.
+import json { Json }
+import ./market { Market, Pin }
+import ./repair { Fix, holds }
+import ./shop { Link }
+
+pub type Outcome = open | solved(fix: Fix) | revealed
+pub Outcome is Json
+
+// Closing a case shows its answers, so nothing in a closed file can change.
+pub type Casefile {
+  pub readonly pins: List<Pin> = [],
+  pub readonly arrows: List<Link> = [],
+  pub readonly failed_fixes: List<Fix> = [],
+  pub readonly outcome: Outcome = :open,
+}
+
+pub Casefile is Json
+
+pub fn Casefile.new() -> Casefile { Casefile {} }
+
+pub fn Casefile.is_open(self) -> Bool { @outcome == :open }
+
+// Repeating an experiment shows nothing new, so it's free.
+pub fn Casefile.add_pin(edit self, pin: Pin) {
+  spec is_new = old @is_open() and not old @pins.has(pin)
+  claim self == if is_new { Casefile { ..old self, pins: old @pins + [pin] } } else { old self }
+
+  if @is_open() and not @pins.has(pin) { @pins.push(pin) }
+}
+
+pub fn Casefile.toggle_arrow(edit self, arrow: Link) {
+  claim if not old @is_open() { self == old self }
+  claim if old @is_open() { @arrows.has(arrow) != old @arrows.has(arrow) }
+  claim every other: Link {
+    other == arrow or @arrows.has(other) == old @arrows.has(other)
+  }
+
+  claim self == Casefile { ..old self, arrows: @arrows }
+
+  if not @is_open() { return }
+  if @arrows.has(arrow) { @arrows.retain(other => other != arrow) } else { @arrows.push(arrow) }
+}
+
+pub fn Casefile.try_fix(edit self, market: Market, fix: Fix) {
+  claim self
+    == if not old @is_open() {
+      old self
+    } else if holds(market, fix) {
+      Casefile { ..old self, outcome: :solved(fix) }
+    } else {
+      Casefile { ..old self, failed_fixes: old @failed_fixes + [fix] }
+    }
+
+  if not @is_open() { return }
+  if holds(market, fix) { @outcome = :solved(fix) } else { @failed_fixes.push(fix) }
+}
+
+pub fn Casefile.give_up(edit self) {
+  claim self == if old @is_open() { Casefile { ..old self, outcome: :revealed } } else { old self }
+
+  if @is_open() { @outcome = :revealed }
+}
