@@ -1,0 +1,11 @@
+.masthead {
+  display: flex;
+  flex-wrap: wrap;
+  align-items: center;
+  gap: .25rem .5rem;
+  padding: .6rem var(--gutter) .2rem;
+  color: #f3f1ff;
+  background: var(--night);
+}
+
+h1 { margin: 0 auto 0 0; font-size: 1.45rem; color: inherit }

@@ -1,0 +1,26 @@
+import test_tabs { css, open_tab, wait }
+
+with test_tabs
+
+test "the price climbs from the opening to today" {
+  tab = open_tab("/")
+  expect tab.texts(css(".ticker p"))
+    == ["Round 0 · One pencil, at Etch", "$2.89", "That's about the price of a pencil."]
+  wait(3s)
+  expect tab.texts(css(".ticker p")) == [
+    "Round 60 · One pencil, at Blotto",
+    "$8,748,892.36",
+    "That's about the price of a private island.",
+  ]
+}
+
+test "each shop's line runs through its own prices" {
+  tab = open_tab("/")
+  wait(3s)
+
+  // Blotto goes from $1.99, which is 2.30 decades of the 11, to 8.94. Doodle stays at 2.32.
+  blotto = tab.attribute(css("polyline.shop-blotto"), "points") else ""
+  doodle = tab.attribute(css("polyline.shop-doodle"), "points") else ""
+  expect blotto.starts_with("0,79.1 ") and blotto.ends_with(" 60,18.7")
+  expect doodle.starts_with("0,78.9 ") and doodle.ends_with(" 60,78.9")
+}
