@@ -34,3 +34,8 @@ html, body { background: var(--desk) }
 .shop-inky { --shop: #8792ad }
 
 .price { font-family: var(--font-price); font-variant-numeric: tabular-nums }
+
+/* A form that reads as a sentence, with fields for its blanks. */
+.sentence { display: flex; flex-wrap: wrap; align-items: center; gap: .5rem }
+.sentence select { width: auto }
+.problem { margin: 0; color: var(--hot); font-size: .875rem }

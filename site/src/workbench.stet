@@ -1,31 +1,16 @@
 // One case, from the first look at its prices to its verdict.
+import ./board { Board }
+import ./investigation { investigation }
+import ./lab { Lab }
 import ./rules/cases { Case }
-import ./rules/dealer
-import ./rules/repair
 import ./sky { Sky }
 
 pub view Workbench(case: Case) {
-  live puzzle = dealer.deal(case)
-  live rounds = repair.history(@puzzle.market)
+  live game = investigation(case)
 
-  // While the chart is playing, this is the round that it has reached.
-  var playhead: Int? = 0
-  live played = @rounds[..=min(@playhead else repair.last_round, @rounds.size - 1)].list()
-
-  action play(from: Int, pace: Duration) {
-    restart if running
-
-    if not Window.matches_media("(prefers-reduced-motion: reduce)") {
-      for round in from..@rounds.size {
-        @playhead = round
-        await sleep(pace)
-      }
-    }
-
-    @playhead = none
-  }
-
-  task launch { play(0, 40ms) }
-
-  <Sky rounds={@played}/>
+  <Sky rounds={@game.played}/>
+  <div class="desk">
+    <Board game={@game}/>
+    <section class="panel" aria-label="Tools"><Lab game={@game}/></section>
+  </div>
 }

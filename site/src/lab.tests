@@ -1,0 +1,55 @@
+import test_tabs { css, open_tab, role }
+import ./playing { pin, tags }
+
+with test_tabs
+
+test "before any pin, the map has the market's third round" {
+  tab = open_tab("/")
+  expect tags(tab) == "$4.59 $7.00 $1.73 $2.09 $4.03 $5.01 $5.21 $5.60 $4.58"
+  expect tab.is_visible("Round 3, with nobody pinned")
+}
+
+test "a pin of a million reaches three arrows away" {
+  tab = open_tab("/")
+  tab.click("Pin it")
+
+  // Folio is 159% of Acme. Blotto, Gumbo and Inky copy Folio, and Etch and Hexa are a step further.
+  expect tags(tab)
+    == "$1,000,000.00 ▲ $2,114,700.00 $1.73 $2.09 ▲ $1,839,789.00 ▲ $1,590,000.00 "
+      + "▲ $1,574,100.00 ▲ $2,558,787.00 ▲ $1,383,300.00"
+  expect tab.is_visible("Round 3, with Acme pinned at $1,000,000")
+}
+
+test "a shop is chosen on the map, and a price from the suggestions" {
+  tab = open_tab("/")
+  tab.click(css(".shop.shop-doodle"))
+  tab.click("$1")
+  tab.click("Pin it")
+  expect tags(tab) == "$4.59 $7.00 ▼ $0.83 $1.00 $4.03 $5.01 $5.21 $5.60 $4.58"
+}
+
+test "each experiment starts from the same market, whatever came before" {
+  tab = open_tab("/")
+  pin(tab, "Gumbo", "12.34")
+  first = tags(tab)
+  pin(tab, "Acme", "999,999,999.99")
+  expect tags(tab) != first
+  pin(tab, "Gumbo", "12.34")
+  expect tags(tab) == first
+}
+
+test "Blotto only notices Cedar at an extreme price" {
+  tab = open_tab("/")
+  pin(tab, "Cedar", "25,000")
+  expect tab.count(css(".map .tag-up")) == 0
+  pin(tab, "Cedar", "25,001")
+  expect tab.texts(css(".shop.shop-blotto .tag")) == ["▲ $33,251.33"]
+}
+
+test "a price that can't be pinned is explained, and runs nothing" {
+  tab = open_tab("/")
+  tab.type("Price to pin", each("", "0", "1.005", "lots", "1000000000"))
+  tab.press_in("Price to pin", "enter")
+  expect tab.is_disabled("Pin it") and tab.is_visible("Round 3, with nobody pinned")
+  expect tab.has_text(role(:alert), "Give a price in whole cents")
+}

@@ -1,0 +1,19 @@
+.desk {
+  display: grid;
+  grid-template-columns: minmax(0, 1fr) 28.5rem;
+  align-items: start;
+  gap: 1rem;
+  padding: 1rem var(--gutter) 3rem;
+}
+
+.panel {
+  align-self: stretch;
+  padding: .75rem 1.1rem 1rem;
+  border: 1px solid var(--rule);
+  border-radius: var(--radius);
+  background: var(--paper);
+}
+
+@media (max-width: 62rem) {
+  .desk { grid-template-columns: minmax(0, 1fr); padding-inline: .5rem }
+}
