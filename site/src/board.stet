@@ -1,21 +1,10 @@
-// The map of the nine shops, with their prices.
+// The sheet of graph paper that the map is drawn on.
 import ./investigation { investigation }
-import ./reading { PriceTag, Reading }
-import ./ring { Ring }
+import ./rules/loops { Loop }
 import ./rules/money { briefly }
-import ./rules/shop { Shop }
-import ./storefront { Storefront }
+import ./shop_map { ShopMap }
 
 pub view Board(game: investigation) {
-  var layout = fitting_ring()
-
-  task follow_window {
-    loop {
-      await Window.wait_for(["resize"])
-      @layout = fitting_ring()
-    }
-  }
-
   <section class="board" aria-label="The map">
     <header>
       <p class="caption">
@@ -25,36 +14,23 @@ pub view Board(game: investigation) {
           "Round 3, with nobody pinned"
         }
       </p>
+      <p class="tally">
+        "{game.file.arrows.size} of {game.puzzle.market.links().size} arrows drawn"
+      </p>
     </header>
-    <div class="map" style.aspect-ratio="{@layout.width} / {@layout.height}">
-      for shop in Shop.all {
-        <ShopButton
-          shop={shop}
-          layout={@layout}
-          shown={reading.compare(shop, game.shown_pin, game.shown_prices, game.unpinned_prices)}
-          aria-pressed={game.selected == shop}
-          on.click={game.select(shop)}
-        />
+    <ShopMap game={game}/>
+    <footer role="status">
+      if game.drawn_loops.is_empty() {
+        "Drag from a shop to the rival that it watches. Click an arrow to rub it out."
+      } else {
+        <strong>"Your map has {game.drawn_loops.size.with_noun("loop", "loops")}: "</strong>
+        {first_few(game.drawn_loops)}
       }
-    </div>
+    </footer>
   </section>
 }
 
-fn fitting_ring() -> Ring {
-  if Window.size().0 < 560 { ring.tall } else { ring.wide }
-}
-
-view ShopButton(shop: Shop, layout: Ring, shown: Reading, ...button) {
-  place = layout.place(shop)
-  <button
-    class="plain shop shop-{shop.name}"
-    style.left="{place.x * 100.0 / layout.width}%"
-    style.top="{place.y * 100.0 / layout.height}%"
-    style.--size="{layout.shop_size * 100.0 / layout.width}cqw"
-    ...
-  >
-    <Storefront shop={shop}/>
-    <span class="sr-only">"{shop.title} "</span>
-    <PriceTag key={shown.price} reading={shown}/>
-  </button>
+fn first_few(loops: [Loop]) -> Text {
+  listed = loops[..min(loops.size, 3)].map(found => found.in_words()).join(" · ")
+  if loops.size > 3 { "{listed} · …" } else { listed }
 }

@@ -1,14 +1,75 @@
 // Where the player pins a price, and reads what came of it.
 import icons { Icon }
 import ./investigation { investigation }
+import ./reading { PriceTag }
 import ./rules/market { Pin }
 import ./rules/money { Cents, briefly, dollars, highest_price, million_dollars, read_price }
-import ./rules/shop { Shop }
+import ./rules/shop { Link, Shop }
+import ./storefront { ShopName }
 
 const suggested_prices: List<Cents> = [1, 100, 10_000, million_dollars]
 
 pub view Lab(game: investigation) {
   <PinForm game={game}/>
+  if game.shown_pin is some(pin) { <Findings game={game} pin={pin}/> } else { <Briefing/> }
+}
+
+view Briefing() {
+  <div class="briefing">
+    <h2>"Nine shops. Nine bots. Nobody is looking."</h2>
+    <ol>
+      <li>
+        <b>"Pin"</b>
+        " one shop's price. The market rewinds to its opening and runs for three rounds, so you "
+        "can see who follows."
+      </li>
+      <li><b>"Draw"</b>" who watches whom, until you find the loop that feeds on itself."</li>
+      <li><b>"Fix"</b>" one shop's formula, and bring the pencil back to earth."</li>
+    </ol>
+  </div>
+}
+
+view Findings(game: investigation, pin: Pin) {
+  live moved = pin.shop.others().count(shop => game.reading(shop).movement != :unmoved)
+
+  <fieldset class="findings">
+    <legend role="status">
+      <b>
+        if @moved == 0 { "Nobody moved. " } else { "{@moved.with_noun("shop", "shops")} moved. " }
+      </b>
+      "Who watches {pin.shop.title} directly?"
+    </legend>
+    for watcher in Shop.all if watcher != pin.shop {
+      arrow = Link { watcher, rival: pin.shop }
+      <label>
+        <input
+          type="checkbox"
+          aria-label={arrow.in_words()}
+          checked={game.file.arrows.has(arrow)}
+          on.change={game.toggle_arrow(arrow)}
+        />
+        <ShopName shop={watcher}/>
+        <PriceTag reading={game.reading(watcher)}/>
+      </label>
+    }
+  </fieldset>
+  <p class="tip"><Icon name={icons.lightbulb}/><span>{tip(pin.price, @moved)}</span></p>
+}
+
+fn tip(price: Cents, moved: Int) -> Str {
+  if price < 100 {
+    return "A rock-bottom price wakes the bots that chase the cheaper of two rivals, or that join price wars. Whoever watches them falls too, so check your other pins."
+  }
+
+  if moved == 0 {
+    return "Some bots only notice a rival whose price is extreme. A shop that's ignored at $1,000,000 may be copied at 1¢."
+  }
+
+  if price % 1_000_000 == 0 {
+    return "Count the zeros. A bot charges a whole percentage of its rival's price, so a direct watcher lands on the roundest number. The others heard it second hand."
+  }
+
+  "A big round price, such as $1,000,000, makes it easier to tell who copied it directly."
 }
 
 view PinForm(game: investigation) {

@@ -53,3 +53,24 @@ test "a price that can't be pinned is explained, and runs nothing" {
   expect tab.is_disabled("Pin it") and tab.is_visible("Round 3, with nobody pinned")
   expect tab.has_text(role(:alert), "Give a price in whole cents")
 }
+
+test "the findings list the other shops, and count those that moved" {
+  tab = open_tab("/")
+  pin(tab, "Inky", "1,000,000")
+  expect tab.texts(css("legend")) == ["1 shop moved. Who watches Inky directly?"]
+  expect tab.texts(css(".findings label")) == [
+    "Acme $4.59",
+    "Blotto $7.00",
+    "Cedar $1.73",
+    "Doodle $2.09",
+    "Etch ▲ $1,330,000.00",
+    "Folio $5.01",
+    "Gumbo $5.21",
+    "Hexa $5.60",
+  ]
+  expect tab.has_text(css(".tip"), "Count the zeros")
+
+  pin(tab, "Hexa", "1,000,000")
+  expect tab.texts(css("legend")) == ["Nobody moved. Who watches Hexa directly?"]
+  expect tab.has_text(css(".tip"), "only notice a rival whose price is extreme")
+}

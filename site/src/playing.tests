@@ -1,6 +1,6 @@
 // Steps that the page tests share. They play the first case, whose formulas are in
 // rules/dealer.tests.
-import test_tabs { BrowserTab, css }
+import test_tabs { BrowserTab, css, role }
 
 pub fn pin(tab: BrowserTab, shop: Str, price: Str) {
   tab.type("Shop to pin", shop)
@@ -10,3 +10,12 @@ pub fn pin(tab: BrowserTab, shop: Str, price: Str) {
 
 // Gives the prices on the map, from Acme to Inky.
 pub fn tags(tab: BrowserTab) -> Text { tab.texts(css(".map .tag")).join(" ") }
+
+// Ticks the watchers of a shop, which has to be pinned first.
+pub fn tick(tab: BrowserTab, rival: Str, watchers: [Str]) {
+  for watcher in watchers { tab.click(role(:checkbox, "{watcher} watches {rival}")) }
+}
+
+pub fn has_arrow(tab: BrowserTab, label: Str, ink: Str) -> Bool {
+  tab.count(css(".ink-{ink}[aria-label='{label}']")) == 1
+}

@@ -22,3 +22,5 @@ pub fn Shop.others(self) -> List<Shop> { Shop.all.filter(other => other != self)
 // The watcher's bot reads the rival's price. On the map, it's an arrow from watcher to rival.
 pub data Link { watcher: Shop, rival: Shop } where watcher != rival
 pub Link is Json
+
+pub fn Link.in_words(self) -> Text { "{@watcher.title} watches {@rival.title}" }

@@ -1,0 +1,78 @@
+import test_tabs { BrowserTab, css, open_tab, role }
+import ./playing { has_arrow, pin, tick }
+
+with test_tabs
+
+fn drag(tab: BrowserTab, from: Str, to: Str) {
+  tab.drag(css(".shop.shop-{from}"), css(".shop.shop-{to}"))
+}
+
+test "ticking a watcher draws its arrow, and unticking rubs it out" {
+  tab = open_tab("/")
+  pin(tab, "Acme", "100")
+  tick(tab, "Acme", ["Folio"])
+  expect has_arrow(tab, "Folio watches Acme", "pencil") and tab.is_visible("1 of 10 arrows drawn")
+  tick(tab, "Acme", ["Folio"])
+  expect tab.count(css(".arrow")) == 0 and tab.is_visible("0 of 10 arrows drawn")
+}
+
+test "a loop in the player's map is named and colored, whether or not it's true" {
+  tab = open_tab("/")
+  pin(tab, "Acme", "100")
+  tick(tab, "Acme", ["Hexa", "Etch"])
+  pin(tab, "Hexa", "100")
+  tick(tab, "Hexa", ["Acme"])
+  expect tab.texts(css(".board footer")) == ["Your map has 1 loop: Acme → Hexa → Acme"]
+  expect has_arrow(tab, "Acme watches Hexa", "looped")
+    and has_arrow(tab, "Hexa watches Acme", "looped")
+  expect has_arrow(tab, "Etch watches Acme", "pencil")
+}
+
+test "dragging draws an arrow without selecting a shop, and dragging again rubs it out" {
+  tab = open_tab("/")
+  pin(tab, "Acme", "100")
+  drag(tab, "folio", "acme")
+  expect has_arrow(tab, "Folio watches Acme", "pencil")
+  expect tab.is_checked(role(:checkbox, "Folio watches Acme"))
+    and tab.value("Shop to pin") == "acme"
+  drag(tab, "folio", "acme")
+  expect tab.count(css(".arrow")) == 0
+
+  tab.press_in(css(".shop.shop-etch"), "enter")
+  expect tab.value("Shop to pin") == "etch"
+  tab.click(css(".shop.shop-hexa"))
+  expect tab.value("Shop to pin") == "hexa"
+}
+
+test "a click on an arrow rubs it out" {
+  tab = open_tab("/")
+  drag(tab, "hexa", "blotto")
+  tab.click(css(".arrow .head"))
+  expect tab.count(css(".arrow")) == 0
+}
+
+test "a drag that's dropped on nothing, or stopped by Escape, draws nothing" {
+  tab = open_tab("/")
+  tab.point_at(css(".shop.shop-acme"), 40.0, 30.0)
+  tab.pointer_down()
+  tab.point_at(css(".map"), 360.0, 250.0)
+  expect has_arrow(tab, "A new arrow", "loose")
+  tab.pointer_up()
+  expect tab.count(css(".arrow")) == 0
+
+  tab.point_at(css(".shop.shop-acme"), 40.0, 30.0)
+  tab.pointer_down()
+  tab.point_at(css(".shop.shop-cedar"), 40.0, 30.0)
+  tab.press("escape")
+  tab.pointer_up()
+  expect tab.count(css(".arrow")) == 0
+}
+
+test "a finger draws an arrow on a phone" {
+  tab = open_tab("/")
+  tab.resize(390, 900)
+  tab.finger_down(css(".shop.shop-acme"), 40.0, 30.0)
+  tab.finger_move(css(".shop.shop-cedar"), 40.0, 30.0)
+  tab.finger_up()
+  expect has_arrow(tab, "Acme watches Cedar", "pencil")
+}
