@@ -2,18 +2,13 @@
 import ./investigation { investigation }
 import ./rules/loops { Loop }
 import ./rules/money { briefly }
+import ./rules/repair { today }
 import ./shop_map { ShopMap }
 
 pub view Board(game: investigation) {
   <section class="board" aria-label="The map">
     <header>
-      <p class="caption">
-        if game.shown_pin is some(pin) {
-          "Round 3, with {pin.shop.title} pinned at {briefly(pin.price)}"
-        } else {
-          "Round 3, with nobody pinned"
-        }
-      </p>
+      <p class="caption"><Caption game={game}/></p>
       <p class="tally">
         "{game.file.arrows.size} of {game.puzzle.market.links().size} arrows drawn"
       </p>
@@ -28,6 +23,20 @@ pub view Board(game: investigation) {
       }
     </footer>
   </section>
+}
+
+view Caption(game: investigation) {
+  if game.shows_experiment {
+    if game.shown_pin is some(pin) {
+      "Round 3, with {pin.shop.title} pinned at {briefly(pin.price)}"
+    } else {
+      "Round 3, with nobody pinned"
+    }
+  } else if game.charted_fix is some(fix) and game.round > today {
+    "Round {game.round}, with {fix.shop.title}'s formula changed"
+  } else {
+    "Round {game.round}, with the bots left alone"
+  }
 }
 
 fn first_few(loops: [Loop]) -> Text {

@@ -5,15 +5,21 @@ import ./rules/cases { Case }
 import ./rules/dealer
 import ./rules/loops
 import ./rules/market { Pin }
-import ./rules/repair
+import ./rules/repair { Fix }
 import ./rules/shop { Link, Shop }
+
+pub table Tool | title: Str {
+  lab          | "Pin a price"
+  workshop     | "Fix a formula"
+}
 
 pub helper investigation(case: Case) {
   pub live puzzle = dealer.deal(case)
   pub var file = Casefile()
   pub live drawn_loops = loops.find_loops(@file.arrows)
 
-  // This is the shop that the next pin or fix is for.
+  // These are the tool that's open, and the shop that it will be used on.
+  pub var tool = Tool.lab
   pub var selected = Shop.acme
 
   // The experiment that's on the map, and the market that it's compared with.
@@ -21,14 +27,40 @@ pub helper investigation(case: Case) {
   live shown_prices = @puzzle.market.experiment(@shown_pin)
   pub live unpinned_prices = @puzzle.market.experiment(none)
 
-  // While the chart is playing, `playhead` is the round that it has reached.
-  var playhead: Int? = 0
-  live rounds = repair.history(@puzzle.market)
-  pub live played = @rounds[..=min(@playhead else repair.last_round, @rounds.size - 1)].list()
+  // The chart has the latest fix's trial. While it's playing, `playhead` is the round that it has
+  // reached.
+  pub live charted_fix = match @file.outcome {
+    :open => @file.failed_fixes.last()
+    :solved(fix) => some(fix)
+    :revealed => some(@puzzle.fix)
+  }
 
-  pub fn reading(shop: Shop) -> Reading {
+  live rounds = match @charted_fix {
+    some(fix) => repair.trial(@puzzle.market, fix)
+    none => repair.history(@puzzle.market)
+  }
+
+  var playhead: Int? = 0
+  pub live round = min(@playhead else repair.last_round, @rounds.size - 1)
+  pub live played = @rounds[..=@round].list()
+
+  // A trial's verdict is held back until the chart has played it.
+  pub live is_trying = @playhead is not none and @charted_fix is not none
+
+  // The map follows either the experiment or the chart.
+  pub live shows_experiment = @tool == :lab and @file.is_open()
+
+  pub fn experiment_reading(shop: Shop) -> Reading {
     compare(shop, @shown_pin, @shown_prices, @unpinned_prices)
   }
+
+  pub fn map_reading(shop: Shop) -> Reading {
+    if @shows_experiment { return experiment_reading(shop) }
+    price = @rounds[@round].at(shop)
+    Reading { price, movement: if price > repair.ceiling { :up } else { :unmoved } }
+  }
+
+  pub fn open(chosen: Tool) { @tool = chosen }
 
   pub fn select(shop: Shop) { @selected = shop }
 
@@ -39,12 +71,22 @@ pub helper investigation(case: Case) {
 
   pub fn toggle_arrow(arrow: Link) { @file.toggle_arrow(arrow) }
 
+  pub fn try_fix(fix: Fix) {
+    @file.try_fix(@puzzle.market, fix)
+    play_trial()
+  }
+
+  fn play_trial() {
+    Window.scroll_into_view("sky")
+    play(repair.today, 80ms)
+  }
+
   action play(from: Int, pace: Duration) {
     restart if running
 
     if not Window.matches_media("(prefers-reduced-motion: reduce)") {
-      for round in from..@rounds.size {
-        @playhead = round
+      for reached in from..@rounds.size {
+        @playhead = reached
         await sleep(pace)
       }
     }

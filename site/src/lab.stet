@@ -30,7 +30,7 @@ view Briefing() {
 }
 
 view Findings(game: investigation, pin: Pin) {
-  live moved = pin.shop.others().count(shop => game.reading(shop).movement != :unmoved)
+  live moved = pin.shop.others().count(shop => game.experiment_reading(shop).movement != :unmoved)
 
   <fieldset class="findings">
     <legend role="status">
@@ -49,7 +49,7 @@ view Findings(game: investigation, pin: Pin) {
           on.change={game.toggle_arrow(arrow)}
         />
         <ShopName shop={watcher}/>
-        <PriceTag reading={game.reading(watcher)}/>
+        <PriceTag reading={game.experiment_reading(watcher)}/>
       </label>
     }
   </fieldset>

@@ -1,6 +1,6 @@
 // Steps that the page tests share. They play the first case, whose formulas are in
 // rules/dealer.tests.
-import test_tabs { BrowserTab, css, role }
+import test_tabs { BrowserTab, css, role, wait }
 
 pub fn pin(tab: BrowserTab, shop: Str, price: Str) {
   tab.type("Shop to pin", shop)
@@ -18,4 +18,13 @@ pub fn tick(tab: BrowserTab, rival: Str, watchers: [Str]) {
 
 pub fn has_arrow(tab: BrowserTab, label: Str, ink: Str) -> Bool {
   tab.count(css(".ink-{ink}[aria-label='{label}']")) == 1
+}
+
+// Has a shop match one rival, and waits for the trial to play.
+pub fn try_fix(tab: BrowserTab, shop: Str, rival: Str) {
+  tab.click("Fix a formula")
+  tab.type("Shop to fix", shop)
+  tab.type("Rival", rival)
+  tab.click("Try this fix")
+  wait(4s)
 }

@@ -3,6 +3,7 @@ import ./arrows { Arrow, DrawnArrows }
 import ./investigation { investigation }
 import ./reading { PriceTag, Reading }
 import ./ring { Curve, Point, Ring }
+import ./rules/market { Pin }
 import ./rules/shop { Link, Shop }
 import ./storefront { Storefront }
 
@@ -76,7 +77,8 @@ pub view ShopMap(game: investigation) {
       <ShopButton
         shop={shop}
         layout={@layout}
-        shown={game.reading(shop)}
+        shown={game.map_reading(shop)}
+        pin={game.shown_pin}
         aria-pressed={game.selected == shop}
         on.pointerdown={start_drag(shop, event)}
         on.pointermove={}
@@ -100,7 +102,7 @@ fn fitting_ring() -> Ring {
   if Window.size().0 < 560 { ring.tall } else { ring.wide }
 }
 
-view ShopButton(shop: Shop, layout: Ring, shown: Reading, ...button) {
+view ShopButton(shop: Shop, layout: Ring, shown: Reading, pin: Pin?, ...button) {
   place = layout.place(shop)
   <button
     class="plain shop shop-{shop.name}"
@@ -111,6 +113,7 @@ view ShopButton(shop: Shop, layout: Ring, shown: Reading, ...button) {
   >
     <Storefront shop={shop}/>
     <span class="sr-only">"{shop.title} "</span>
-    <PriceTag key={shown.price} reading={shown}/>
+    // A new key replays the tag's animation for each experiment.
+    <PriceTag key={pin} reading={shown}/>
   </button>
 }

@@ -11,7 +11,7 @@ const altitudes: List<Cents> = [100_000, million_dollars]
 pub view Sky(rounds: List<Prices>) {
   now = rounds.last() else return
 
-  <section class="sky" aria-label="The pencil's price">
+  <section id="sky" class="sky" aria-label="The pencil's price">
     <Ticker round={rounds.size - 1} prices={now}/>
     <Chart rounds={rounds} highest={now.highest()}/>
   </section>

@@ -8,11 +8,13 @@
 
 .panel {
   align-self: stretch;
-  padding: .75rem 1.1rem 1rem;
+  padding: .4rem 1.1rem 1rem;
   border: 1px solid var(--rule);
   border-radius: var(--radius);
   background: var(--paper);
 }
+
+.tool { padding: .9rem 0 0; margin: 0 }
 
 @media (max-width: 62rem) {
   .desk { grid-template-columns: minmax(0, 1fr); padding-inline: .5rem }

@@ -1,9 +1,11 @@
 // One case, from the first look at its prices to its verdict.
+import widgets/tabs
 import ./board { Board }
-import ./investigation { investigation }
+import ./investigation { Tool, investigation }
 import ./lab { Lab }
 import ./rules/cases { Case }
 import ./sky { Sky }
+import ./workshop { Workshop }
 
 pub view Workbench(case: Case) {
   live game = investigation(case)
@@ -11,6 +13,23 @@ pub view Workbench(case: Case) {
   <Sky rounds={@game.played}/>
   <div class="desk">
     <Board game={@game}/>
-    <section class="panel" aria-label="Tools"><Lab game={@game}/></section>
+    <section class="panel" aria-label="Tools"><Tools game={@game}/></section>
   </div>
+}
+
+// Both tools stay drawn, so that a half-filled form is still there after a look at the other.
+view Tools(game: investigation) {
+  <tabs.Tabs
+    id="tools"
+    aria-label="Tools"
+    items={Tool.all}
+    selected={game.tool}
+    on.select={game.open(value)}
+  >
+    view label(tool) { {tool.title} }
+  </tabs.Tabs>
+  <tabs.Panel id="tools" class="tool">
+    <div hidden={game.tool != :lab}><Lab game={game}/></div>
+    <div hidden={game.tool != :workshop}><Workshop game={game}/></div>
+  </tabs.Panel>
 }

@@ -1,0 +1,115 @@
+// Where the player writes a new formula for one shop, and tries it on the market.
+import icons { Icon }
+import ./investigation { investigation }
+import ./rules/formula { Watch }
+import ./rules/money { Percent, briefly, dollars }
+import ./rules/repair { Fix, ceiling, first_scored_round, last_round, today }
+import ./rules/shop { Shop }
+
+table Choice | words: Str {
+  one        | "one rival"
+  cheaper    | "the cheaper of"
+  dearer     | "the dearer of"
+}
+
+// What's in the form, which may be unfinished.
+data Draft {
+  percent: Text = "100",
+  choice: Choice = :one,
+  first: Shop? = none,
+  second: Shop? = none,
+}
+
+// A draft is either a fix, or has something that the player still needs to do.
+type Checked = ready(fix: Fix) | unready(advice: Text)
+
+fn Draft.check(self, shop: Shop) -> Checked {
+  percent = Percent.of(@percent.trim().to_int() else 0)
+    else return :unready("The percentage has to be a whole number from 50 to 200.")
+  watch = @watch() else return :unready("Choose whom {shop.title} should watch.")
+  if watch.rivals().has(shop) { return :unready("{shop.title} can't watch itself.") }
+  if @choice != :one and @first == @second { return :unready("Choose two different rivals.") }
+  :ready(Fix { shop, percent, watch })
+}
+
+fn Draft.watch(self) -> Watch? {
+  match @choice {
+    :one => Watch.one(try @first)
+    :cheaper => Watch.cheaper(try @first, try @second)
+    :dearer => Watch.dearer(try @first, try @second)
+  }
+}
+
+pub view Workshop(game: investigation) {
+  <p class="terms">
+    "Replace one shop's formula today, at round {today}. It holds if no price is above "
+    "{briefly(ceiling)} from round {first_scored_round} to round {last_round}. That closes the case, "
+    "so finish your map first."
+  </p>
+  <FixForm game={game}/>
+  <div role="status">
+    if game.is_trying {
+      <p class="terms">"The bots are repricing…"</p>
+    } else {
+      <Failures game={game}/>
+    }
+  </div>
+}
+
+view FixForm(game: investigation) {
+  var draft = Draft {}
+  live checked = match @draft.check(game.selected) {
+    :ready(fix) if game.file.failed_fixes.has(fix) => Checked.unready("You've tried this one.")
+    other => other
+  }
+
+  <form on.submit={if @checked is :ready(fix) { game.try_fix(fix) }}>
+    <div class="sentence">
+      <select aria-label="Shop to fix" value={game.selected} on.change={game.select(value)}>
+        for shop in Shop.all { <option value={shop.name}>{shop.title}</option> }
+      </select>
+      "will charge"
+      <input class="price" aria-label="Percentage" inputmode="numeric" value={edit @draft.percent}/>
+      "% of"
+    </div>
+    <div class="sentence">
+      <select aria-label="Kind of formula" value={edit @draft.choice}>
+        for choice in Choice.all { <option value={choice.name}>{choice.words}</option> }
+      </select>
+      <RivalSelect label="Rival" rival={edit @draft.first}/>
+      if @draft.choice != :one {
+        "and"
+        <RivalSelect label="Second rival" rival={edit @draft.second}/>
+      }
+    </div>
+    <div class="sentence">
+      <button class="primary" disabled={@checked is :unready(_) or game.is_trying}>
+        <Icon name={icons.wrench}/>
+        "Try this fix"
+      </button>
+      if @checked is :unready(advice) and not game.is_trying {
+        <small class="advice">{advice}</small>
+      }
+    </div>
+  </form>
+}
+
+view RivalSelect(label: Str, edit rival: Shop?) {
+  <select aria-label={label} value={edit @rival}>
+    <option value="">"Choose…"</option>
+    for shop in Shop.all { <option value={shop.name}>{shop.title}</option> }
+  </select>
+}
+
+view Failures(game: investigation) {
+  if game.file.failed_fixes.is_empty() { return }
+  <h2>"Fixes that didn't hold"</h2>
+  <ul class="failures">
+    for i, fix in game.file.failed_fixes.reversed() key i {
+      <li>
+        <span>"{fix.shop.title} at {fix.formula().in_words()}"</span>
+        <span class="peak">"hit {dollars(repair.scored_peak(game.puzzle.market, fix))}"</span>
+      </li>
+    }
+  </ul>
+}

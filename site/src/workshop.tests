@@ -1,0 +1,81 @@
+import test_tabs { css, open_tab, wait }
+import ./playing { tags, try_fix }
+
+with test_tabs
+
+test "the workshop has today's prices on the map" {
+  tab = open_tab("/")
+  wait(3s)
+  tab.click("Fix a formula")
+  expect tab.is_visible("Round 60, with the bots left alone")
+  expect tags(tab).starts_with("▲ $5,745,847.90 ▲ $8,748,892.36 $1.73 $2.09 ")
+}
+
+test "cutting the loop brings every price down" {
+  tab = open_tab("/")
+  try_fix(tab, "Acme", "Doodle")
+
+  // Acme matches Doodle's $2.09. Folio is 159% of that, and the rest follow from Folio.
+  expect tags(tab) == "$2.09 $4.42 $1.73 $2.09 $3.84 $3.32 $3.29 $5.35 $2.89"
+  expect tab.is_visible("Round 100, with Acme's formula changed")
+  expect tab.texts(css(".ticker p"))[..2] == ["Round 100 · One pencil, at Hexa", "$5.35"]
+}
+
+test "a fix off the loop fails, and its verdict waits for the chart" {
+  tab = open_tab("/")
+  tab.click("Fix a formula")
+  tab.type("Shop to fix", "Blotto")
+  tab.type("Rival", "Doodle")
+  tab.click("Try this fix")
+  wait(1s)
+  expect tab.is_disabled("Try this fix") and tab.count(css(".failures li")) == 0
+  wait(3s)
+  expect tab.texts(css(".failures li")) == ["Blotto at 100% of Doodle hit $999,999,999.99"]
+  expect tab.is_disabled("Try this fix") and tab.is_visible("You've tried this one.")
+}
+
+test "the right shop can still be given a wrong formula" {
+  tab = open_tab("/")
+  tab.click("Fix a formula")
+  tab.type("Percentage", "50")
+  tab.type("Kind of formula", "the dearer of")
+  tab.type("Second rival", "Gumbo")
+  try_fix(tab, "Acme", "Doodle")
+  expect tab.has_text(css(".failures li"), "Acme at 50% of the dearer of Doodle and Gumbo")
+
+  tab.type("Kind of formula", "the cheaper of")
+  try_fix(tab, "Acme", "Doodle")
+  expect tab.count(css(".headline.grounded")) == 1
+}
+
+test "an unfinished fix says what it needs, and can't be tried" {
+  tab = open_tab("/")
+  tab.click("Fix a formula")
+  expect tab.texts(css(".advice")) == ["Choose whom Acme should watch."]
+  tab.type("Rival", "Doodle")
+  expect not tab.is_disabled("Try this fix")
+
+  tab.click(css(".shop.shop-doodle"))
+  expect tab.texts(css(".advice")) == ["Doodle can't watch itself."]
+  tab.click(css(".shop.shop-acme"))
+  tab.type("Kind of formula", "the cheaper of")
+  tab.type("Second rival", "Doodle")
+  expect tab.texts(css(".advice")) == ["Choose two different rivals."]
+  tab.type("Second rival", "Etch")
+
+  for typed in ["", "49", "201", "99.5"] {
+    tab.type("Percentage", typed)
+    tab.press_in("Percentage", "enter")
+    expect tab.texts(css(".advice")) == ["The percentage has to be a whole number from 50 to 200."]
+    expect tab.is_disabled("Try this fix")
+  }
+}
+
+test "a half-written fix is still there after a look at the lab" {
+  tab = open_tab("/")
+  tab.click("Fix a formula")
+  tab.type("Percentage", "85")
+  tab.click("Pin a price")
+  tab.click("Fix a formula")
+  expect tab.value("Percentage") == "85"
+}
