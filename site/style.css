@@ -39,3 +39,14 @@ html, body { background: var(--desk) }
 .sentence { display: flex; flex-wrap: wrap; align-items: center; gap: .5rem }
 .sentence select { width: auto }
 .problem { margin: 0; color: var(--hot); font-size: .875rem }
+
+/* A piece of paper that lies across the whole desk. */
+.sheet {
+  grid-column: 1 / -1;
+  padding: .9rem 1.1rem 1.1rem;
+  border: 1px solid var(--rule);
+  border-radius: var(--radius);
+  background: var(--paper);
+}
+
+.sheet > h2 { margin: 0 0 .6rem; font-size: 1.25rem }

@@ -1,5 +1,6 @@
 // The page's frame, and the choice of which case it shows.
 import router
+import widgets/dialog
 import ./rules/cases
 import ./workbench { Workbench }
 
@@ -10,4 +11,5 @@ view Page() {
     <h1>"The Million Dollar Pencil"</h1>
   </header>
   <main><Workbench key={@case.name()} case={@case}/></main>
+  <dialog.ConfirmDialog/>
 }

@@ -1,18 +1,61 @@
 // The arrows on the map.
 import ./investigation { investigation }
 import ./ring { Curve, Ring }
+import ./rules/loops { Loop }
+import ./rules/score
+import ./rules/shop { Link }
 
-pub type Ink = pencil | looped | loose
+pub type Ink = pencil | looped | loose | missed | missed_loop | wrong
 
 pub view DrawnArrows(game: investigation, layout: Ring) {
   for link in game.file.arrows key link.in_words() {
     <Arrow
       curve={layout.arrow(link)}
-      ink={if game.drawn_loops.any(found => found.has(link)) { :looped } else { :pencil }}
+      ink={if is_on_any(game.drawn_loops, link) { :looped } else { :pencil }}
       label={link.in_words()}
+      class="erasable"
       on.click={game.toggle_arrow(link)}
     />
   }
+}
+
+// The true arrows, and the player's mistakes.
+pub view MarkedArrows(game: investigation, layout: Ring) {
+  live marks = score.mark(game.puzzle.market, game.file.arrows)
+
+  for link in @marks.wrong key link.in_words() {
+    <Arrow curve={layout.arrow(link)} ink={:wrong} label="Wrong: {link.in_words()}"/>
+  }
+  for link in @marks.missed key link.in_words() {
+    ink = if is_on_any(game.guilty_loops, link) { Ink.missed_loop } else { Ink.missed }
+    <Arrow curve={layout.arrow(link)} ink={ink} label="Missed: {link.in_words()}"/>
+  }
+  for link in @marks.right key link.in_words() {
+    ink = if is_on_any(game.guilty_loops, link) { Ink.looped } else { Ink.pencil }
+    <Arrow curve={layout.arrow(link)} ink={ink} label={link.in_words()}/>
+  }
+}
+
+fn is_on_any(loops: [Loop], link: Link) -> Bool { loops.any(found => found.has(link)) }
+
+const legend: List<(Ink, Text)> = [
+  (:pencil, "Found"),
+  (:missed, "Missed"),
+  (:wrong, "Wrong"),
+  (:looped, "Runaway loop"),
+]
+
+pub view Legend() {
+  <ul class="legend">
+    for (ink, meaning) in legend key meaning {
+      <li>
+        <svg class="swatch ink-{ink.name}" viewBox="0 0 28 8" aria-hidden="true">
+          <path class="shaft" d="M2 4h24"/>
+        </svg>
+        {meaning}
+      </li>
+    }
+  </ul>
 }
 
 pub view Arrow(curve: Curve, ink: Ink, label: Str, ...g) {

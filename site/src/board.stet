@@ -1,4 +1,5 @@
 // The sheet of graph paper that the map is drawn on.
+import ./arrows { Legend }
 import ./investigation { investigation }
 import ./rules/loops { Loop }
 import ./rules/money { briefly }
@@ -15,7 +16,9 @@ pub view Board(game: investigation) {
     </header>
     <ShopMap game={game}/>
     <footer role="status">
-      if game.drawn_loops.is_empty() {
+      if game.shows_verdict {
+        <Legend/>
+      } else if game.drawn_loops.is_empty() {
         "Drag from a shop to the rival that it watches. Click an arrow to rub it out."
       } else {
         <strong>"Your map has {game.drawn_loops.size.with_noun("loop", "loops")}: "</strong>

@@ -17,6 +17,7 @@ pub helper investigation(case: Case) {
   pub live puzzle = dealer.deal(case)
   pub var file = Casefile()
   pub live drawn_loops = loops.find_loops(@file.arrows)
+  pub live guilty_loops = loops.runaway_loops(@puzzle.market)
 
   // These are the tool that's open, and the shop that it will be used on.
   pub var tool = Tool.lab
@@ -47,6 +48,12 @@ pub helper investigation(case: Case) {
   // A trial's verdict is held back until the chart has played it.
   pub live is_trying = @playhead is not none and @charted_fix is not none
 
+  pub live shows_verdict = match @file.outcome {
+    :open => false
+    :solved(_) => not @is_trying
+    :revealed => true
+  }
+
   // The map follows either the experiment or the chart.
   pub live shows_experiment = @tool == :lab and @file.is_open()
 
@@ -74,6 +81,18 @@ pub helper investigation(case: Case) {
   pub fn try_fix(fix: Fix) {
     @file.try_fix(@puzzle.market, fix)
     play_trial()
+  }
+
+  pub fn give_up() {
+    @file.give_up()
+    play_trial()
+  }
+
+  pub fn start_over() {
+    @file = Casefile()
+    @tool = :lab
+    @shown_pin = none
+    play(0, 40ms)
   }
 
   fn play_trial() {

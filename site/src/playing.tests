@@ -28,3 +28,18 @@ pub fn try_fix(tab: BrowserTab, shop: Str, rival: Str) {
   tab.click("Try this fix")
   wait(4s)
 }
+
+pub fn draw_true_map(tab: BrowserTab) {
+  for (rival, watchers) in [
+    ("Acme", "Folio"),
+    ("Blotto", "Hexa"),
+    ("Cedar", "Blotto"),
+    ("Doodle", "Cedar"),
+    ("Folio", "Blotto Gumbo Inky"),
+    ("Gumbo", "Acme Cedar"),
+    ("Inky", "Etch"),
+  ] {
+    pin(tab, rival, "1,000,000")
+    tick(tab, rival, watchers.words().list())
+  }
+}

@@ -1,5 +1,5 @@
 // The ring of shops, and the dragging that draws arrows between them.
-import ./arrows { Arrow, DrawnArrows }
+import ./arrows { Arrow, DrawnArrows, MarkedArrows }
 import ./investigation { investigation }
 import ./reading { PriceTag, Reading }
 import ./ring { Curve, Point, Ring }
@@ -30,7 +30,7 @@ pub view ShopMap(game: investigation) {
   }
 
   fn start_drag(shop: Shop, event: PointerEvent) {
-    if event.button != 0 { return }
+    if event.button != 0 or not game.file.is_open() { return }
     @drag = Drag { from: shop, pointer: event.id, to: @layout.place(shop) }
     @has_left_shop = false
   }
@@ -68,7 +68,11 @@ pub view ShopMap(game: investigation) {
       role="group"
       aria-label="Arrows"
     >
-      <DrawnArrows game={game} layout={@layout}/>
+      if game.shows_verdict {
+        <MarkedArrows game={game} layout={@layout}/>
+      } else {
+        <DrawnArrows game={game} layout={@layout}/>
+      }
       if @drag is some(held) and @has_left_shop {
         <Arrow curve={dragged_curve(@layout, held)} ink={:loose} label="A new arrow"/>
       }
@@ -79,7 +83,8 @@ pub view ShopMap(game: investigation) {
         layout={@layout}
         shown={game.map_reading(shop)}
         pin={game.shown_pin}
-        aria-pressed={game.selected == shop}
+        aria-pressed={game.selected == shop and not game.shows_verdict}
+        disabled={game.shows_verdict}
         on.pointerdown={start_drag(shop, event)}
         on.pointermove={}
         on.click={click(shop, event)}

@@ -1,10 +1,12 @@
 // One case, from the first look at its prices to its verdict.
 import widgets/tabs
 import ./board { Board }
+import ./goals { Goals }
 import ./investigation { Tool, investigation }
 import ./lab { Lab }
 import ./rules/cases { Case }
 import ./sky { Sky }
+import ./verdict { Formulas, Verdict }
 import ./workshop { Workshop }
 
 pub view Workbench(case: Case) {
@@ -13,7 +15,10 @@ pub view Workbench(case: Case) {
   <Sky rounds={@game.played}/>
   <div class="desk">
     <Board game={@game}/>
-    <section class="panel" aria-label="Tools"><Tools game={@game}/></section>
+    <section class="panel" aria-label="Tools">
+      if @game.shows_verdict { <Verdict game={@game}/> } else { <Tools game={@game}/> }
+    </section>
+    if @game.shows_verdict { <Formulas game={@game}/> }
   </div>
 }
 
@@ -32,4 +37,7 @@ view Tools(game: investigation) {
     <div hidden={game.tool != :lab}><Lab game={game}/></div>
     <div hidden={game.tool != :workshop}><Workshop game={game}/></div>
   </tabs.Panel>
+  <footer>
+    <Goals game={game}/>
+  </footer>
 }

@@ -1,5 +1,6 @@
 // Where the player writes a new formula for one shop, and tries it on the market.
 import icons { Icon }
+import widgets/dialog
 import ./investigation { investigation }
 import ./rules/formula { Watch }
 import ./rules/money { Percent, briefly, dollars }
@@ -54,6 +55,18 @@ pub view Workshop(game: investigation) {
       <Failures game={game}/>
     }
   </div>
+  <button class="link" disabled={game.is_trying} on.click={if await is_sure() { game.give_up() }}>
+    "Give up and see the answer"
+  </button>
+}
+
+fn is_sure() -> Bool {
+  await dialog.confirm(
+    "Show the secret formulas?",
+    detail: "That closes this case with no stars.",
+    accept: "Show me",
+    decline: "Keep trying",
+  )
 }
 
 view FixForm(game: investigation) {

@@ -1,6 +1,6 @@
 // Finding the loops in a set of arrows, and the ones that drive a market's prices up.
 import ./market { Market }
-import ./money { million_dollars }
+import ./money { Percent, million_dollars }
 import ./repair { ceiling, history, today }
 import ./shop { Link, Shop }
 
@@ -14,13 +14,14 @@ pub fn Loop.has(self, link: Link) -> Bool {
 
 pub fn Loop.in_words(self) -> Text { (@shops + @shops[..1]).map(shop => shop.title).join(" → ") }
 
+pub fn Loop.percents(self, market: Market) -> List<Percent> {
+  @shops.filter_map(shop => if market.formula(shop) is :bot(percent, _) { percent } else { none })
+}
+
 // What a price is multiplied by on each trip round the loop.
 pub fn Loop.gain(self, market: Market) -> F64 {
   var gain = 1.0
-  for shop in @shops {
-    if market.formula(shop) is :bot(percent, _) { gain *= F64(percent) / 100.0 }
-  }
-
+  for percent in @percents(market) { gain *= F64(percent) / 100.0 }
   gain
 }
 

@@ -1,0 +1,25 @@
+.verdict { display: flex; flex: 1; flex-direction: column; gap: .9rem; padding-top: .75rem }
+.verdict p { margin: 0 }
+header { display: flex; align-items: center; justify-content: space-between; gap: 1rem }
+header h2 { margin: 0; font-size: 1.9rem; outline: none }
+.stars { display: flex; font-size: 1.9rem }
+.remedy { font-size: 1rem }
+footer { display: flex; flex-wrap: wrap; gap: .5rem; margin-top: auto }
+footer > * { flex: 1 }
+
+.culprit { padding: .6rem .8rem; border-radius: 8px; background: var(--hot-wash) }
+.culprit b { color: var(--hot); font-size: 1rem }
+
+.formulas { display: grid; grid-template-columns: repeat(auto-fill, minmax(min(20rem, 100%), 1fr)); gap: .4rem; margin: 0 }
+.formulas div { display: flex; gap: .5rem; padding: .5rem .7rem; border: 1px solid var(--rule); border-radius: 8px }
+.formulas .guilty { border-color: transparent; background: var(--hot-wash) }
+dt { flex: 0 0 4.5rem; color: inherit; font-weight: 600 }
+dd { margin: 0 }
+
+@media (prefers-reduced-motion: no-preference) {
+  .stars :global(.lit) { animation: land 500ms backwards }
+  .stars :global(.lit:nth-child(2)) { animation-delay: 200ms }
+  .stars :global(.lit:nth-child(3)) { animation-delay: 400ms }
+}
+
+@keyframes land { from { scale: 2.5; rotate: -60deg; opacity: 0 } }

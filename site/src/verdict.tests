@@ -1,0 +1,88 @@
+import test_tabs { css, open_tab, role, wait }
+import ./playing { draw_true_map, has_arrow, pin, tick, try_fix }
+
+with test_tabs
+
+test "a perfect game earns three stars, and explains the loop" {
+  tab = open_tab("/")
+  draw_true_map(tab)
+  try_fix(tab, "Acme", "Doodle")
+  expect tab.is_visible("Back to earth!") and tab.is_visible(role(:img, "3 of 3 stars"))
+  expect tab.texts(css(".remedy"))
+    == ["You set Acme to 100% of Doodle. The highest price in the scored rounds is then $5.35."]
+  expect tab.texts(css(".culprit > *")) == [
+    "Acme → Gumbo → Folio → Acme",
+    "133% × 99% × 159% multiplied the price by 2.09 every 3 rounds.",
+  ]
+  expect tab.texts(css(".goals .progress")) == ["", "10 right, 0 wrong", "7 pins"]
+  expect tab.texts(css(".formulas .guilty > *"))
+    == ["Acme", "133% of Gumbo", "Folio", "159% of Acme", "Gumbo", "99% of Folio"]
+}
+
+test "a sloppy game earns one star, and its map is marked" {
+  tab = open_tab("/")
+  pin(tab, "Acme", "100")
+  tick(tab, "Acme", ["Folio", "Hexa"])
+  try_fix(tab, "Hexa", "Doodle")
+  try_fix(tab, "Folio", "Doodle")
+  expect tab.is_visible(role(:img, "1 of 3 stars"))
+  expect tab.texts(css(".goals .earned .aim")) == ["Bring the pencil back to earth"]
+  expect tab.texts(css(".goals .progress")) == ["", "1 right, 1 wrong", "1 pin, 1 failed"]
+  expect has_arrow(tab, "Folio watches Acme", "looped")
+  expect has_arrow(tab, "Wrong: Hexa watches Acme", "wrong")
+  expect has_arrow(tab, "Missed: Acme watches Gumbo", "missed_loop")
+  expect has_arrow(tab, "Missed: Blotto watches Cedar", "missed")
+  expect tab.count(css(".arrow")) == 11
+}
+
+test "the goals give the case's arrows and par, and a repeated pin is free" {
+  tab = open_tab("/")
+  pin(tab, "Acme", "100")
+  pin(tab, "Acme", "$100.00")
+  pin(tab, "Acme", "101")
+
+  // Par is nine high pins, a low one each for Doodle and Gumbo, and four to spare.
+  expect tab.texts(css(".goals .aim"))[1..]
+    == ["Draw all 10 arrows, and no others", "At most 15 pins, and no failed fix"]
+  expect tab.texts(css(".goals .progress")) == ["", "0 drawn", "2 pins"]
+}
+
+test "no secret shows until the winning trial has played" {
+  tab = open_tab("/")
+  tab.click("Fix a formula")
+  tab.type("Rival", "Doodle")
+  tab.click("Try this fix")
+  wait(2s)
+  expect not tab.screen().contains("159%") and tab.count(css(".arrow")) == 0
+  wait(2s)
+  expect tab.screen().contains("159%") and tab.count(css(".arrow")) == 10
+}
+
+test "giving up asks first, and then shows a fix and earns nothing" {
+  tab = open_tab("/")
+  draw_true_map(tab)
+  tab.click("Fix a formula")
+  tab.click("Give up and see the answer")
+  tab.click("Keep trying")
+  expect not tab.is_visible("The secret formulas")
+
+  tab.click("Give up and see the answer")
+  tab.click("Show me")
+  wait(4s)
+  expect tab.is_visible("The secret formulas") and tab.is_visible(role(:img, "0 of 3 stars"))
+  expect tab.has_text(css(".remedy"), "One fix is to set Acme to 100% of Cedar.")
+  expect tab.count(css(".headline.grounded")) == 1
+}
+
+test "starting over wipes the case, even while the chart is playing" {
+  tab = open_tab("/")
+  draw_true_map(tab)
+  tab.click("Fix a formula")
+  tab.click("Give up and see the answer")
+  tab.click("Show me")
+  wait(1s)
+  tab.click("Start this case over")
+  wait(4s)
+  expect tab.texts(css(".goals .progress")) == ["", "0 drawn", "0 pins"]
+  expect tab.is_visible("Round 3, with nobody pinned") and tab.is_visible("$8,748,892.36")
+}
