@@ -1,10 +1,13 @@
 // The page's frame, and the choice of which case it shows.
 import router
 import widgets/dialog
+import ./archive
 import ./rules/cases
 import ./workbench { Workbench }
 
-live case = cases.named(router.query("case") else "") else cases.first_case
+// This is read once, so that play in another tab doesn't switch this one's case.
+var usual_case = archive.latest_case()
+live case = cases.named(router.query("case") else "") else @usual_case
 
 view Page() {
   <header class="masthead">

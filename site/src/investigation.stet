@@ -1,4 +1,5 @@
 // The state of one case on the screen, and what the player can do to it.
+import ./archive
 import ./reading { Reading, compare }
 import ./rules/casefile { Casefile }
 import ./rules/cases { Case }
@@ -15,7 +16,7 @@ pub table Tool | title: Str {
 
 pub helper investigation(case: Case) {
   pub live puzzle = dealer.deal(case)
-  pub var file = Casefile()
+  pub live file = archive.file_of(case)
   pub live drawn_loops = loops.find_loops(@file.arrows)
   pub live guilty_loops = loops.runaway_loops(@puzzle.market)
 
@@ -23,8 +24,10 @@ pub helper investigation(case: Case) {
   pub var tool = Tool.lab
   pub var selected = Shop.acme
 
-  // The experiment that's on the map, and the market that it's compared with.
-  pub var shown_pin: Pin? = none
+  // The experiment that's on the map, and the market that it's compared with. The chosen pin may
+  // have left the file, if the case was started over.
+  var chosen_pin: Pin? = @file.pins.last()
+  pub live shown_pin = @file.pins.first_where(pin => pin == @chosen_pin)
   live shown_prices = @puzzle.market.experiment(@shown_pin)
   pub live unpinned_prices = @puzzle.market.experiment(none)
 
@@ -41,7 +44,7 @@ pub helper investigation(case: Case) {
     none => repair.history(@puzzle.market)
   }
 
-  var playhead: Int? = 0
+  var playhead: Int? = if @charted_fix is none { 0 } else { none }
   pub live round = min(@playhead else repair.last_round, @rounds.size - 1)
   pub live played = @rounds[..=@round].list()
 
@@ -72,26 +75,26 @@ pub helper investigation(case: Case) {
   pub fn select(shop: Shop) { @selected = shop }
 
   pub fn run_experiment(pin: Pin) {
-    @file.add_pin(pin)
-    @shown_pin = pin
+    archive.change(case, it => it.add_pin(pin))
+    @chosen_pin = pin
   }
 
-  pub fn toggle_arrow(arrow: Link) { @file.toggle_arrow(arrow) }
+  pub fn toggle_arrow(arrow: Link) { archive.change(case, it => it.toggle_arrow(arrow)) }
 
   pub fn try_fix(fix: Fix) {
-    @file.try_fix(@puzzle.market, fix)
+    market = @puzzle.market
+    archive.change(case, it => it.try_fix(market, fix))
     play_trial()
   }
 
   pub fn give_up() {
-    @file.give_up()
+    archive.change(case, it => it.give_up())
     play_trial()
   }
 
   pub fn start_over() {
-    @file = Casefile()
+    archive.change(case, it => it = Casefile())
     @tool = :lab
-    @shown_pin = none
     play(0, 40ms)
   }
 
@@ -113,5 +116,8 @@ pub helper investigation(case: Case) {
     @playhead = none
   }
 
-  task launch { play(0, 40ms) }
+  // Someone who comes back to a case has already seen its trial.
+  task launch {
+    if @charted_fix is none { play(0, 40ms) }
+  }
 }

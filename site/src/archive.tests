@@ -1,0 +1,69 @@
+import test_tabs { css, open_tab, wait }
+import ./playing { has_arrow, pin, tick, try_fix }
+
+with test_tabs
+
+test "pins, arrows and failed fixes outlast a reload" {
+  tab = open_tab("/")
+  pin(tab, "Acme", "100")
+  tick(tab, "Acme", ["Folio"])
+  try_fix(tab, "Hexa", "Doodle")
+  tab.reload()
+  expect tab.texts(css(".goals .progress")) == ["", "1 drawn", "1 pin, 1 failed"]
+  expect tab.is_visible("Round 3, with Acme pinned at $100")
+  expect has_arrow(tab, "Folio watches Acme", "pencil")
+}
+
+test "a reload in the middle of a trial keeps its result" {
+  tab = open_tab("/")
+  tab.click("Fix a formula")
+  tab.type("Rival", "Doodle")
+  tab.click("Try this fix")
+  wait(500ms)
+  tab.reload()
+  expect tab.is_visible("Back to earth!")
+}
+
+test "each case has its own file, and the page reopens at the one last played" {
+  tab = open_tab("/?case=HB-3")
+  pin(tab, "Etch", "5")
+  tab.visit("/?case=2B-1")
+  expect tab.is_visible("0 pins")
+  expect open_tab("/").is_visible("Round 3, with Etch pinned at $5")
+}
+
+test "two tabs add to one file, and both see it close" {
+  (one, another) = (open_tab("/"), open_tab("/"))
+  pin(one, "Acme", "100")
+  pin(another, "Folio", "100")
+  tick(one, "Acme", ["Folio"])
+  tick(another, "Folio", ["Inky"])
+  expect one.texts(css(".goals .progress")) == ["", "2 drawn", "2 pins"]
+  try_fix(one, "Acme", "Doodle")
+  expect another.is_visible("Back to earth!")
+
+  one.click("Start this case over")
+  expect another.is_visible("0 pins") and another.is_visible("Round 3, with nobody pinned")
+}
+
+test "a damaged save is set aside" {
+  tab = open_tab("/")
+  tab.store(
+    :local,
+    "million-dollar-pencil",
+    `{"files":{"2B-1":{"pins":[{"shop":"acme","price":0}]}}}`,
+  )
+  tab.reload()
+  pin(tab, "Acme", "100")
+  expect tab.is_visible("1 pin")
+}
+
+test "the game can be played when nothing can be saved" {
+  tab = open_tab("/")
+  tab.set_storage_full(true)
+  pin(tab, "Acme", "100")
+  tick(tab, "Acme", ["Folio"])
+  expect tab.texts(css(".goals .progress")) == ["", "1 drawn", "1 pin"]
+  try_fix(tab, "Acme", "Doodle")
+  expect tab.is_visible("Back to earth!")
+}
