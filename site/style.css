@@ -23,6 +23,8 @@
 
 html, body { background: var(--desk) }
 
+h2 { font-family: var(--font-heading) }
+
 .shop-acme { --shop: #ef5b4c }
 .shop-blotto { --shop: #4f8ff7 }
 .shop-cedar { --shop: #35a865 }

@@ -1,8 +1,10 @@
 // The page's frame, and the choice of which case it shows.
+import icons { Icon }
 import router
 import widgets/dialog
 import ./archive
 import ./rules/cases
+import ./shelf { Shelf }
 import ./workbench { Workbench }
 
 // This is read once, so that play in another tab doesn't switch this one's case.
@@ -10,9 +12,16 @@ var usual_case = archive.latest_case()
 live case = cases.named(router.query("case") else "") else @usual_case
 
 view Page() {
+  var is_browsing = false
+
   <header class="masthead">
     <h1>"The Million Dollar Pencil"</h1>
+    <button aria-haspopup="dialog" on.click={@is_browsing = true}>
+      <Icon name={icons.layout_grid}/>
+      "Case {@case.name()}"
+    </button>
   </header>
   <main><Workbench key={@case.name()} case={@case}/></main>
+  if @is_browsing { <Shelf current={@case} on.close={@is_browsing = false}/> }
   <dialog.ConfirmDialog/>
 }

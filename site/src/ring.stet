@@ -15,7 +15,7 @@ pub fn Point.text(self) -> Text { "{@x.to_fixed(1)} {@y.to_fixed(1)}" }
 // `shop_size` is the width of a shop, in the same units as the map.
 pub data Ring { width: F64, height: F64, shop_size: F64 }
 
-pub const wide = Ring { width: 720.0, height: 484.0, shop_size: 112.0 }
+pub const wide = Ring { width: 720.0, height: 462.0, shop_size: 112.0 }
 pub const tall = Ring { width: 380.0, height: 500.0, shop_size: 90.0 }
 
 fn Ring.center(self) -> Point { Point { x: @width / 2.0, y: @height / 2.0 + 4.0 } }

@@ -8,14 +8,16 @@
   overflow: hidden;
 }
 
-.ticker { z-index: 1; padding-top: 1.4rem }
+.ticker { z-index: 1; grid-area: 1 / 1; padding-top: 1rem }
 .ticker p { margin: 0 }
 .listing { color: #c3c6f0; font-size: .875rem }
 .headline { color: var(--yellow); font-size: 2.6rem; font-weight: 700; line-height: 1.3; letter-spacing: -.03em }
 .headline.grounded { color: #8df0b4 }
 .comparison { font: italic 1.1rem var(--font-heading) }
 
-.chart { position: relative; height: 12rem; margin-top: .5rem; font-size: .75rem; color: #c3c6f0 }
+.brief { z-index: 1; grid-area: 1 / 1; align-self: end; margin: 0 0 .35rem; color: #c9f2da; font-size: .875rem; line-height: 1.4; white-space: pre-line }
+
+.chart { position: relative; height: 11rem; margin: .75rem 1rem 0 0; font-size: .75rem; color: #c3c6f0 }
 .chart > * { position: absolute }
 .chart span { position: absolute; white-space: nowrap }
 
@@ -50,8 +52,9 @@ polyline { fill: none; stroke: var(--shop); stroke-width: 1.75; stroke-linejoin:
 
 @media (max-width: 56rem) {
   .sky { grid-template-columns: 1fr }
+  .brief { grid-area: auto; margin: 0 calc(-1 * var(--gutter)); padding: .3rem var(--gutter) .6rem; background: #143d33 }
   .ticker { padding-block: .25rem }
   .headline { font-size: 2.1rem }
-  .chart { height: 9.5rem }
+  .chart { height: 9rem }
   .pencil { width: 4.25rem }
 }

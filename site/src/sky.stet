@@ -8,12 +8,13 @@ import ./rules/shop { Shop }
 const altitudes: List<Cents> = [100_000, million_dollars]
 
 // `rounds` runs from the opening to the round that's showing.
-pub view Sky(rounds: List<Prices>) {
+pub view Sky(rounds: List<Prices>, children: view()) {
   now = rounds.last() else return
 
   <section id="sky" class="sky" aria-label="The pencil's price">
     <Ticker round={rounds.size - 1} prices={now}/>
     <Chart rounds={rounds} highest={now.highest()}/>
+    <p class="brief">children()</p>
   </section>
 }
 

@@ -1,6 +1,7 @@
 // What the player sees once a case is closed.
 import ./goals { Goals, StarIcon }
 import ./investigation { investigation }
+import ./rules/cases { Case }
 import ./rules/loops { Loop }
 import ./rules/market { Market }
 import ./rules/money { dollars }
@@ -9,7 +10,7 @@ import ./rules/score
 import ./rules/shop { Shop }
 import ./storefront { ShopName }
 
-pub view Verdict(game: investigation) {
+pub view Verdict(game: investigation, next: Case?) {
   live market = game.puzzle.market
   live stars = score.count_stars(game.puzzle, game.file)
   live is_solved = game.file.outcome is :solved(_)
@@ -32,7 +33,12 @@ pub view Verdict(game: investigation) {
     }
     for i, culprit in game.guilty_loops key i { <Culprit market={@market} culprit={culprit}/> }
     <Goals game={game}/>
-    <footer><button on.click={game.start_over()}>"Start this case over"</button></footer>
+    <footer>
+      <button on.click={game.start_over()}>"Start this case over"</button>
+      if next is some(case) {
+        <a class="button primary" href="?case={case.name()}">"Next case"</a>
+      }
+    </footer>
   </div>
 }
 

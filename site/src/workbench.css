@@ -2,8 +2,8 @@
   display: grid;
   grid-template-columns: minmax(0, 1fr) 28.5rem;
   align-items: start;
-  gap: 1rem;
-  padding: 1rem var(--gutter) 3rem;
+  gap: .75rem;
+  padding: .75rem var(--gutter) 3rem;
 }
 
 .panel {

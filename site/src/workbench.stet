@@ -12,11 +12,15 @@ import ./workshop { Workshop }
 pub view Workbench(case: Case) {
   live game = investigation(case)
 
-  <Sky rounds={@game.played}/>
+  <Sky rounds={@game.played}>"Nine shops' bots are copying each other.\n{case.grade.brief}"</Sky>
   <div class="desk">
     <Board game={@game}/>
     <section class="panel" aria-label="Tools">
-      if @game.shows_verdict { <Verdict game={@game}/> } else { <Tools game={@game}/> }
+      if @game.shows_verdict {
+        <Verdict game={@game} next={case.next()}/>
+      } else {
+        <Tools game={@game}/>
+      }
     </section>
     if @game.shows_verdict { <Formulas game={@game}/> }
   </div>

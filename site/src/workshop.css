@@ -5,6 +5,6 @@ input { width: 4.25rem; text-align: end }
 .advice { flex: 1; color: var(--muted-foreground) }
 
 h2 { margin: 0 0 .25rem; font-size: 1rem }
-.failures { margin: 0; padding: 0; list-style: none; font-size: .875rem }
+.failures { margin: 0 0 .9rem; padding: 0; list-style: none; font-size: .875rem }
 .failures li { display: flex; justify-content: space-between; gap: 1rem; padding: .15rem 0 }
 .peak { color: var(--hot); white-space: nowrap }

@@ -6,7 +6,7 @@ pub const cases_per_grade = 20
 pub table Grade | lead: Str | title: Str | brief: Str {
   soft          | "2B"      | "Soft"     | "One loop is driving the price."
   medium        | "HB"      | "Medium"   | "One loop is driving the price, but not every loop is guilty."
-  hard          | "4H"      | "Hard"     | "Two loops are driving the price, and one fix has to stop both."
+  hard          | "4H"      | "Hard"     | "Two loops are driving the price. One fix has to stop both."
 }
 
 pub Grade is Json
@@ -28,4 +28,10 @@ pub fn all_cases() -> List<Case> { Grade.all.flat_map(grade => grade.cases()) }
 
 pub fn named(name: Str) -> Case? {
   all_cases().first_where(case => case.name().equals_no_case_ascii(name))
+}
+
+// Gives the next case on the shelf, or none after the last.
+pub fn Case.next(self) -> Case? {
+  shelf = all_cases()
+  shelf.get((try shelf.find(self)) + 1)
 }

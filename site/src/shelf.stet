@@ -1,0 +1,59 @@
+// The list of all the cases, with the stars that each has earned.
+import widgets/dialog
+import ./archive
+import ./goals { StarIcon }
+import ./rules/casefile { Casefile }
+import ./rules/cases { Case, Grade }
+import ./rules/dealer
+import ./rules/score
+
+pub view Shelf(current: Case, on.close) {
+  <dialog.Dialog class="shelf" aria-label="Cases" on.close={on.close()}>
+    <header>
+      <h2>"Cases"</h2>
+      <button on.click={on.close()}>"Close"</button>
+    </header>
+    for grade in Grade.all {
+      <section>
+        <h3>"{grade.lead} · {grade.title}"</h3>
+        <p>{grade.brief}</p>
+        <div class="cases">
+          for case in grade.cases() key case.number {
+            <CaseLink
+              case={case}
+              aria-current={if case == current { "page" }}
+              on.click={on.close()}
+            />
+          }
+        </div>
+      </section>
+    }
+  </dialog.Dialog>
+}
+
+view CaseLink(case: Case, ...a) {
+  live file = archive.file_of(case)
+
+  // Dealing takes a moment, so only a solved case is dealt.
+  live stars = if @file.outcome is :solved(_) {
+    score.count_stars(dealer.deal(case), @file)
+  } else {
+    0
+  }
+  live state = match @file.outcome {
+    :solved(_) => "{@stars} of 3 stars"
+    :revealed => "given up"
+    :open => if @file == Casefile() { "new" } else { "started" }
+  }
+
+  <a href="?case={case.name()}" aria-label="{case.name()}, {@state}" ...>
+    <b>{case.number}</b>
+    <small>
+      if @stars > 0 {
+        for i in 0..3 { <StarIcon is_lit={i < @stars}/> }
+      } else if @state != "new" {
+        {@state}
+      }
+    </small>
+  </a>
+}

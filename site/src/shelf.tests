@@ -1,0 +1,40 @@
+import test_tabs { css, open_tab, role, wait }
+import ./playing { pin, try_fix }
+
+with test_tabs
+
+test "the shelf says how each case stands" {
+  tab = open_tab("/")
+  try_fix(tab, "Acme", "Doodle")
+  tab.click("Next case")
+  pin(tab, "Acme", "1")
+  tab.click("Case 2B-2")
+  expect tab.count(css(".cases a")) == 60
+  for label in ["2B-1, 2 of 3 stars", "2B-2, started", "2B-3, new"] {
+    expect tab.is_visible(role(:link, label))
+  }
+
+  expect tab.count(css(".cases .lit")) == 2
+}
+
+test "choosing a case closes the shelf, and Back returns to the earlier one" {
+  tab = open_tab("/")
+  pin(tab, "Acme", "1")
+  tab.click("Case 2B-1")
+  tab.click(role(:link, "4H-7, new"))
+  expect tab.count(css("dialog")) == 0 and tab.is_visible("Case 4H-7") and tab.is_visible("0 pins")
+  expect tab.has_text(css(".brief"), "Two loops")
+  tab.back()
+  expect tab.is_visible("Case 2B-1") and tab.is_visible("1 pin")
+}
+
+test "leaving in the middle of a trial doesn't carry it into the next case" {
+  tab = open_tab("/")
+  tab.click("Fix a formula")
+  tab.type("Rival", "Doodle")
+  tab.click("Try this fix")
+  tab.click("Case 2B-1")
+  tab.click(role(:link, "2B-2, new"))
+  wait(4s)
+  expect tab.has_text(css(".listing"), "Round 60") and tab.is_visible("Pin it")
+}
