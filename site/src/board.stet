@@ -7,7 +7,7 @@ import ./rules/repair { today }
 import ./shop_map { ShopMap }
 
 pub view Board(game: investigation) {
-  <section class="board" aria-label="The map">
+  <section id="board" class="board" aria-label="The map">
     <header>
       <p class="caption"><Caption game={game}/></p>
       <p class="tally">

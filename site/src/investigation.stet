@@ -79,6 +79,12 @@ pub helper investigation(case: Case) {
     @chosen_pin = pin
   }
 
+  pub fn revisit(pin: Pin?) {
+    @chosen_pin = pin
+    @tool = :lab
+    Window.scroll_into_view("board")
+  }
+
   pub fn toggle_arrow(arrow: Link) { archive.change(case, it => it.toggle_arrow(arrow)) }
 
   pub fn try_fix(fix: Fix) {

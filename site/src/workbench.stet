@@ -4,6 +4,7 @@ import ./board { Board }
 import ./goals { Goals }
 import ./investigation { Tool, investigation }
 import ./lab { Lab }
+import ./notebook { Notebook }
 import ./rules/cases { Case }
 import ./sky { Sky }
 import ./verdict { Formulas, Verdict }
@@ -23,6 +24,7 @@ pub view Workbench(case: Case) {
       }
     </section>
     if @game.shows_verdict { <Formulas game={@game}/> }
+    if not @game.file.pins.is_empty() { <Notebook game={@game}/> }
   </div>
 }
 
