@@ -3,6 +3,7 @@ import icons { Icon }
 import router
 import widgets/dialog
 import ./archive
+import ./guide { Guide }
 import ./rules/cases
 import ./shelf { Shelf }
 import ./workbench { Workbench }
@@ -13,6 +14,7 @@ live case = cases.named(router.query("case") else "") else @usual_case
 
 view Page() {
   var is_browsing = false
+  var is_reading_guide = false
 
   <header class="masthead">
     <h1>"The Million Dollar Pencil"</h1>
@@ -20,8 +22,13 @@ view Page() {
       <Icon name={icons.layout_grid}/>
       "Case {@case.name()}"
     </button>
+    <button aria-haspopup="dialog" on.click={@is_reading_guide = true}>
+      <Icon name={icons.book_open}/>
+      "How to play"
+    </button>
   </header>
   <main><Workbench key={@case.name()} case={@case}/></main>
   if @is_browsing { <Shelf current={@case} on.close={@is_browsing = false}/> }
+  if @is_reading_guide { <Guide on.close={@is_reading_guide = false}/> }
   <dialog.ConfirmDialog/>
 }

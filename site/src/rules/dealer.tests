@@ -86,3 +86,14 @@ test "the cases stay as they were first dealt" {
   ]
   expect all_cases().sum(case => history(deal(case).market)[today].cents.sum()) == 371898975718
 }
+
+// The guide tells players to count the zeros.
+test "a shop lands on a multiple of $10,000 only if it directly watches the million-dollar pin" {
+  market = deal(each(all_cases())).market
+  for pinned in Shop.all {
+    prices = market.experiment(Pin { shop: pinned, price: million_dollars })
+    for shop in pinned.others().filter(other => prices.at(other) % 1_000_000 == 0) {
+      expect market.formula(shop).rivals().has(pinned)
+    }
+  }
+}

@@ -1,0 +1,54 @@
+// How to play, and the kinds of bot that a player may meet.
+import widgets/dialog
+import ./rules/money { briefly, dollars, highest_price }
+import ./rules/repair { ceiling, first_scored_round, last_round, today }
+
+table Bot   | nickname: Str        | habit: Str {
+  copycat   | "The copycat"        | "Charges a percentage of one rival."
+  hunter    | "The bargain hunter" | "Charges a percentage of the cheaper of two rivals."
+  snob      | "The snob"           | "Charges a percentage of the dearer of two rivals."
+  chaser    | "The bubble chaser"  | "Copies one rival, but switches to another whose price has soared."
+  warrior   | "The price warrior"  | "Copies one rival, but switches to another whose price has crashed."
+  old_timer | "The old-timer"      | "Watches nobody, and never changes its price."
+}
+
+pub view Guide(on.close) {
+  <dialog.Dialog class="guide" aria-label="How to play" on.close={on.close()}>
+    <header>
+      <h2>"How to play"</h2>
+      <button on.click={on.close()}>"Close"</button>
+    </header>
+    <p>
+      "In 2011, two booksellers' bots copied each other until a book about flies cost "
+      "$23,698,655.93. Now it's happening to a pencil."
+    </p>
+    <h3>"Pin, draw, fix"</h3>
+    <p>
+      "Pin one shop at any price, and see the market three rounds later. Every experiment starts "
+      "from the same opening prices. Draw an arrow from each shop to each rival that it watches, by "
+      "dragging on the map or by ticking the list. Then give one shop a new formula at round {today}. "
+      "You win if no price is above {briefly(ceiling)} from round {first_scored_round} to round {last_round}."
+    </p>
+    <h3>"Count the zeros"</h3>
+    <p>"A price travels one arrow each round, and gets less round as it goes."</p>
+    <ol class="relay">
+      <li><span class="price">"$1,000,000"</span>"Your pin"</li>
+      <li><span class="price">"$1,270,000"</span>"Watches it directly"</li>
+      <li><span class="price">"$1,231,900"</span>"Second hand"</li>
+      <li><span class="price">"$1,613,789"</span>"Third hand"</li>
+    </ol>
+    <p>"If you're still short of arrows, try the other extreme. Some only show at a few cents."</p>
+    <h3>"The bots"</h3>
+    <dl>
+      for bot in Bot.all {
+        <div><dt>{bot.nickname}</dt><dd>{bot.habit}</dd></div>
+      }
+    </dl>
+    <h3>"The small print"</h3>
+    <p>
+      "All shops reprice together, from the previous round's prices. Each price is rounded to the "
+      "nearest cent, with half a cent going up, and stays between $0.01 and {dollars(highest_price)}. "
+      "Every case has a one-shop fix that's been tested."
+    </p>
+  </dialog.Dialog>
+}
