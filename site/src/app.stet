@@ -2,6 +2,7 @@
 import icons { Icon }
 import router
 import widgets/dialog
+import widgets/toasts
 import ./archive
 import ./guide { Guide }
 import ./rules/cases
@@ -31,4 +32,5 @@ view Page() {
   if @is_browsing { <Shelf current={@case} on.close={@is_browsing = false}/> }
   if @is_reading_guide { <Guide on.close={@is_reading_guide = false}/> }
   <dialog.ConfirmDialog/>
+  <toasts.ToastList/>
 }

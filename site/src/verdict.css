@@ -10,6 +10,19 @@ footer > * { flex: 1 }
 .culprit { padding: .6rem .8rem; border-radius: 8px; background: var(--hot-wash) }
 .culprit b { color: var(--hot); font-size: 1rem }
 
+.receipt {
+  display: flex;
+  flex-wrap: wrap;
+  align-items: center;
+  justify-content: space-between;
+  gap: .5rem;
+  padding: .6rem .8rem;
+  border: 1px dashed var(--muted-foreground);
+  border-radius: 8px;
+}
+
+.receipt .price { color: var(--good); font-size: 1rem; font-weight: 700 }
+
 .formulas { display: grid; grid-template-columns: repeat(auto-fill, minmax(min(20rem, 100%), 1fr)); gap: .4rem; margin: 0 }
 .formulas div { display: flex; gap: .5rem; padding: .5rem .7rem; border: 1px solid var(--rule); border-radius: 8px }
 .formulas .guilty { border-color: transparent; background: var(--hot-wash) }

@@ -1,16 +1,19 @@
 // What the player sees once a case is closed.
+import browser
+import icons { Icon }
+import widgets/toasts
 import ./goals { Goals, StarIcon }
 import ./investigation { investigation }
 import ./rules/cases { Case }
 import ./rules/loops { Loop }
 import ./rules/market { Market }
 import ./rules/money { dollars }
-import ./rules/repair
+import ./rules/repair { Fix }
 import ./rules/score
 import ./rules/shop { Shop }
 import ./storefront { ShopName }
 
-pub view Verdict(game: investigation, next: Case?) {
+pub view Verdict(game: investigation, case: Case) {
   live market = game.puzzle.market
   live stars = score.count_stars(game.puzzle, game.file)
   live is_solved = game.file.outcome is :solved(_)
@@ -33,12 +36,41 @@ pub view Verdict(game: investigation, next: Case?) {
     }
     for i, culprit in game.guilty_loops key i { <Culprit market={@market} culprit={culprit}/> }
     <Goals game={game}/>
+    if game.file.outcome is :solved(fix) {
+      <Receipt game={game} case={case} fix={fix} stars={@stars}/>
+    }
     <footer>
       <button on.click={game.start_over()}>"Start this case over"</button>
-      if next is some(case) {
-        <a class="button primary" href="?case={case.name()}">"Next case"</a>
+      if case.next() is some(next) {
+        <a class="button primary" href="?case={next.name()}">"Next case"</a>
       }
     </footer>
+  </div>
+}
+
+// A summary to send to a friend. It gives away nothing about the map.
+view Receipt(game: investigation, case: Case, fix: Fix, stars: Int) {
+  live rounds = repair.trial(game.puzzle.market, fix)
+  live summary =
+    "{dollars(@rounds[repair.today].highest())} → {dollars(@rounds[repair.last_round].highest())}"
+
+  action share() {
+    skip if running
+
+    site = "{window.location.origin}{window.location.pathname}"
+    text =
+      "The Million Dollar Pencil, case {case.name()} {"★".repeat(stars)}{"☆".repeat(3 - stars)}\n"
+        + "{@summary} in {game.file.pins.size.with_noun("pin", "pins")}\n{site}?case={case.name()}"
+    if await Clipboard.write(text) {
+      toasts.show("Copied. Send it to a friend.", kind: :success)
+    } else {
+      toasts.show("This browser wouldn't copy it.", kind: :error)
+    }
+  }
+
+  <div class="receipt">
+    <span class="price">{@summary}</span>
+    <button class="small" on.click={share()}><Icon name={icons.clipboard}/>"Copy result"</button>
   </div>
 }
 

@@ -86,3 +86,14 @@ test "starting over wipes the case, even while the chart is playing" {
   expect tab.texts(css(".goals .progress")) == ["", "0 drawn", "0 pins"]
   expect tab.is_visible("Round 3, with nobody pinned") and tab.is_visible("$8,748,892.36")
 }
+
+test "a result is copied with a link to its case" {
+  tab = open_tab("/?case=2b-1")
+  pin(tab, "Acme", "100")
+  try_fix(tab, "Acme", "Doodle")
+  tab.click("Copy result")
+  [title, summary, link] = (tab.copied() else "").lines() else panic("it should have three lines")
+  expect title == "The Million Dollar Pencil, case 2B-1 ★★☆"
+  expect summary == "$8,748,892.36 → $5.35 in 1 pin"
+  expect link.starts_with("http") and link.ends_with("/?case=2B-1")
+}

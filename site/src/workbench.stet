@@ -18,7 +18,7 @@ pub view Workbench(case: Case) {
     <Board game={@game}/>
     <section class="panel" aria-label="Tools">
       if @game.shows_verdict {
-        <Verdict game={@game} next={case.next()}/>
+        <Verdict game={@game} case={case}/>
       } else {
         <Tools game={@game}/>
       }
