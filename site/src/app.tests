@@ -1,4 +1,8 @@
+import json
 import test_tabs { css, open_tab, wait }
+import ./playing { pin, try_fix }
+import ./rules/casefile { Casefile }
+import ./rules/dealer
 
 with test_tabs
 
@@ -18,4 +22,44 @@ test "the guide opens and closes, and leaves the game as it was" {
   expect tab.has_text(css("dialog"), "no price is above $20 from round 71 to round 100")
   tab.press("escape")
   expect tab.count(css("dialog")) == 0 and tab.is_visible("1 pin")
+}
+
+// This save has every case solved, which is the most that the shelf ever has to work out.
+fn everything_solved() -> Text {
+  var files = Map<Text, Casefile>()
+  for case in cases.all_cases() {
+    puzzle = dealer.deal(case)
+    var file = Casefile()
+    for link in puzzle.market.links() { file.toggle_arrow(link) }
+    file.try_fix(puzzle.market, puzzle.fix)
+    files[case.name()] = file
+  }
+
+  "\{\"files\":{json.encode(files)}}"
+}
+
+test "a player who has solved everything has 180 stars, and no next case" {
+  tab = open_tab("/?case=4H-20")
+  tab.store(:local, "million-dollar-pencil", everything_solved())
+  tab.reload()
+  expect tab.count(css(".culprit")) == 2 and not tab.is_visible("Next case")
+  tab.click("Case 4H-20")
+  expect tab.count(css(".cases .lit")) == 180
+}
+
+test "no order of clicks, keys and reloads breaks the page" {
+  set_time_limit(120s)
+  open_tab(each("/", "/?case=4H-2")).run_random_steps(80)
+}
+
+test "the page fits a small phone, even with the longest prices" {
+  set_time_limit(120s)
+  tab = open_tab("/")
+  tab.resize(360, 740)
+  pin(tab, "Acme", "999,999,999.99")
+  expect not tab.overflows_horizontally(css("html"))
+  try_fix(tab, "Hexa", "Doodle")
+  expect not tab.overflows_horizontally(css("html"))
+  try_fix(tab, "Acme", "Doodle")
+  expect tab.is_visible("Back to earth!") and not tab.overflows_horizontally(css("html"))
 }

@@ -9,13 +9,12 @@ pub type Ink = pencil | looped | loose | missed | missed_loop | wrong
 
 pub view DrawnArrows(game: investigation, layout: Ring) {
   for link in game.file.arrows key link.in_words() {
-    <Arrow
-      curve={layout.arrow(link)}
-      ink={if is_on_any(game.drawn_loops, link) { :looped } else { :pencil }}
-      label={link.in_words()}
-      class="erasable"
-      on.click={game.toggle_arrow(link)}
-    />
+    ink = if is_on_any(game.drawn_loops, link) { Ink.looped } else { Ink.pencil }
+
+    // The lab's checkboxes do the same from the keyboard.
+    <g class="erasable" role="presentation" on.click={game.toggle_arrow(link)}>
+      <Arrow curve={layout.arrow(link)} ink={ink} label={link.in_words()}/>
+    </g>
   }
 }
 
@@ -58,8 +57,8 @@ pub view Legend() {
   </ul>
 }
 
-pub view Arrow(curve: Curve, ink: Ink, label: Str, ...g) {
-  <g class="arrow ink-{ink.name}" role="img" aria-label={label} ...>
+pub view Arrow(curve: Curve, ink: Ink, label: Str) {
+  <g class="arrow ink-{ink.name}" role="img" aria-label={label}>
     <path class="grip" d={curve.path()}/>
     <path class="shaft" d={curve.path()}/>
     <circle class="tail" cx={curve.start.x} cy={curve.start.y} r="3"/>
