@@ -34,6 +34,16 @@ pub fn Ring.shop_at(self, point: Point) -> Shop? {
   if @place(nearest).distance(point) <= @shop_size * 0.6 { nearest } else { none }
 }
 
+// A bot looks toward the rival of its newest arrow.
+pub fn Ring.gaze(self, shop: Shop, arrows: [Link]) -> Point {
+  link = arrows.last_where(arrow => arrow.watcher == shop) else return Point { x: 0.0, y: 0.0 }
+  (from, to) = (@place(shop), @place(link.rival))
+  Point {
+    x: (to.x - from.x) * 5.0 / from.distance(to),
+    y: (to.y - from.y) * 3.0 / from.distance(to),
+  }
+}
+
 // An arrow between near shops bows toward the middle, to miss any between them. Each arrow also
 // keeps to one side, so that two shops that watch each other get two separate arrows.
 pub fn Ring.arrow(self, link: Link) -> Curve {

@@ -82,6 +82,7 @@ pub view ShopMap(game: investigation) {
         shop={shop}
         layout={@layout}
         shown={game.map_reading(shop)}
+        gaze={@layout.gaze(shop, game.file.arrows)}
         pin={game.shown_pin}
         aria-pressed={game.selected == shop and not game.shows_verdict}
         disabled={game.shows_verdict}
@@ -107,7 +108,7 @@ fn fitting_ring() -> Ring {
   if Window.size().0 < 560 { ring.tall } else { ring.wide }
 }
 
-view ShopButton(shop: Shop, layout: Ring, shown: Reading, pin: Pin?, ...button) {
+view ShopButton(shop: Shop, layout: Ring, shown: Reading, gaze: Point, pin: Pin?, ...button) {
   place = layout.place(shop)
   <button
     class="plain shop shop-{shop.name}"
@@ -116,7 +117,7 @@ view ShopButton(shop: Shop, layout: Ring, shown: Reading, pin: Pin?, ...button) 
     style.--size="{layout.shop_size * 100.0 / layout.width}cqw"
     ...
   >
-    <Storefront shop={shop}/>
+    <Storefront shop={shop} gaze={gaze}/>
     <span class="sr-only">"{shop.title} "</span>
     // A new key replays the tag's animation for each experiment.
     <PriceTag key={pin} reading={shown}/>

@@ -13,7 +13,7 @@ import ./workshop { Workshop }
 pub view Workbench(case: Case) {
   live game = investigation(case)
 
-  <Sky rounds={@game.played}>"Nine shops' bots are copying each other.\n{case.grade.brief}"</Sky>
+  <Sky rounds={@game.played}><News game={@game} case={case}/></Sky>
   <div class="desk">
     <Board game={@game}/>
     <section class="panel" aria-label="Tools">
@@ -26,6 +26,23 @@ pub view Workbench(case: Case) {
     if @game.shows_verdict { <Formulas game={@game}/> }
     if not @game.file.pins.is_empty() { <Notebook game={@game}/> }
   </div>
+}
+
+// On a phone the tools are out of sight while a trial plays, so its result is given here too.
+view News(game: investigation, case: Case) {
+  match game.charted_fix {
+    none => "Nine shops' bots are copying each other.\n{case.grade.brief}"
+    some(fix) => {
+      "{fix.shop.title} has a new formula.\n"
+      if game.is_trying {
+        "Will it hold?"
+      } else if game.file.is_open() {
+        "It didn't hold. The next fix starts from today again."
+      } else {
+        "It held, through every scored round."
+      }
+    }
+  }
 }
 
 // Both tools stay drawn, so that a half-filled form is still there after a look at the other.

@@ -19,6 +19,7 @@ test "cutting the loop brings every price down" {
   expect tags(tab) == "$2.09 $4.42 $1.73 $2.09 $3.84 $3.32 $3.29 $5.35 $2.89"
   expect tab.is_visible("Round 100, with Acme's formula changed")
   expect tab.texts(css(".ticker p"))[..2] == ["Round 100 · One pencil, at Hexa", "$5.35"]
+  expect tab.has_text(css(".brief"), "It held")
 }
 
 test "a fix off the loop fails, and its verdict waits for the chart" {
@@ -29,8 +30,10 @@ test "a fix off the loop fails, and its verdict waits for the chart" {
   tab.click("Try this fix")
   wait(1s)
   expect tab.is_disabled("Try this fix") and tab.count(css(".failures li")) == 0
+  expect tab.texts(css(".brief")) == ["Blotto has a new formula. Will it hold?"]
   wait(3s)
   expect tab.texts(css(".failures li")) == ["Blotto at 100% of Doodle hit $999,999,999.99"]
+  expect tab.has_text(css(".brief"), "It didn't hold.")
   expect tab.is_disabled("Try this fix") and tab.is_visible("You've tried this one.")
 }
 
