@@ -30,7 +30,7 @@ pub view Guide(on.close) {
       "You win if no price is above {briefly(ceiling)} from round {first_scored_round} to round {last_round}."
     </p>
     <h3>"Count the zeros"</h3>
-    <p>"A price travels one arrow each round, and gets less round as it goes."</p>
+    <p>"A price travels one arrow each round, and loses two zeros at each one."</p>
     <ol class="relay">
       <li><span class="price">"$1,000,000"</span>"Your pin"</li>
       <li><span class="price">"$1,270,000"</span>"Watches it directly"</li>

@@ -2,6 +2,7 @@
 .pin-form input { flex: 1; width: 7rem }
 .suggestions { display: flex; flex-wrap: wrap; gap: .5rem }
 .suggestions > .primary { flex: 1 }
+.segmented button { padding-inline: .55rem }
 
 .briefing { margin-top: 1.25rem }
 .briefing h2 { margin: 0 0 .75rem; font-size: 1.35rem }

@@ -9,6 +9,8 @@
   white-space: nowrap;
 }
 
+.long { letter-spacing: -.115em }
+
 .sign { display: flex; font-size: .7em }
 .sign :global(svg) { width: 1.3em; height: 1.3em; fill: currentColor }
 

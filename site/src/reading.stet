@@ -2,7 +2,7 @@
 import icons { Icon }
 import ./rules/formula { Prices }
 import ./rules/market { Pin }
-import ./rules/money { Cents, dollars }
+import ./rules/money { Cents, dollars, million_dollars }
 import ./rules/shop { Shop }
 
 pub type Movement = unmoved | up | down | pinned
@@ -19,7 +19,10 @@ pub fn compare(shop: Shop, pin: Pin?, prices: Prices, unpinned: Prices) -> Readi
 }
 
 pub view PriceTag(reading: Reading) {
-  <span class="price tag tag-{reading.movement.name}">
+  <span
+    class="price tag tag-{reading.movement.name}"
+    class.long={reading.price >= 10 * million_dollars}
+  >
     match reading.movement {
       :up => <span class="sign" role="img" aria-label="higher">"▲"</span>
       :down => <span class="sign" role="img" aria-label="lower">"▼"</span>

@@ -79,7 +79,7 @@ view Culprit(market: Market, culprit: Loop) {
     <b>{culprit.in_words()}</b>
     <p>
       {culprit.percents(market).map(percent => "{percent}%").join(" × ")}
-      " multiplied the price by {culprit.gain(market).to_fixed(2)} every {culprit.shops.size} rounds."
+      " multiplies a price by {culprit.gain(market).to_fixed(2)} every {culprit.shops.size} rounds."
     </p>
   </div>
 }

@@ -12,7 +12,7 @@ test "a perfect game earns three stars, and explains the loop" {
     == ["You set Acme to 100% of Doodle. The highest price in the scored rounds is then $5.35."]
   expect tab.texts(css(".culprit > *")) == [
     "Acme → Gumbo → Folio → Acme",
-    "133% × 99% × 159% multiplied the price by 2.09 every 3 rounds.",
+    "133% × 99% × 159% multiplies a price by 2.09 every 3 rounds.",
   ]
   expect tab.texts(css(".goals .progress")) == ["", "10 right, 0 wrong", "7 pins"]
   expect tab.texts(css(".formulas .guilty > *"))
