@@ -2,7 +2,7 @@
 import json { Json }
 import ./formula { Formula, Prices, reads_only_its_rivals }
 import ./money { Cents }
-import ./shop { Link, Shop, shop_count }
+import ./shop { Link, Shop, all_links, shop_count }
 
 pub data Market { formulas: [Formula; shop_count], opening: Prices }
 
@@ -24,14 +24,11 @@ pub fn Market.with_formula(self, changed: Shop, formula: Formula) -> Market {
 }
 
 pub fn Market.links(self) -> List<Link> {
-  var links = List<Link>()
-  for watcher in Shop.all {
-    for rival in watcher.others() {
-      if @formula(watcher).rivals().has(rival) { links.push(Link { watcher, rival }) }
-    }
+  claim every link: Link {
+    result.has(link) == @formula(link.watcher).rivals().has(link.rival)
   }
 
-  links
+  all_links().filter(link => @formula(link.watcher).rivals().has(link.rival))
 }
 
 // All shops update together, so none of them sees a price from the round that it's in.

@@ -24,3 +24,22 @@ pub data Link { watcher: Shop, rival: Shop } where watcher != rival
 pub Link is Json
 
 pub fn Link.in_words(self) -> Text { "{@watcher.title} watches {@rival.title}" }
+
+pub fn all_links() -> List<Link> {
+  claim every link: Link { result.has(link) }
+
+  var links = List<Link>()
+  for i, watcher in Shop.all {
+    invariant every link: Link { Int(link.watcher) >= i or links.has(link) }
+
+    for j, rival in Shop.all {
+      invariant every link: Link {
+        (Int(link.watcher), Int(link.rival)) >= (i, j) or links.has(link)
+      }
+
+      if rival != watcher { links.push(Link { watcher, rival }) }
+    }
+  }
+
+  links
+}
