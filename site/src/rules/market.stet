@@ -87,6 +87,8 @@ pub proof fn unwatched_pin_moves_nobody(market: Market, pin: Pin) {
   still_agree(market, pin, held, free)
   (held_1, free_1) = (market.pinned_round(held, pin), market.pinned_round(free, none))
   still_agree(market, pin, held_1, free_1)
+
+  // The two markets agreed after two rounds, so they agree after the third.
   still_agree(market, pin, market.pinned_round(held_1, pin), market.pinned_round(free_1, none))
 }
 
@@ -95,6 +97,7 @@ proof fn still_agree(market: Market, pin: Pin, held: Prices, free: Prices) {
   require agree_apart_from(pin.shop, held, free)
   claim agree_apart_from(pin.shop, market.pinned_round(held, pin), market.pinned_round(free, none))
 
+  // The markets differ only at the pinned shop, which no formula reads.
   prove every shop: Shop {
     market.formula(shop).price(held) == market.formula(shop).price(free)
   } by {

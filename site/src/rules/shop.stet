@@ -29,14 +29,8 @@ pub fn all_links() -> List<Link> {
   claim every link: Link { result.has(link) }
 
   var links = List<Link>()
-  for i, watcher in Shop.all {
-    invariant every link: Link { Int(link.watcher) >= i or links.has(link) }
-
-    for j, rival in Shop.all {
-      invariant every link: Link {
-        (Int(link.watcher), Int(link.rival)) >= (i, j) or links.has(link)
-      }
-
+  for watcher in Shop.all {
+    for rival in Shop.all {
       if rival != watcher { links.push(Link { watcher, rival }) }
     }
   }
