@@ -76,3 +76,15 @@ test "a finger draws an arrow on a phone" {
   tab.finger_up()
   expect has_arrow(tab, "Acme watches Cedar", "pencil")
 }
+
+test "an arrow's head is at the rival, and its tail at the watcher" {
+  tab = open_tab("/")
+  drag(tab, "hexa", "cedar")
+
+  // Hexa is at the far left of the ring, and Cedar at the far right.
+  (tail, head) = (tab.bounding_box(css(".tail")), tab.bounding_box(css(".head")))
+  (hexa, cedar) =
+    (tab.bounding_box(css(".shop.shop-hexa")), tab.bounding_box(css(".shop.shop-cedar")))
+  expect (tail.x - (hexa.x + hexa.width)).abs() < 20.0
+  expect (head.x + head.width - cedar.x).abs() < 20.0
+}

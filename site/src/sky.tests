@@ -1,4 +1,4 @@
-import test_tabs { css, open_tab, wait }
+import test_tabs { BrowserTab, css, open_tab, wait }
 
 with test_tabs
 
@@ -23,4 +23,21 @@ test "each shop's line runs through its own prices" {
   doodle = tab.attribute(css("polyline.shop-doodle"), "points") else ""
   expect blotto.starts_with("0,79.1 ") and blotto.ends_with(" 60,18.7")
   expect doodle.starts_with("0,78.9 ") and doodle.ends_with(" 60,78.9")
+}
+
+// Gives a position on the chart, to the nearest percent.
+fn position(tab: BrowserTab, selector: Str, side: Str) -> Text {
+  (_, rest) = (tab.attribute(css(selector), "style") else "").cut_text("{side}:")
+  (number, _) = (rest else "").cut('%')
+  (number.trim().to_float() else panic("it has no {side}")).to_fixed(0)
+}
+
+test "the chart's marks and its pencil are where their figures say" {
+  tab = open_tab("/")
+  wait(3s)
+
+  // $20 is 3.30 decades above a cent, which is 30% of the way up.
+  expect position(tab, ".earth", "top") == "70"
+  expect position(tab, ".today", "left") == "60" and position(tab, ".scored", "left") == "71"
+  expect position(tab, ".pencil", "left") == "60" and position(tab, ".pencil", "top") == "19"
 }
