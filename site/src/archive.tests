@@ -43,6 +43,7 @@ test "two tabs add to one file, and both see it close" {
   expect another.is_visible("Back to earth!")
 
   one.click("Start this case over")
+  one.click("Wipe it")
   expect another.is_visible("0 pins") and another.is_visible("Round 3, with nobody pinned")
 }
 

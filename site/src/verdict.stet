@@ -1,6 +1,7 @@
 // What the player sees once a case is closed.
 import browser
 import icons { Icon }
+import widgets/dialog
 import widgets/toasts
 import ./goals { Goals, StarIcon }
 import ./investigation { investigation }
@@ -40,12 +41,23 @@ pub view Verdict(game: investigation, case: Case) {
       <Receipt game={game} case={case} fix={fix} stars={@stars}/>
     }
     <footer>
-      <button on.click={game.start_over()}>"Start this case over"</button>
+      <button on.click={if @stars == 0 or await is_sure() { game.start_over() }}>
+        "Start this case over"
+      </button>
       if case.next() is some(next) {
         <a class="button primary" href="?case={next.name()}">"Next case"</a>
       }
     </footer>
   </div>
+}
+
+fn is_sure() -> Bool {
+  await dialog.confirm(
+    "Start this case over?",
+    detail: "That wipes its pins, its map and its stars.",
+    accept: "Wipe it",
+    is_destructive: true,
+  )
 }
 
 // A summary to send to a friend. It gives away nothing about the map.

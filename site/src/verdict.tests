@@ -97,3 +97,11 @@ test "a result is copied with a link to its case" {
   expect summary == "$8,748,892.36 → $5.35 in 1 pin"
   expect link.starts_with("http") and link.ends_with("/?case=2B-1")
 }
+
+test "a stray click on Start over doesn't lose a case's stars" {
+  tab = open_tab("/")
+  try_fix(tab, "Acme", "Doodle")
+  tab.click("Start this case over")
+  tab.press("escape")
+  expect tab.is_visible(role(:img, "2 of 3 stars"))
+}
