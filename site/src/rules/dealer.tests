@@ -87,6 +87,40 @@ test "the cases stay as they were first dealt" {
   expect all_cases().sum(case => history(deal(case).market)[today].cents.sum()) == 371898975718
 }
 
+// Each line has all that a case means: every shop's opening price and formula, the fix that's shown
+// to a player who gives up, and the allowance of pins. If the test fails, mend the code, and leave
+// this record as it is. It has a notation of its own, so that rewording the page doesn't touch it.
+const first_dealt: [u8] = embed "first_dealt.txt"
+
+fn initial(shop: Shop) -> Str { shop.title[..1] }
+
+fn notation(formula: Formula) -> Text {
+  match formula {
+    :steady(price) => "steady({price})"
+    :bot(percent, :one(a)) => "{percent}% {initial(a)}"
+    :bot(percent, :cheaper(a, b)) => "{percent}% cheaper({initial(a)},{initial(b)})"
+    :bot(percent, :dearer(a, b)) => "{percent}% dearer({initial(a)},{initial(b)})"
+    :bot(percent, :spike(a, b, above)) => "{percent}% spike({initial(a)},{initial(b)}>{above})"
+    :bot(percent, :crash(a, b, below)) => "{percent}% crash({initial(a)},{initial(b)}<{below})"
+  }
+}
+
+fn record(case: Case) -> Text {
+  puzzle = deal(case)
+  shops = Shop.all.map(shop => {
+    "{initial(shop)} {puzzle.market.opening.at(shop)} {notation(puzzle.market.formula(shop))}"
+  })
+
+  fix = "fix {initial(puzzle.fix.shop)} {notation(puzzle.fix.formula())}"
+  "{case.name()} | {shops.join(" | ")} | {fix} | par {puzzle.par()}"
+}
+
+test "every case has the prices, formulas, fix and par that it was first dealt with" {
+  lines = first_dealt.utf8_lossy().lines()
+  expect lines.size == all_cases().size
+  for i, case in all_cases() { expect record(case) == lines[i] }
+}
+
 // The guide tells players to count the zeros.
 test "a shop lands on a multiple of $10,000 only if it directly watches the million-dollar pin" {
   market = deal(each(all_cases())).market
