@@ -37,6 +37,16 @@ test "a fix off the loop fails, and its verdict waits for the chart" {
   expect tab.is_disabled("Try this fix") and tab.is_visible("You've tried this one.")
 }
 
+test "a failed fix's peak is taken from all the scored rounds" {
+  tab = open_tab("/")
+  tab.click("Fix a formula")
+  tab.type("Percentage", "50")
+  try_fix(tab, "Acme", "Folio")
+
+  // Prices sink slowly, so this is round 71's. By round 72 the highest is $3,858,677.97.
+  expect tab.texts(css(".failures li")) == ["Acme at 50% of Folio hit $5,872,956.41"]
+}
+
 test "the right shop can still be given a wrong formula" {
   tab = open_tab("/")
   tab.click("Fix a formula")

@@ -1,4 +1,5 @@
-// Changing one shop's formula, and judging whether that brought the pencil back to earth.
+// Changing one shop's formula, and judging whether that brought the pencil back to earth. The
+// claims spell out the rules' own numbers, so that a slip in a constant can't change them too.
 import json { Json }
 import ./formula { Formula, Prices, Watch }
 import ./market { Market }
@@ -20,18 +21,31 @@ pub Fix is Json
 pub fn Fix.formula(self) -> Formula { :bot(@percent, @watch) }
 
 // Gives every round from the opening until today.
-pub fn history(market: Market) -> List<Prices> { market.run(market.opening, today) }
+pub fn history(market: Market) -> List<Prices> {
+  claim result.size == 61 and result[0] == market.opening
+  claim every round in 1..=60 { result[round] == market.next_round(result[round - 1]) }
+
+  market.run(market.opening, today)
+}
 
 // Gives every round from the opening to the last, with the fix in force from tomorrow.
 pub fn trial(market: Market, fix: Fix) -> List<Prices> {
-  claim result.size == last_round + 1 and result[0] == market.opening
-  claim every round in 1..=last_round {
+  claim result.size == 101 and result[0] == market.opening
+  claim every round in 1..=100 {
     every shop: Shop {
-      spec is_fixed = round > today and shop == fix.shop
-      spec formula = if is_fixed { fix.formula() } else { market.formula(shop) }
+      spec is_fixed = round >= 61 and shop == fix.shop
+      spec formula = if is_fixed {
+        Formula.bot(fix.percent, fix.watch)
+      } else {
+        market.formula(shop)
+      }
+
       result[round].at(shop) == formula.price(result[round - 1])
     }
   }
+
+  // No fix rewrites the climb that the player has watched.
+  claim result[..=60] == history(market)
 
   past = history(market)
   future = market.with_formula(fix.shop, fix.formula()).run(past[today], last_round - today)
@@ -39,8 +53,8 @@ pub fn trial(market: Market, fix: Fix) -> List<Prices> {
 }
 
 pub fn holds(market: Market, fix: Fix) -> Bool {
-  claim result == every round in first_scored_round..=last_round {
-    every shop: Shop { trial(market, fix)[round].at(shop) <= ceiling }
+  claim result == every round in 71..=100 {
+    every shop: Shop { trial(market, fix)[round].at(shop) <= 2000 }
   }
 
   trial(market, fix)[first_scored_round..].all(prices => prices.highest() <= ceiling)
@@ -48,6 +62,17 @@ pub fn holds(market: Market, fix: Fix) -> Bool {
 
 // Gives the highest price that any shop charges in the scored period.
 pub fn scored_peak(market: Market, fix: Fix) -> Cents {
+  claim every round in 71..=100 {
+    every shop: Shop { trial(market, fix)[round].at(shop) <= result }
+  }
+
+  claim any round in 71..=100 {
+    any shop: Shop { trial(market, fix)[round].at(shop) == result }
+  }
+
+  // The peak that a player is shown never contradicts the verdict.
+  claim holds(market, fix) == (result <= 2000)
+
   scored = trial(market, fix)[first_scored_round..].map(prices => prices.highest())
   scored.max() else panic("some rounds are scored")
 }
@@ -55,6 +80,9 @@ pub fn scored_peak(market: Market, fix: Fix) -> Cents {
 // Looks for the plainest fix that works at this shop, which is to match one rival.
 pub fn find_fix(market: Market, shop: Shop) -> Fix? {
   claim if result is some(fix) { fix.shop == shop and holds(market, fix) }
+  claim (result is none) == every rival: Shop {
+    rival == shop or not holds(market, Fix { shop, percent: 100, watch: :one(rival) })
+  }
 
   for rival in Shop.all {
     if rival == shop { continue }

@@ -28,6 +28,20 @@ test "prices that come down only after scoring has begun don't count" {
   expect not holds(sample, slow)
 }
 
+test "the peak counts the first scored round, and not the one before it" {
+  slow = Fix { shop: :acme, percent: 50, watch: :one(:blotto) }
+  expect trial(sample, slow)[70..=72].map(prices => prices.highest())
+    == [25_952_256, 13_624_934, 12_976_128]
+  expect scored_peak(sample, slow) == 13_624_934
+}
+
+test "the peak counts the last round" {
+  creeping = Fix { shop: :acme, percent: 110, watch: :one(:cedar) }
+  rounds = trial(sample, creeping)
+  expect rounds[..100].all(prices => prices.highest() < rounds[100].at(:acme))
+  expect scored_peak(sample, creeping) == rounds[100].at(:acme)
+}
+
 test "a price may touch the ceiling, but not pass it" {
   var market = sample
   market.formulas[Int(Shop.inky)] = :steady(ceiling)
