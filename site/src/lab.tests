@@ -1,5 +1,5 @@
 import test_tabs { css, open_tab, role }
-import ./playing { pin, tags }
+import ./playing { pin, tags, try_fix }
 
 with test_tabs
 
@@ -36,6 +36,25 @@ test "each experiment starts from the same market, whatever came before" {
   expect tags(tab) != first
   pin(tab, "Gumbo", "12.34")
   expect tags(tab) == first
+}
+
+test "a failed fix is in no experiment, old or new, even after a reload" {
+  tab = open_tab("/")
+  unpinned = tags(tab)
+  pin(tab, "Acme", "100")
+  try_fix(tab, "Hexa", "Doodle")
+  if each(false, true) { tab.reload() }
+  tab.click("Pin a price")
+
+  // Hexa is still 121% of Blotto. If it matched Doodle, it would charge $2.09.
+  expect tags(tab)
+    == "$100.00 ▲ $211.47 $1.73 $2.09 ▲ $183.98 ▲ $159.00 ▲ $157.41 ▲ $255.88 ▲ $138.33"
+  pin(tab, "Doodle", "1")
+  expect tags(tab) == "$4.59 $7.00 ▼ $0.83 $1.00 $4.03 $5.01 $5.21 $5.60 $4.58"
+  expect tab.texts(css(".findings label")).has("Hexa $5.60")
+  expect tab.texts(css("tbody tr")).last() == "Doodle at $1 {tags(tab)}"
+  tab.click("Nobody")
+  expect tags(tab) == unpinned
 }
 
 test "Blotto only notices Cedar at an extreme price" {

@@ -1,5 +1,5 @@
 import test_tabs { css, open_tab, wait }
-import ./playing { tags, try_fix }
+import ./playing { pin, tags, try_fix }
 
 with test_tabs
 
@@ -20,6 +20,14 @@ test "cutting the loop brings every price down" {
   expect tab.is_visible("Round 100, with Acme's formula changed")
   expect tab.texts(css(".ticker p"))[..2] == ["Round 100 · One pencil, at Hexa", "$5.35"]
   expect tab.has_text(css(".brief"), "It held")
+}
+
+test "neither a pin nor a failed fix is in the next fix's trial" {
+  tab = open_tab("/")
+  pin(tab, "Doodle", "100")
+  try_fix(tab, "Hexa", "Doodle")
+  try_fix(tab, "Acme", "Doodle")
+  expect tags(tab) == "$2.09 $4.42 $1.73 $2.09 $3.84 $3.32 $3.29 $5.35 $2.89"
 }
 
 test "a fix off the loop fails, and its verdict waits for the chart" {
