@@ -27,9 +27,20 @@ pub type Watch =
 pub Watch is Json
 
 pub fn Watch.rivals(self) -> List<Shop> {
+  claim every shop: Shop { result.has(shop) == names(self, shop) }
+
   match self {
     :one(rival) => [rival]
     :cheaper(a, b) | :dearer(a, b) | :spike(a, b, _) | :crash(a, b, _) => [a, b]
+  }
+}
+
+// Whether a shop is written in a watch, in any place.
+spec fn names(watch: Watch, shop: Shop) -> Bool {
+  match watch {
+    :one(rival) => shop == rival
+    :cheaper(a, b) | :dearer(a, b) => shop == a or shop == b
+    :spike(usual, other, _) | :crash(usual, other, _) => shop == usual or shop == other
   }
 }
 
@@ -37,6 +48,15 @@ pub fn Watch.copied(self, prices: Prices) -> Shop {
   claim @rivals().has(result)
   claim if self is :cheaper(a, b) { prices.at(result) == min(prices.at(a), prices.at(b)) }
   claim if self is :dearer(a, b) { prices.at(result) == max(prices.at(a), prices.at(b)) }
+
+  // A tripwire trips only past its threshold, so a price that's just on it doesn't.
+  claim if self is :spike(usual, other, above) {
+    result == if prices.at(other) <= above { usual } else { other }
+  }
+
+  claim if self is :crash(usual, other, below) {
+    result == if prices.at(other) >= below { usual } else { other }
+  }
 
   match self {
     :one(rival) => rival
@@ -50,6 +70,10 @@ pub fn Watch.copied(self, prices: Prices) -> Shop {
 pub type Formula = steady(price: Cents) | bot(percent: Percent, watch: Watch)
 
 pub fn Formula.rivals(self) -> List<Shop> {
+  claim every shop: Shop {
+    result.has(shop) == (self is :bot(_, watch) and names(watch, shop))
+  }
+
   match self {
     :steady(_) => []
     :bot(_, watch) => watch.rivals()
@@ -57,6 +81,11 @@ pub fn Formula.rivals(self) -> List<Shop> {
 }
 
 pub fn Formula.price(self, previous: Prices) -> Cents {
+  claim if self is :steady(price) { result == price }
+  claim if self is :bot(percent, watch) {
+    result == percent_of(percent, previous.at(watch.copied(previous)))
+  }
+
   match self {
     :steady(price) => price
     :bot(percent, watch) => percent_of(percent, previous.at(watch.copied(previous)))

@@ -8,17 +8,29 @@ pub const million_dollars = 100_000_000
 pub type Cents = Int where lowest_price <= it <= highest_price
 pub type Percent = Int where 50 <= it <= 200, "Choose a whole number from 50 to 200."
 
+// The other claims take these limits for granted.
+pub proof fn limits_are_as_published(number: Int) {
+  claim (Cents.of(number) is not none) == (1 <= number <= 99_999_999_999)
+  claim (Percent.of(number) is not none) == (50 <= number <= 200)
+}
+
 // Rounds to the nearest cent, and half a cent goes up. This is the only rounding in the market.
 pub fn percent_of(percent: Percent, price: Cents) -> Cents {
   spec hundredths = price * percent
-  claim if hundredths <= highest_price * 100 { -50 < result * 100 - hundredths <= 50 }
-  claim if hundredths > highest_price * 100 { result == highest_price }
+  claim if hundredths <= 99_999_999_999 * 100 { -50 < result * 100 - hundredths <= 50 }
+  claim if hundredths > 99_999_999_999 * 100 { result == 99_999_999_999 }
 
   // Rounding never turns an undercut into a rise, or a markup into a discount.
   claim if percent <= 100 { result <= price }
   claim if percent >= 100 { result >= price }
 
   min((price * percent + 50) / 100, highest_price)
+}
+
+// Rounding never swaps two prices, so a bot can't charge less because its rival charged more.
+pub proof fn rounding_keeps_order(percent: Percent, low: Cents, high: Cents) {
+  require low <= high
+  claim percent_of(percent, low) <= percent_of(percent, high)
 }
 
 pub fn dollars(price: Cents) -> Text {
@@ -33,6 +45,8 @@ pub fn briefly(price: Cents) -> Text {
 
 // Reads a price as someone would type it, such as "$1,000", "2.5", ".05" or "5¢".
 pub fn read_price(typed: Str) -> Cents? {
+  claim never panics
+
   text = typed.trim()
   if text.strip_suffix("¢") is some(cents) { return Cents.of(try cents.parse_digits(10)) }
 
@@ -52,5 +66,5 @@ fn read_dollars(text: Str) -> Int? {
 
 fn read_cents(text: Str) -> Int? {
   if text.size > 2 { return none }
-  text.pad_end(2, fill: '0').parse_digits(10)
+  text.pad_end(2, fill: '0').parse_digits_max(10, 99)
 }
