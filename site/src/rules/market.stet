@@ -66,6 +66,8 @@ fn Market.pinned_round(self, previous: Prices, pin: Pin?) -> Prices {
     pin?.shop == shop or result.at(shop) == @formula(shop).price(previous)
   }
 
+  claim if pin is some(held) { result.at(held.shop) == held.price }
+
   pinned(@next_round(previous), pin)
 }
 
@@ -107,4 +109,52 @@ proof fn still_agree(market: Market, pin: Pin, held: Prices, free: Prices) {
 
 spec fn agree_apart_from(exception: Shop, one: Prices, another: Prices) -> Bool {
   every shop: Shop { shop == exception or one.at(shop) == another.at(shop) }
+}
+
+// A shop that's shown to have moved is at most three true arrows from the pin.
+pub proof fn only_followers_move(market: Market, pin: Pin, shop: Shop) {
+  claim if market.experiment(pin).at(shop) != market.experiment(none).at(shop) {
+    follows(market, shop, pin.shop, 3)
+  }
+
+  (held, free) = (pinned(market.opening, pin), pinned(market.opening, none))
+  spreads_one_arrow(market, pin, held, free, 0)
+  (held_1, free_1) = (market.pinned_round(held, pin), market.pinned_round(free, none))
+  spreads_one_arrow(market, pin, held_1, free_1, 1)
+  spreads_one_arrow(
+    market,
+    pin,
+    market.pinned_round(held_1, pin),
+    market.pinned_round(free_1, none),
+    2,
+  )
+}
+
+proof fn spreads_one_arrow(market: Market, pin: Pin, held: Prices, free: Prices, arrows: Int) {
+  require arrows >= 0
+  require every shop: Shop {
+    held.at(shop) == free.at(shop) or follows(market, shop, pin.shop, arrows)
+  }
+
+  claim every shop: Shop {
+    market.pinned_round(held, pin).at(shop) == market.pinned_round(free, none).at(shop)
+      or follows(market, shop, pin.shop, arrows + 1)
+  }
+
+  // A shop that's further away has only rivals that haven't moved yet.
+  prove every shop: Shop {
+    follows(market, shop, pin.shop, arrows + 1)
+      or market.formula(shop).price(held) == market.formula(shop).price(free)
+  } by {
+    if not follows(market, shop, pin.shop, arrows + 1) {
+      reads_only_its_rivals(market.formula(shop), held, free)
+    }
+  }
+}
+
+// Whether at most that many arrows lead from the shop to the leader.
+spec fn follows(market: Market, shop: Shop, leader: Shop, arrows: Int) -> Bool {
+  if shop == leader { return true }
+  if arrows <= 0 { return false }
+  any rival in market.formula(shop).rivals() { follows(market, rival, leader, arrows - 1) }
 }
