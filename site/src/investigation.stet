@@ -1,11 +1,11 @@
 // The state of one case on the screen, and what the player can do to it.
 import ./archive
-import ./reading { Reading, compare }
 import ./rules/casefile { Casefile }
 import ./rules/cases { Case }
 import ./rules/dealer
 import ./rules/loops
 import ./rules/market { Pin }
+import ./rules/movement { Reading, compare }
 import ./rules/repair { Fix }
 import ./rules/shop { Link, Shop }
 

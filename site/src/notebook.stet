@@ -2,9 +2,10 @@
 import fields
 import extra/data_table
 import ./investigation { investigation }
-import ./reading { PriceTag, compare }
+import ./reading { PriceTag }
 import ./rules/market { Pin }
 import ./rules/money { briefly }
+import ./rules/movement { compare }
 import ./rules/shop { Shop }
 
 // Row 0 is the market with no pin, which the others are compared with.

@@ -1,22 +1,7 @@
-// How one shop's price came out in an experiment.
+// A shop's price, marked with how it moved.
 import icons { Icon }
-import ./rules/formula { Prices }
-import ./rules/market { Pin }
-import ./rules/money { Cents, dollars, million_dollars }
-import ./rules/shop { Shop }
-
-pub type Movement = unmoved | up | down | pinned
-
-pub data Reading { price: Cents, movement: Movement = :unmoved }
-
-// Prices drift even with no pin, so a shop has only moved if it differs from that drift.
-pub fn compare(shop: Shop, pin: Pin?, prices: Prices, unpinned: Prices) -> Reading {
-  price = prices.at(shop)
-  if pin?.shop == shop { return Reading { price, movement: :pinned } }
-  if price > unpinned.at(shop) { return Reading { price, movement: :up } }
-  if price < unpinned.at(shop) { return Reading { price, movement: :down } }
-  Reading { price }
-}
+import ./rules/money { dollars, million_dollars }
+import ./rules/movement { Reading }
 
 pub view PriceTag(reading: Reading) {
   <span

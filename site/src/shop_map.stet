@@ -1,9 +1,10 @@
 // The ring of shops, and the dragging that draws arrows between them.
 import ./arrows { Arrow, DrawnArrows, MarkedArrows }
 import ./investigation { investigation }
-import ./reading { PriceTag, Reading }
+import ./reading { PriceTag }
 import ./ring { Curve, Point, Ring }
 import ./rules/market { Pin }
+import ./rules/movement { Reading }
 import ./rules/shop { Link, Shop }
 import ./storefront { Storefront }
 
