@@ -28,6 +28,29 @@ test "every case has a tripwire, which no everyday price trips" {
   })
 }
 
+test "every case has an arrow that makes no difference at any everyday pin" {
+  market = deal(each(all_cases())).market
+  everyday_pins = Shop.all.flat_map(shop => [100, 250, 500, 2000].map(price => Pin { shop, price }))
+  expect Shop.all.any(shop => match market.formula(shop) {
+    :bot(percent, :spike(usual, _, _)) | :bot(percent, :crash(usual, _, _)) => {
+      plain = market.with_formula(shop, :bot(percent, :one(usual)))
+      everyday_pins.all(pin => plain.experiment(pin) == market.experiment(pin))
+    }
+    else => false
+  })
+}
+
+// This is what the player sees, so it doesn't rely on `exposes`.
+test "every arrow's watcher is marked as moved when its rival is pinned at an extreme" {
+  market = deal(each(all_cases())).market
+  for link in market.links() {
+    usual = market.experiment(none).at(link.watcher)
+    high = market.experiment(Pin { shop: link.rival, price: million_dollars }).at(link.watcher)
+    low = market.experiment(Pin { shop: link.rival, price: lowest_price }).at(link.watcher)
+    expect (high > usual and high % 1_000_000 == 0) or (low < usual and low <= 2)
+  }
+}
+
 test "no case calms down if its formulas are left as they are" {
   market = deal(each(all_cases())).market
   for shop in Shop.all {

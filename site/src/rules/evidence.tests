@@ -19,3 +19,9 @@ test "a market is unfair if a player couldn't tell which of two rivals is watche
   expect has_look_alike(market, :inky)
   expect not is_fair(market)
 }
+
+test "an arrow that isn't there is never exposed, even if the price arrives at second hand" {
+  // Hexa copies Blotto, which copies Acme, and both charge 100%.
+  expect sample.experiment(Pin { shop: :acme, price: million_dollars }).at(:hexa) == million_dollars
+  expect not exposes(sample, Link { watcher: :hexa, rival: :acme }, million_dollars)
+}

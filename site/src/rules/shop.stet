@@ -17,7 +17,11 @@ pub table Shop | title: Str {
 
 pub Shop is Json
 
-pub fn Shop.others(self) -> List<Shop> { Shop.all.filter(other => other != self) }
+pub fn Shop.others(self) -> List<Shop> {
+  claim every shop: Shop { result.has(shop) == (shop != self) }
+
+  Shop.all.filter(other => other != self)
+}
 
 // The watcher's bot reads the rival's price. On the map, it's an arrow from watcher to rival.
 pub data Link { watcher: Shop, rival: Shop } where watcher != rival
