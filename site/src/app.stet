@@ -5,9 +5,14 @@ import widgets/dialog
 import widgets/toasts
 import ./archive
 import ./guide { Guide }
+import ./rules/casefile
 import ./rules/cases
 import ./shelf { Shelf }
 import ./workbench { Workbench }
+
+// These cover every handler on the page, including any that's added later.
+claim before casefile.Casefile.give_up(_) { dialog.confirm returned true }
+claim never uses Storage.set except [archive.change]
 
 // This is read once, so that play in another tab doesn't switch this one's case.
 var usual_case = archive.latest_case()

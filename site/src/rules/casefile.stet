@@ -14,12 +14,26 @@ pub type Casefile {
   pub readonly failed_fixes: List<Fix> = [],
   pub readonly outcome: Outcome = :open,
 }
+  claim every method { old @outcome == :open or self == old self }
+
+  // What counts against the star for thrift can't be taken back.
+  claim every method {
+    @pins.starts_with(old @pins) and @failed_fixes.starts_with(old @failed_fixes)
+  }
 
 pub Casefile is Json
 
-pub fn Casefile.new() -> Casefile { Casefile {} }
+pub fn Casefile.new() -> Casefile {
+  claim result == Casefile { pins: [], arrows: [], failed_fixes: [], outcome: :open }
 
-pub fn Casefile.is_open(self) -> Bool { @outcome == :open }
+  Casefile {}
+}
+
+pub fn Casefile.is_open(self) -> Bool {
+  claim result == (@outcome is not :solved(_) and @outcome != :revealed)
+
+  @outcome == :open
+}
 
 // Repeating an experiment shows nothing new, so it's free.
 pub fn Casefile.add_pin(edit self, pin: Pin) {
