@@ -7,12 +7,19 @@ import ./archive
 import ./guide { Guide }
 import ./rules/casefile
 import ./rules/cases
+import ./rules/dealer
+import ./rules/market
+import ./rules/puzzle
+import ./rules/repair
 import ./shelf { Shelf }
 import ./workbench { Workbench }
 
 // These cover every handler on the page, including any that's added later.
 claim before casefile.Casefile.give_up(_) { dialog.confirm returned true }
 claim never uses Storage.set except [archive.change]
+
+// Once a case is dealt, only a trial ever runs on a market with a formula changed.
+claim never uses market.Market.with_formula except [dealer.deal, repair.trial, puzzle.Puzzle.par]
 
 // This is read once, so that play in another tab doesn't switch this one's case.
 var usual_case = archive.latest_case()
