@@ -2,44 +2,10 @@
 import icons { Icon }
 import widgets/dialog
 import ./investigation { investigation }
-import ./rules/formula { Watch }
-import ./rules/money { Percent, briefly, dollars }
-import ./rules/repair { Fix, ceiling, first_scored_round, last_round, today }
+import ./rules/draft { Checked, Choice, Draft }
+import ./rules/money { briefly, dollars }
+import ./rules/repair { ceiling, first_scored_round, last_round, today }
 import ./rules/shop { Shop }
-
-table Choice | words: Str {
-  one        | "one rival"
-  cheaper    | "the cheaper of"
-  dearer     | "the dearer of"
-}
-
-// What's in the form, which may be unfinished.
-data Draft {
-  percent: Text = "100",
-  choice: Choice = :one,
-  first: Shop? = none,
-  second: Shop? = none,
-}
-
-// A draft is either a fix, or has something that the player still needs to do.
-type Checked = ready(fix: Fix) | unready(advice: Text)
-
-fn Draft.check(self, shop: Shop) -> Checked {
-  percent = Percent.of(@percent.trim().to_int() else 0)
-    else return :unready("The percentage has to be a whole number from 50 to 200.")
-  watch = @watch() else return :unready("Choose whom {shop.title} should watch.")
-  if watch.rivals().has(shop) { return :unready("{shop.title} can't watch itself.") }
-  if @choice != :one and @first == @second { return :unready("Choose two different rivals.") }
-  :ready(Fix { shop, percent, watch })
-}
-
-fn Draft.watch(self) -> Watch? {
-  match @choice {
-    :one => Watch.one(try @first)
-    :cheaper => Watch.cheaper(try @first, try @second)
-    :dearer => Watch.dearer(try @first, try @second)
-  }
-}
 
 pub view Workshop(game: investigation) {
   <p class="terms">
