@@ -1,8 +1,10 @@
 import json
 import test_tabs { css, open_tab, wait }
+import ./chart
 import ./playing { pin, try_fix }
 import ./rules/casefile { Casefile }
 import ./rules/dealer
+import ./rules/shop { Shop }
 
 with test_tabs
 
@@ -45,6 +47,25 @@ test "a player who has solved everything has 180 stars, and no next case" {
   expect tab.count(css(".culprit")) == 2 and not tab.is_visible("Next case")
   tab.click("Case 4H-20")
   expect tab.count(css(".cases .lit")) == 180
+}
+
+// The record in rules/dealer.tests is checked on native code, and the page deals in JavaScript.
+test "the page deals every case as it's recorded" {
+  set_time_limit(120s)
+  tab = open_tab("/?case=2B-1")
+  tab.store(:local, "million-dollar-pencil", everything_solved())
+  tab.reload()
+  for case in cases.all_cases() {
+    puzzle = dealer.deal(case)
+    expect tab.texts(css(".formulas dd")) == puzzle.market.formulas.map(it => it.in_words())
+    expect tab.has_text(css(".goals"), "At most {puzzle.par()} pins")
+    for shop in Shop.all {
+      expect tab.attribute(css("polyline.shop-{shop.name}"), "points")
+        == chart.line_points(repair.trial(puzzle.market, puzzle.fix), shop)
+    }
+
+    if case.next() is not none { tab.click("Next case") }
+  }
 }
 
 test "no order of clicks, keys and reloads breaks the page" {

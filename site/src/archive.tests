@@ -47,6 +47,44 @@ test "two tabs add to one file, and both see it close" {
   expect another.is_visible("0 pins") and another.is_visible("Round 3, with nobody pinned")
 }
 
+test "starting over wipes no other case" {
+  tab = open_tab("/?case=HB-3")
+  pin(tab, "Etch", "5")
+  tab.visit("/?case=2B-1")
+  try_fix(tab, "Acme", "Doodle")
+  tab.click("Start this case over")
+  tab.click("Wipe it")
+  tab.reload()
+  expect tab.is_visible("0 pins")
+  tab.visit("/?case=HB-3")
+  expect tab.is_visible("Round 3, with Etch pinned at $5")
+}
+
+test "a tab that hasn't heard of a win can't change the closed case" {
+  winner = open_tab("/", browser: "other")
+  pin(winner, "Acme", "100")
+  try_fix(winner, "Acme", "Doodle")
+
+  tab = open_tab("/")
+  pin(tab, "Acme", "100")
+  key = "million-dollar-pencil"
+  tab.store(:local, key, winner.stored(:local, key), is_heard: false)
+  match each("pin", "draw", "fix", "give up") {
+    "pin" => pin(tab, "Folio", "1")
+    "draw" => tick(tab, "Acme", ["Folio"])
+    "fix" => try_fix(tab, "Hexa", "Doodle")
+    else => {
+      tab.click("Fix a formula")
+      tab.click("Give up and see the answer")
+      tab.click("Show me")
+    }
+  }
+
+  wait(4s)
+  expect tab.stored(:local, key) == winner.stored(:local, key)
+  expect tab.is_visible("Back to earth!")
+}
+
 test "a damaged save is set aside" {
   tab = open_tab("/")
   tab.store(

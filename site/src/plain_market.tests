@@ -1,5 +1,5 @@
-// The rules of a market, written plainly from README.md for the page to be compared with. It takes a
-// market's data, and shares no arithmetic with the game.
+// The rules of a market, written plainly from README.md for the page to be compared with. It takes
+// a market's data, and shares no arithmetic with the game.
 import ./rules/formula { Formula }
 import ./rules/market { Market, Pin }
 import ./rules/repair { Fix }
@@ -28,7 +28,10 @@ fn opening(market: Market) -> List<Int> { List.filled_by(9, i => Int(market.open
 pub fn third_round(market: Market, pin: Pin?) -> List<Int> {
   var prices = opening(market)
   for round in 0..=3 {
-    if round > 0 { prices = market.formulas.map(formula => charge(formula, prices)) }
+    if round > 0 {
+      prices = market.formulas.map(formula => charge(formula, prices))
+    }
+
     if pin is some(held) { prices[Int(held.shop)] = held.price }
   }
 

@@ -28,6 +28,19 @@ test "choosing a case closes the shelf, and Back returns to the earlier one" {
   expect tab.is_visible("Case 2B-1") and tab.is_visible("1 pin")
 }
 
+test "going back with a question open gives up neither case" {
+  tab = open_tab("/")
+  tab.click("Case 2B-1")
+  tab.click(role(:link, "2B-2, new"))
+  tab.click("Fix a formula")
+  tab.click("Give up and see the answer")
+  expect tab.is_visible("Show me")
+  tab.back()
+  expect not tab.is_visible("Show me")
+  tab.click("Case 2B-1")
+  expect tab.is_visible(role(:link, "2B-1, new")) and tab.is_visible(role(:link, "2B-2, new"))
+}
+
 test "leaving in the middle of a trial doesn't carry it into the next case" {
   tab = open_tab("/")
   tab.click("Fix a formula")

@@ -47,6 +47,16 @@ test "the goals give the case's arrows and par, and a repeated pin is free" {
   expect tab.texts(css(".goals .progress")) == ["", "0 drawn", "2 pins"]
 }
 
+test "the star for thrift is earned at par, and lost one pin later" {
+  set_time_limit(120s)
+  (pins, stars) = each((15, "2 of 3 stars"), (16, "1 of 3 stars"))
+  tab = open_tab("/")
+  for price in 1..=pins { pin(tab, "Acme", "{price}") }
+  pin(tab, "Acme", "1")
+  try_fix(tab, "Acme", "Doodle")
+  expect tab.is_visible(role(:img, stars))
+}
+
 test "no secret shows until the winning trial has played" {
   tab = open_tab("/")
   tab.click("Fix a formula")

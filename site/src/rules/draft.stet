@@ -5,9 +5,9 @@ import ./repair { Fix }
 import ./shop { Shop }
 
 pub table Choice | words: Str {
-  one        | "one rival"
-  cheaper    | "the cheaper of"
-  dearer     | "the dearer of"
+  one            | "one rival"
+  cheaper        | "the cheaper of"
+  dearer         | "the dearer of"
 }
 
 // What's in the form, which may be unfinished.
