@@ -33,3 +33,14 @@ test "an old experiment goes back on the map for free, even once the rows are so
   tab.click("Nobody")
   expect tab.is_visible("Round 3, with nobody pinned")
 }
+
+test "a long notebook's later pages have their own experiments' prices" {
+  pins = List.filled_by(60, i => "\{\"shop\":\"inky\",\"price\":{(i + 1) * 1000}}").join(",")
+  tab = open_tab("/")
+  tab.store(:local, "million-dollar-pencil", `{"files":{"2B-1":{"pins":[` + pins + "]}}}")
+  tab.reload()
+  expect tab.count(css("tbody tr")) < 61
+  while not tab.is_disabled("Next page") { tab.click("Next page") }
+  expect tab.texts(css("tbody tr")).last()
+    == "Inky at $600 $4.59 $7.00 $1.73 $2.09 ▲ $798.00 $5.01 $5.21 $5.60 $600.00"
+}

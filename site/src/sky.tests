@@ -1,4 +1,4 @@
-import test_tabs { BrowserTab, css, open_tab, wait }
+import test_tabs { BrowserTab, css, open_blank_tab, open_tab, wait }
 
 with test_tabs
 
@@ -40,4 +40,15 @@ test "the chart's marks and its pencil are where their figures say" {
   expect position(tab, ".earth", "top") == "70"
   expect position(tab, ".today", "left") == "60" and position(tab, ".scored", "left") == "71"
   expect position(tab, ".pencil", "left") == "60" and position(tab, ".pencil", "top") == "19"
+}
+
+test "with reduced motion, the chart goes straight to its end, and so does a trial" {
+  tab = open_blank_tab()
+  tab.set_reduced_motion(true)
+  tab.visit("/")
+  expect tab.texts(css(".headline")) == ["$8,748,892.36"]
+  tab.click("Fix a formula")
+  tab.type("Rival", "Doodle")
+  tab.click("Try this fix")
+  expect tab.texts(css(".headline")) == ["$5.35"] and tab.is_visible("Back to earth!")
 }
