@@ -17,6 +17,15 @@ test "the shelf says how each case stands" {
   expect tab.count(css(".cases .lit")) == 2
 }
 
+test "a case that was given up says so, and has no stars" {
+  tab = open_tab("/")
+  tab.click("Fix a formula")
+  tab.click("Give up and see the answer")
+  tab.click("Show me")
+  tab.click("Case 2B-1")
+  expect tab.is_visible(role(:link, "2B-1, given up")) and tab.count(css(".cases .lit")) == 0
+}
+
 test "choosing a case closes the shelf, and Back returns to the earlier one" {
   tab = open_tab("/")
   pin(tab, "Acme", "1")

@@ -35,6 +35,19 @@ test "a sloppy game earns one star, and its map is marked" {
   expect tab.count(css(".arrow")) == 11
 }
 
+test "the verdict has the scored rounds' peak, and the receipt has the last round's price" {
+  tab = open_tab("/")
+  tab.click("Fix a formula")
+  tab.type("Percentage", "60")
+  tab.type("Kind of formula", "the cheaper of")
+  tab.type("Second rival", "Gumbo")
+  try_fix(tab, "Acme", "Doodle")
+
+  // Prices are still sinking in round 71. By round 100, none is above Doodle's steady $2.09.
+  expect tab.has_text(css(".remedy"), "The highest price in the scored rounds is then $2.87.")
+  expect tab.texts(css(".receipt .price")) == ["$8,748,892.36 → $2.09"]
+}
+
 test "the goals give the case's arrows and par, and a repeated pin is free" {
   tab = open_tab("/")
   pin(tab, "Acme", "100")
@@ -64,7 +77,9 @@ test "no secret shows until the winning trial has played" {
   tab.click("Try this fix")
   wait(2s)
   expect not tab.screen().contains("159%") and tab.count(css(".arrow")) == 0
+  expect tab.count(css(".goals .lit")) == 0
   wait(2s)
+  expect tab.count(css(".goals .lit")) == 2
   expect tab.screen().contains("159%") and tab.count(css(".arrow")) == 10
 }
 

@@ -1,5 +1,6 @@
 import test_tabs { css, open_tab, wait }
 import ./playing { pin, tags, try_fix }
+import ./rules/money { read_price }
 
 with test_tabs
 
@@ -9,6 +10,26 @@ test "the workshop has today's prices on the map" {
   tab.click("Fix a formula")
   expect tab.is_visible("Round 60, with the bots left alone")
   expect tags(tab).starts_with("▲ $5,745,847.90 ▲ $8,748,892.36 $1.73 $2.09 ")
+}
+
+test "all through the climb, just the prices above $20 are marked" {
+  tab = open_tab("/")
+  tab.click("Fix a formula")
+  var counts = Set<Int>()
+  for _ in 0..20 {
+    shown = tab.texts(css(".map .tag"))
+    for tag in shown {
+      price = read_price(tag.strip_prefix("▲") else tag) else panic("a tag has a price")
+      expect tag.starts_with("▲") == (price > 2000)
+    }
+
+    marked = shown.count(tag => tag.starts_with("▲"))
+    expect (tab.count(css(".headline.grounded")) == 1) == (marked == 0)
+    counts.add(marked)
+    wait(40ms)
+  }
+
+  expect counts.has(0) and counts.has(7)
 }
 
 test "cutting the loop brings every price down" {

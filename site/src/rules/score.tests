@@ -4,12 +4,12 @@ import ./samples { bad_fix, good_fix, sample }
 
 const backward = Link { watcher: :cedar, rival: :acme }
 
-fn stars(arrows: [Link], pins: u8 = 0, fails_first: Bool = false) -> List<Star> {
+fn stars(arrows: [Link], pins: u8 = 0, failures: u8 = 0) -> List<Star> {
   puzzle = keep(sample) else panic("the sample is a puzzle")
   var file = Casefile()
   for arrow in arrows { file.toggle_arrow(arrow) }
   for price in 1..=Int(pins) { file.add_pin(Pin { shop: :acme, price }) }
-  if fails_first { file.try_fix(sample, bad_fix) }
+  for _ in 0..failures { file.try_fix(sample, bad_fix) }
   expect count_stars(puzzle, file) == 0
   file.try_fix(sample, good_fix)
   Star.all.filter(star => earns(puzzle, file, star))
@@ -30,5 +30,5 @@ test "the map's star needs every arrow and no others" {
 test "the star for thrift allows par, and no failed fix" {
   expect stars([], pins: 16) == [:grounded, :thrifty]
   expect stars([], pins: 17) == [:grounded]
-  expect stars([], fails_first: true) == [:grounded]
+  expect stars([], failures: each(1, 2)) == [:grounded]
 }
