@@ -18,7 +18,8 @@ import ./workbench { Workbench }
 claim before casefile.Casefile.give_up(_) { dialog.confirm returned true }
 claim never uses Storage.set except [archive.change]
 
-// Once a case is dealt, only a trial ever runs on a market with a formula changed.
+// No experiment runs with a fix put in. The dealer and par change a formula only to see whether an
+// arrow shows.
 claim never uses market.Market.with_formula except [dealer.deal, repair.trial, puzzle.Puzzle.par]
 
 // This is read once, so that play in another tab doesn't switch this one's case.

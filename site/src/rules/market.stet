@@ -88,6 +88,8 @@ pub proof fn unwatched_pin_moves_nobody(market: Market, pin: Pin) {
   (held, free) = (pinned(market.opening, pin), pinned(market.opening, none))
   still_agree(market, pin, held, free)
   (held_1, free_1) = (market.pinned_round(held, pin), market.pinned_round(free, none))
+
+  // They agreed after one round, so they agree after the second.
   still_agree(market, pin, held_1, free_1)
 
   // The two markets agreed after two rounds, so they agree after the third.
@@ -103,6 +105,7 @@ proof fn still_agree(market: Market, pin: Pin, held: Prices, free: Prices) {
   prove every shop: Shop {
     market.formula(shop).price(held) == market.formula(shop).price(free)
   } by {
+    // Each of this shop's rivals has the same price in both.
     reads_only_its_rivals(market.formula(shop), held, free)
   }
 }
