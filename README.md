@@ -31,23 +31,34 @@ The brief left these open, and this is how the page settles them.
 
 ## What's proved
 
-These hold for every market, pin and fix. The claims are in site/src/rules/.
+These hold for every market, pin and fix. The claims are in site/src/rules/, and they spell out the numbers above, so changing a constant breaks a proof.
 
-- Rounding is as described above, and never turns an undercut into a rise or a markup into a discount.
-- In each round, each shop charges what its formula gives for the previous round. No price but its rivals' makes any difference to a formula, and the true map has an arrow for just those rivals.
-- An experiment is exactly three such rounds from the opening, and the pinned shop stays at its pin. Pinning a shop that nobody watches moves nobody else.
-- A trial changes one shop's formula, from round 61, and nothing else. A fix is said to hold exactly when every price in every scored round is $20 or less.
-- Trying a fix solves an open case exactly when it holds. Pinning, drawing, fixing and giving up change nothing in a closed case.
-- Only a solved case earns stars, and the map's star is earned exactly when the arrows are the true ones.
+- Prices and percentages have the limits given above. Rounding is as described, never turns an undercut into a rise or a markup into a discount, and never reverses the order of two prices.
+- In each round, a steady shop charges its price, and a bot charges its percentage of one rival's price in the previous round: its only rival, the cheaper of two, or the dearer. A tripwire switches to its other rival just while that one is past the threshold, and not when it's exactly on it.
+- No price but its rivals' makes any difference to a formula, and the true map has an arrow for just the shops that each formula names.
+- An experiment is exactly three such rounds from the opening, with the pinned shop at its pin in each. A pin moves only shops that are within three true arrows of it. ▲ and ▼ mean that a price is higher or lower than the one it's compared with.
+- A trial changes one shop's formula, from round 61, and nothing else. A fix is said to hold exactly when every price in rounds 71 to 100 is $20 or less. Its peak is the highest price in those rounds, so the two never disagree.
+- The form for a fix is ready exactly when it has a percentage from 50 to 200 and one rival, or two different ones, other than the shop itself. The fix that it gives is the one that was filled in.
+- Trying a fix solves an open case exactly when it holds, and otherwise counts as a failure. A repeated pin isn't counted again. Short of starting over, nothing changes a closed case, or takes back a pin or a failed fix.
+- A solved case earns the first star, and no other case earns any. It earns the map's star exactly when the arrows are the true ones, and the star for thrift exactly when it's within its allowance with no failed fix. Each arrow is marked right, wrong or missed as it should be.
+- An arrow *shows* at a pin exactly when it's a true arrow, its watcher lands on its own percentage of the pinned price, and it would have landed elsewhere without that arrow. The allowance is nine pins at $1,000,000, one at 1¢ for each shop with an arrow that those don't show, and four more. Those pins show every arrow.
+- No typed price can make the code that reads it panic.
 
-Three things are checked each time that a case is dealt: that its fix holds, that it opens at $20 or less and reaches a million, and that each arrow shows at an extreme pin. What's proved is that no puzzle can be made without passing those checks.
+Four things are checked each time that a case is dealt. What's proved is that each check means what's said here, that no puzzle can be made without passing them, and that `keep` refuses no market that does pass.
+
+- Having one shop match one rival is a fix that holds.
+- It opens at $20 or less, and its highest price in round 60 is at least $1,000,000 and under $100,000,000.
+- Each arrow shows at a pin of $1,000,000 or 1¢.
+- No bot could drop one of its true rivals and give the same prices at every such pin. That tries one bot at a time, with its own percentage and one threshold for each kind of tripwire, so it doesn't show that the whole map is unique.
+
+**The proofs stop at the page.** No claim says which market, pin or file the page passes to these rules, or what it draws. Three claims in site/src/app.stet do cover all of its code, and they rely on Stet's experimental model of a page. A case is given up only after a yes in a dialog, only `archive.change` saves, and only dealing, a trial and the allowance call `with_formula`. The page could still build a changed market by hand, and only tests would catch that.
 
 ## What's only tested
 
-- For all sixty cases: dealing ends, and always gives the same market. Each has a link that needs an extreme price, and none calms down if left alone. The shops where matching a rival works are those on every runaway loop. Counting zeros never suggests a false arrow.
-- Also for all sixty: no bot could drop one of its true rivals and give the same prices at every extreme pin. That tries one bot at a time, with its own percentage and one threshold for each tripwire, so it doesn't show that the whole map is unique.
-- The tripwires' thresholds, the test of whether an arrow shows, finding loops, the allowance of pins, and reading a typed price.
-- All that the page draws and saves. Page tests play whole games, and compare the prices, arrows, chart and notebook with figures worked out by hand. They also try half-filled forms, abandoned drags, two tabs, reloads, damaged or full storage, a phone and random steps.
+- For all sixty cases: dealing ends, and gives the opening prices, formulas, fix and allowance that are recorded in rules/first_dealt.txt. Each has an arrow that makes no difference at pins of $1, $2.50, $5 and $20, and none calms down if left alone. The shops where matching a rival works are those on every runaway loop. Counting zeros never suggests a false arrow, and each true arrow's watcher moves at one of the extreme pins.
+- Finding loops, which price a typed text means, and how prices and formulas are written.
+- That the page starts every experiment and trial from the case's own market, whatever was pinned or tried before, and shows no answers while a case is open. Six made-up games of twenty moves compare its prices, arrows, notebook, peaks and stars with a plain model after each move.
+- All else that the page draws and saves, and that starting over wipes just one case. Page tests play whole games, and compare the prices, arrows, chart and notebook with known figures. They also try every case as the page deals it, half-filled forms, abandoned drags, two tabs, reloads, damaged or full storage, a phone and random steps.
 
 Nothing stops a player from reading the answers out of the page's code, or from editing their save.
 
@@ -56,12 +67,13 @@ Nothing stops a player from reading the answers out of the page's code, or from 
 | In site/src/ | What it has |
 |-|-|
 | rules/money, shop, formula, market, repair | Prices, bots, rounds, experiments and trials |
+| rules/movement, draft | How a price is marked, and which fixes the form allows |
 | rules/dealer, puzzle, evidence, loops, cases | Proposing markets, and deciding which to keep |
 | rules/casefile, score | What a player has done, and what it earns |
 | investigation, archive | The state of the case on the screen, and what's saved |
 | ring, chart | The geometry of the map and the chart |
 | The rest | The views, each with its own styles, starting from app and workbench |
 
-Saves and links name a case only by its number, so a change to the dealer changes what they mean. A test in rules/dealer.tests fails if that happens.
+Saves and links name a case only by its number, so a change to the dealer changes what they mean. A test in rules/dealer.tests fails if any case differs from its line in rules/first_dealt.txt. If it does, mend the code and leave the record alone.
 
 The page uses Stet's look, icons, tabs, dialogs, toasts and data table. It leaves out extra/zoomable, since the map always fits the window and a drag there draws an arrow, and extra/undo, since an arrow is rubbed out the way it was drawn and pins and fixes are meant to count.
