@@ -31,7 +31,7 @@ The brief left these open, and this is how the page settles them.
 
 ## What's proved
 
-These hold for every market, pin and fix. The claims are in site/src/rules/, and they spell out the numbers above, so changing a constant breaks a proof.
+These hold for every market, pin and fix. The claims are in site/src/rules/, and they spell out the rules' prices and rounds, so changing one of those in the code breaks a proof.
 
 - Prices and percentages have the limits given above. Rounding is as described, never turns an undercut into a rise or a markup into a discount, and never reverses the order of two prices.
 - In each round, a steady shop charges its price, and a bot charges its percentage of one rival's price in the previous round: its only rival, the cheaper of two, or the dearer. A tripwire switches to its other rival just while that one is past the threshold, and not when it's exactly on it.
@@ -39,14 +39,14 @@ These hold for every market, pin and fix. The claims are in site/src/rules/, and
 - An experiment is exactly three such rounds from the opening, with the pinned shop at its pin in each. A pin moves only shops that are within three true arrows of it. ▲ and ▼ mean that a price is higher or lower than the one it's compared with.
 - A trial changes one shop's formula, from round 61, and nothing else. A fix is said to hold exactly when every price in rounds 71 to 100 is $20 or less. Its peak is the highest price in those rounds, so the two never disagree.
 - The form for a fix is ready exactly when it has a percentage from 50 to 200 and one rival, or two different ones, other than the shop itself. The fix that it gives is the one that was filled in.
-- Trying a fix solves an open case exactly when it holds, and otherwise counts as a failure. A repeated pin isn't counted again. Short of starting over, nothing changes a closed case, or takes back a pin or a failed fix.
+- Trying a fix solves an open case exactly when it holds, and otherwise counts as a failure. A repeated pin isn't counted again. No move changes a closed case, or takes back a pin or a failed fix, apart from starting over, which replaces the whole file.
 - A solved case earns the first star, and no other case earns any. It earns the map's star exactly when the arrows are the true ones, and the star for thrift exactly when it's within its allowance with no failed fix. Each arrow is marked right, wrong or missed as it should be.
 - An arrow *shows* at a pin exactly when it's a true arrow, its watcher lands on its own percentage of the pinned price, and it would have landed elsewhere without that arrow. The allowance is nine pins at $1,000,000, one at 1¢ for each shop with an arrow that those don't show, and four more. Those pins show every arrow.
 - No typed price can make the code that reads it panic.
 
 Four things are checked each time that a case is dealt. What's proved is that each check means what's said here, that no puzzle can be made without passing them, and that `keep` refuses no market that does pass.
 
-- Having one shop match one rival is a fix that holds.
+- It has a fix that holds. The fixes that are tried have one shop match one rival.
 - It opens at $20 or less, and its highest price in round 60 is at least $1,000,000 and under $100,000,000.
 - Each arrow shows at a pin of $1,000,000 or 1¢.
 - No bot could drop one of its true rivals and give the same prices at every such pin. That tries one bot at a time, with its own percentage and one threshold for each kind of tripwire, so it doesn't show that the whole map is unique.
