@@ -97,6 +97,23 @@ test "a damaged save is set aside" {
   expect tab.is_visible("1 pin")
 }
 
+test "one damaged case loses no other, and its own text is kept" {
+  tab = open_tab("/")
+  try_fix(tab, "Acme", "Doodle")
+  tab.click("Next case")
+  pin(tab, "Etch", "5")
+  whole = tab.stored(:local, "million-dollar-pencil") else panic("it has saved")
+  damaged = whole.replace(`"price":500`, `"price":0`)
+  tab.store(:local, "million-dollar-pencil", damaged)
+  tab.reload()
+  expect tab.is_visible("Case 2B-2") and tab.is_visible("0 pins")
+
+  pin(tab, "Acme", "100")
+  tab.visit("/?case=2B-1")
+  expect tab.is_visible("Back to earth!")
+  expect tab.stored_keys(:local).any(key => tab.stored(:local, key) == damaged)
+}
+
 test "the game can be played when nothing can be saved" {
   tab = open_tab("/")
   tab.set_storage_full(true)
