@@ -8,7 +8,9 @@ import ./rules/cases { Case }
 data Archive { files: Map<Text, Casefile> = Map(), latest: Case = cases.first_case }
 Archive is Json
 
-live saved = storage.slot("million-dollar-pencil", Archive {})
+live saved = storage.slot("million-dollar-pencil", Archive {}, from_text: read_archive)
+
+fn read_archive(text: Str) -> Archive? { json.try_decode<Archive>(text) }
 
 pub fn latest_case() -> Case { @saved.value.latest }
 

@@ -1,3 +1,4 @@
+import json
 import test_tabs { css, open_tab, wait }
 import ./playing { has_arrow, pin, tick, try_fix }
 
@@ -112,6 +113,36 @@ test "one damaged case loses no other, and its own text is kept" {
   tab.visit("/?case=2B-1")
   expect tab.is_visible("Back to earth!")
   expect tab.stored_keys(:local).any(key => tab.stored(:local, key) == damaged)
+}
+
+// Each of these is JSON, and is neither a casefile nor a case.
+const damage: List<Text> = [
+  "null",
+  "7",
+  `"open"`,
+  "[]",
+  `{"pins":{}}`,
+  `{"pins":[{"shop":"zebra","price":1}]}`,
+  `{"arrows":[{"watcher":"acme","rival":"acme"}]}`,
+  `{"failed_fixes":[{"shop":"acme","percent":201}]}`,
+  `{"outcome":"paused"}`,
+]
+
+test "damage to any part of a save costs only that part" (
+  parts: List<(Casefile, Bool)>,
+  latest: Case?,
+  kind: u8,
+) {
+  broken = damage[Int(kind) % damage.size]
+  var written = List<Text>(), expected = Archive { latest: latest else cases.first_case }
+  for i, case in cases.all_cases() {
+    (file, is_whole) = parts.get(i) else break
+    written.push("\"{case.name()}\":{if is_whole { json.encode(file) } else { broken }}")
+    if is_whole { expected.files[case.name()] = file }
+  }
+
+  latest_text = if latest is some(case) { json.encode(case) } else { broken }
+  expect read_archive("\{\"latest\":{latest_text},\"files\":\{{written.join(",")}}}") == expected
 }
 
 test "the game can be played when nothing can be saved" {
