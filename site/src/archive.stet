@@ -10,7 +10,21 @@ Archive is Json
 
 live saved = storage.slot("million-dollar-pencil", Archive {}, from_text: read_archive)
 
-fn read_archive(text: Str) -> Archive? { json.try_decode<Archive>(text) }
+fn read_archive(text: Str) -> Archive? {
+  if json.try_decode<Archive>(text) is some(whole) { whole } else { salvage(text) }
+}
+
+// Reads each part by itself, so that one damaged case doesn't lose the others.
+fn salvage(text: Str) -> Archive? {
+  doc = json.parse(text) catch _ { return none }
+  var archive = Archive {}
+  if json.try_decode<Case>(doc.at("latest").json()) is some(case) { archive.latest = case }
+  for entry in (doc.at("files").entries() catch _ { return none }) {
+    archive.files[entry.name] = json.try_decode<Casefile>(entry.value.json()) else continue
+  }
+
+  archive
+}
 
 pub fn latest_case() -> Case { @saved.value.latest }
 
