@@ -86,6 +86,30 @@ test "a tab that hasn't heard of a win can't change the closed case" {
   expect tab.is_visible("Back to earth!")
 }
 
+test "a question that was left open doesn't wipe the game that another tab has begun since" {
+  (one, another) = (open_tab("/"), open_tab("/"))
+  try_fix(one, "Acme", "Doodle")
+  one.click("Start this case over")
+  another.click("Start this case over")
+  another.click("Wipe it")
+  pin(another, "Acme", "100")
+  one.click("Wipe it")
+  expect another.is_visible("1 pin")
+}
+
+test "ticking an arrow in a tab that's behind doesn't rub it out" {
+  ahead = open_tab("/", browser: "other")
+  pin(ahead, "Acme", "100")
+  tick(ahead, "Acme", ["Folio"])
+
+  tab = open_tab("/")
+  pin(tab, "Acme", "100")
+  key = "million-dollar-pencil"
+  tab.store(:local, key, ahead.stored(:local, key), is_heard: false)
+  tick(tab, "Acme", ["Folio"])
+  expect has_arrow(tab, "Folio watches Acme", "pencil")
+}
+
 test "a damaged save is set aside" {
   tab = open_tab("/")
   tab.store(
