@@ -1,6 +1,10 @@
 import json
 import test_tabs { css, open_tab, wait }
 import ./playing { has_arrow, pin, tick, try_fix }
+import ./rules/dealer
+import ./rules/market { Pin }
+import ./rules/repair { Fix }
+import ./rules/shop { Link, Shop }
 
 with test_tabs
 
@@ -108,6 +112,56 @@ test "ticking an arrow in a tab that's behind doesn't rub it out" {
   tab.store(:local, key, ahead.stored(:local, key), is_heard: false)
   tick(tab, "Acme", ["Folio"])
   expect has_arrow(tab, "Folio watches Acme", "pencil")
+}
+
+type Stage = playing | solved | given_up
+type Move = pin | draw | rub_out | fix | give_up | start_over
+
+// A game of the first case, with a pin of Acme, and an arrow to it from this watcher.
+fn game_at(stage: Stage, watcher: Shop) -> Casefile {
+  puzzle = dealer.deal(cases.first_case)
+  var file = Casefile()
+  file.add_pin(Pin { shop: :acme, price: 100 + Int(watcher) })
+  file.toggle_arrow(Link { watcher, rival: :acme })
+  file.try_fix(puzzle.market, Fix { shop: :hexa, percent: 100, watch: :one(watcher) })
+  if stage == :solved { file.try_fix(puzzle.market, puzzle.fix) }
+  if stage == :given_up { file.give_up() }
+  file
+}
+
+fn save_with(file: Casefile) -> Text { "\{\"files\":\{\"2B-1\":{json.encode(file)}}}" }
+
+test "no move in a tab that's behind loses work that it hasn't shown, or does its own opposite" {
+  set_time_limit(120s)
+  (move, stage) = (each(Move.all), each(Stage.all))
+  if (move == :start_over) == (stage == :playing) { return }
+  (shown, newer) = (game_at(stage, :etch), game_at(each(Stage.all), :folio))
+
+  key = "million-dollar-pencil"
+  tab = open_tab("/")
+  tab.store(:local, key, save_with(shown))
+  tab.reload()
+  tab.store(:local, key, save_with(newer), is_heard: false)
+  match move {
+    :pin => pin(tab, "Inky", "1")
+    :draw => tick(tab, "Acme", ["Folio"])
+    :rub_out => tick(tab, "Acme", ["Etch"])
+    :fix => try_fix(tab, "Hexa", "Doodle")
+    :give_up => {
+      tab.click("Fix a formula")
+      tab.click("Give up and see the answer")
+      tab.click("Show me")
+    }
+    :start_over => {
+      tab.click("Start this case over")
+      if stage == :solved { tab.click("Wipe it") }
+    }
+  }
+
+  kept = json.decode<Archive>(tab.stored(:local, key) else "").files["2B-1"]
+  expect kept.arrows == newer.arrows
+  expect kept.pins.starts_with(newer.pins) and kept.failed_fixes.starts_with(newer.failed_fixes)
+  expect newer.is_open() or kept == newer
 }
 
 test "a damaged save is set aside" {
