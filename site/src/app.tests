@@ -32,7 +32,7 @@ fn everything_solved() -> Text {
   for case in cases.all_cases() {
     puzzle = dealer.deal(case)
     var file = Casefile()
-    for link in puzzle.market.links() { file.toggle_arrow(link) }
+    for link in puzzle.market.links() { file.set_arrow(link, true) }
     file.try_fix(puzzle.market, puzzle.fix)
     files[case.name()] = file
   }

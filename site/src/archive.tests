@@ -99,6 +99,7 @@ test "a question that was left open doesn't wipe the game that another tab has b
   pin(another, "Acme", "100")
   one.click("Wipe it")
   expect another.is_visible("1 pin")
+  expect one.is_visible("This case has changed in another tab, so nothing was wiped.")
 }
 
 test "ticking an arrow in a tab that's behind doesn't rub it out" {
@@ -122,7 +123,7 @@ fn game_at(stage: Stage, watcher: Shop) -> Casefile {
   puzzle = dealer.deal(cases.first_case)
   var file = Casefile()
   file.add_pin(Pin { shop: :acme, price: 100 + Int(watcher) })
-  file.toggle_arrow(Link { watcher, rival: :acme })
+  file.set_arrow(Link { watcher, rival: :acme }, true)
   file.try_fix(puzzle.market, Fix { shop: :hexa, percent: 100, watch: :one(watcher) })
   if stage == :solved { file.try_fix(puzzle.market, puzzle.fix) }
   if stage == :given_up { file.give_up() }

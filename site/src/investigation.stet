@@ -1,4 +1,5 @@
 // The state of one case on the screen, and what the player can do to it.
+import widgets/toasts
 import ./archive
 import ./rules/casefile { Casefile }
 import ./rules/cases { Case }
@@ -85,7 +86,11 @@ pub helper investigation(case: Case) {
     Window.scroll_into_view("board")
   }
 
-  pub fn toggle_arrow(arrow: Link) { archive.change(case, it => it.toggle_arrow(arrow)) }
+  // This goes by the arrow on the screen, since the saved file may be newer.
+  pub fn toggle_arrow(arrow: Link) {
+    is_drawn = not @file.arrows.has(arrow)
+    archive.change(case, it => it.set_arrow(arrow, is_drawn))
+  }
 
   pub fn try_fix(fix: Fix) {
     market = @puzzle.market
@@ -98,8 +103,13 @@ pub helper investigation(case: Case) {
     play_trial()
   }
 
-  pub fn start_over() {
-    archive.change(case, it => it = Casefile())
+  pub fn start_over(seen: Casefile) {
+    archive.change(case, it => casefile.start_over(edit it, seen))
+    if @file != Casefile() {
+      toasts.show("This case has changed in another tab, so nothing was wiped.")
+      return
+    }
+
     @tool = :lab
     play(0, 40ms)
   }

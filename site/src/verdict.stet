@@ -19,6 +19,11 @@ pub view Verdict(game: investigation, case: Case) {
   live stars = score.count_stars(game.puzzle, game.file)
   live is_solved = game.file.outcome is :solved(_)
 
+  fn ask_to_start_over() {
+    seen = copy game.file
+    if @stars == 0 or await is_sure() { game.start_over(seen) }
+  }
+
   <div class="verdict">
     <header>
       <h2 tabindex="-1" autofocus>
@@ -41,9 +46,7 @@ pub view Verdict(game: investigation, case: Case) {
       <Receipt game={game} case={case} fix={fix} stars={@stars}/>
     }
     <footer>
-      <button on.click={if @stars == 0 or await is_sure() { game.start_over() }}>
-        "Start this case over"
-      </button>
+      <button on.click={await ask_to_start_over()}>"Start this case over"</button>
       if case.next() is some(next) {
         <a class="button primary" href="?case={next.name()}">"Next case"</a>
       }

@@ -43,17 +43,17 @@ pub fn Casefile.add_pin(edit self, pin: Pin) {
   if @is_open() and not @pins.has(pin) { @pins.push(pin) }
 }
 
-pub fn Casefile.toggle_arrow(edit self, arrow: Link) {
-  claim if not old @is_open() { self == old self }
-  claim if old @is_open() { @arrows.has(arrow) != old @arrows.has(arrow) }
+pub fn Casefile.set_arrow(edit self, arrow: Link, is_drawn: Bool) {
+  claim if not old @is_open() or old @arrows.has(arrow) == is_drawn { self == old self }
+  claim if old @is_open() { @arrows.has(arrow) == is_drawn }
   claim every other: Link {
     other == arrow or @arrows.has(other) == old @arrows.has(other)
   }
 
   claim self == Casefile { ..old self, arrows: @arrows }
 
-  if not @is_open() { return }
-  if @arrows.has(arrow) { @arrows.retain(other => other != arrow) } else { @arrows.push(arrow) }
+  if not @is_open() or @arrows.has(arrow) == is_drawn { return }
+  if is_drawn { @arrows.push(arrow) } else { @arrows.retain(other => other != arrow) }
 }
 
 pub fn Casefile.try_fix(edit self, market: Market, fix: Fix) {
@@ -74,4 +74,11 @@ pub fn Casefile.give_up(edit self) {
   claim self == if old @is_open() { Casefile { ..old self, outcome: :revealed } } else { old self }
 
   if @is_open() { @outcome = :revealed }
+}
+
+// `seen` is the file that the player chose to wipe. Another tab may have replaced it since.
+pub fn start_over(edit file: Casefile, seen: Casefile) {
+  claim file == if old file == seen { Casefile() } else { old file }
+
+  if file == seen { file = Casefile() }
 }

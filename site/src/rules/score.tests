@@ -7,7 +7,7 @@ const backward = Link { watcher: :cedar, rival: :acme }
 fn stars(arrows: [Link], pins: u8 = 0, failures: u8 = 0) -> List<Star> {
   puzzle = keep(sample) else panic("the sample is a puzzle")
   var file = Casefile()
-  for arrow in arrows { file.toggle_arrow(arrow) }
+  for arrow in arrows { file.set_arrow(arrow, true) }
   for price in 1..=Int(pins) { file.add_pin(Pin { shop: :acme, price }) }
   for _ in 0..failures { file.try_fix(sample, bad_fix) }
   expect count_stars(puzzle, file) == 0
