@@ -130,3 +130,15 @@ test "a stray click on Start over doesn't lose a case's stars" {
   tab.press("escape")
   expect tab.is_visible(role(:img, "2 of 3 stars"))
 }
+
+test "a stray click on Start over doesn't lose the map of a case that was given up" {
+  tab = open_tab("/")
+  pin(tab, "Acme", "100")
+  tick(tab, "Acme", ["Folio"])
+  tab.click("Fix a formula")
+  tab.click("Give up and see the answer")
+  tab.click("Show me")
+  tab.click("Start this case over")
+  tab.press("escape")
+  expect tab.texts(css(".goals .progress")) == ["", "1 right, 0 wrong", "1 pin"]
+}
