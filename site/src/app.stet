@@ -16,7 +16,9 @@ import ./workbench { Workbench }
 
 // These cover every handler on the page, including any that's added later.
 claim before casefile.Casefile.give_up(_) { dialog.confirm returned true }
+claim before archive.wipe(_, _) { dialog.confirm returned true }
 claim never uses Storage.set except [archive.change]
+claim never uses casefile.start_over except [archive.wipe]
 
 // No experiment runs with a fix put in. The dealer and par change a formula only to see whether an
 // arrow shows.

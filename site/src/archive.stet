@@ -37,3 +37,5 @@ pub fn change(case: Case, make_change: pure fn(edit Casefile)) {
     archive.latest = case
   })
 }
+
+pub fn wipe(case: Case, seen: Casefile) { change(case, it => casefile.start_over(edit it, seen)) }

@@ -104,7 +104,7 @@ pub helper investigation(case: Case) {
   }
 
   pub fn start_over(seen: Casefile) {
-    archive.change(case, it => casefile.start_over(edit it, seen))
+    archive.wipe(case, seen)
     if @file != Casefile() {
       toasts.show("This case has changed in another tab, so nothing was wiped.")
       return
