@@ -155,7 +155,7 @@ test "no move in a tab that's behind loses work that it hasn't shown, or does it
     }
     :start_over => {
       tab.click("Start this case over")
-      if stage == :solved { tab.click("Wipe it") }
+      tab.click("Wipe it")
     }
   }
 

@@ -21,7 +21,7 @@ pub view Verdict(game: investigation, case: Case) {
 
   fn ask_to_start_over() {
     seen = copy game.file
-    if @stars == 0 or await is_sure() { game.start_over(seen) }
+    if await is_sure() { game.start_over(seen) }
   }
 
   <div class="verdict">
@@ -57,7 +57,7 @@ pub view Verdict(game: investigation, case: Case) {
 fn is_sure() -> Bool {
   await dialog.confirm(
     "Start this case over?",
-    detail: "That wipes its pins, its map and its stars.",
+    detail: "That wipes its pins, its map and any stars.",
     accept: "Wipe it",
     is_destructive: true,
   )

@@ -107,6 +107,7 @@ test "starting over wipes the case, even while the chart is playing" {
   tab.click("Show me")
   wait(1s)
   tab.click("Start this case over")
+  tab.click("Wipe it")
   wait(4s)
   expect tab.texts(css(".goals .progress")) == ["", "0 drawn", "0 pins"]
   expect tab.is_visible("Round 3, with nobody pinned") and tab.is_visible("$8,748,892.36")

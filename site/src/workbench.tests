@@ -88,7 +88,7 @@ fn give_up(tab: BrowserTab, puzzle: Puzzle, edit notes: Notes) {
 
 fn start_over(tab: BrowserTab, edit notes: Notes) {
   tab.click("Start this case over")
-  if not notes.has_given_up { tab.click("Wipe it") }
+  tab.click("Wipe it")
   notes = Notes {}
 }
 
