@@ -88,3 +88,9 @@ test "an arrow's head is at the rival, and its tail at the watcher" {
   expect (tail.x - (hexa.x + hexa.width)).abs() < 20.0
   expect (head.x + head.width - cedar.x).abs() < 20.0
 }
+
+test "the keyboard draws an arrow without spending a pin" {
+  tab = open_tab("/")
+  tab.press_in(css(".shop.shop-folio"), "a")
+  expect has_arrow(tab, "Folio watches Acme", "pencil") and tab.is_visible("0 pins")
+}
