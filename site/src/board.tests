@@ -1,5 +1,6 @@
 import test_tabs { BrowserTab, css, open_tab, role }
 import ./playing { has_arrow, pin, tick }
+import ./rules/shop { Shop }
 
 with test_tabs
 
@@ -93,4 +94,25 @@ test "the keyboard draws an arrow without spending a pin" {
   tab = open_tab("/")
   tab.press_in(css(".shop.shop-folio"), "a")
   expect has_arrow(tab, "Folio watches Acme", "pencil") and tab.is_visible("0 pins")
+}
+
+test "the keyboard draws and rubs out every arrow that a drag can, and spends nothing" {
+  tab = open_tab("/")
+  watcher = each(Shop.all)
+  if Int(watcher) % 2 == 1 { tab.press_in("Pin a price", "right") }
+  storefront = css(".shop.shop-{watcher.name}")
+  for rival in watcher.others() {
+    tab.press_in(storefront, rival.name[..1])
+    expect tab.count(css(".arrow")) == 1
+    expect has_arrow(tab, "{watcher.title} watches {rival.title}", "pencil")
+    tab.press("shift+{rival.name[..1]}")
+    expect tab.count(css(".arrow")) == 0
+  }
+
+  for other in [watcher.name[..1], "z", "ctrl+a", "alt+b", "meta+c", "delete", "end"] {
+    tab.press_in(storefront, other)
+    expect tab.count(css(".arrow")) == 0
+  }
+
+  expect tab.is_visible("0 pins")
 }
