@@ -11,7 +11,7 @@ pub view DrawnArrows(game: investigation, layout: Ring) {
   for link in game.file.arrows key link.in_words() {
     ink = if is_on_any(game.drawn_loops, link) { Ink.looped } else { Ink.pencil }
 
-    // The lab's checkboxes do the same from the keyboard.
+    // From the keyboard, typing the rival's initial on the watcher does the same.
     <g class="erasable" role="presentation" on.click={game.toggle_arrow(link)}>
       <Arrow curve={layout.arrow(link)} ink={ink} label={link.in_words()}/>
     </g>

@@ -19,7 +19,8 @@ pub view Board(game: investigation) {
       if game.shows_verdict {
         <Legend/>
       } else if game.drawn_loops.is_empty() {
-        "Drag from a shop to the rival that it watches. Click an arrow to rub it out."
+        "Drag from a shop to the rival that it watches, or type that rival's initial. "
+        "Click an arrow to rub it out."
       } else {
         <strong>"Your map has {game.drawn_loops.size.with_noun("loop", "loops")}: "</strong>
         {first_few(game.drawn_loops)}

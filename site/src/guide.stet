@@ -26,7 +26,8 @@ pub view Guide(on.close) {
     <p>
       "Pin one shop at any price, and see the market three rounds later. Every experiment starts "
       "from the same opening prices. Draw an arrow from each shop to each rival that it watches, by "
-      "dragging on the map or by ticking the list. Then give one shop a new formula at round {today}. "
+      "dragging on the map, ticking the list, or tabbing to the shop and typing the rival's initial. "
+      "Doing that again rubs it out. Then give one shop a new formula at round {today}. "
       "You win if no price is above {briefly(ceiling)} from round {first_scored_round} to round {last_round}."
     </p>
     <h3>"Count the zeros"</h3>

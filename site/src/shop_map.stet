@@ -55,6 +55,14 @@ pub view ShopMap(game: investigation) {
     if is_by_key or not @has_left_shop { game.select(shop) }
   }
 
+  // Typing a rival's initial on a shop does what a drag to that rival does.
+  fn type_initial(watcher: Shop, event: KeyEvent) {
+    if event.ctrl or event.alt or event.meta or event.repeat or not game.file.is_open() { return }
+    rival = Shop.all.first_where(shop => shop.title[..1].equals_no_case_ascii(event.key))
+      else return
+    if rival != watcher { game.toggle_arrow(Link { watcher, rival }) }
+  }
+
   <div
     class="map"
     style.aspect-ratio="{@layout.width} / {@layout.height}"
@@ -90,6 +98,7 @@ pub view ShopMap(game: investigation) {
         on.pointerdown={start_drag(shop, event)}
         on.pointermove={}
         on.click={click(shop, event)}
+        on.keydown={type_initial(shop, event)}
       />
     }
   </div>
