@@ -29,6 +29,23 @@ test "a loop in the player's map is named and colored, whether or not it's true"
   expect has_arrow(tab, "Etch watches Acme", "pencil")
 }
 
+test "a loop is counted even when each of its arrows is on a shorter one" {
+  // This is the true loop, as it's drawn by someone who ticks all of its shops that moved.
+  tab = open_tab("/")
+  for (rival, watchers) in [
+    ("Acme", ["Folio", "Gumbo"]),
+    ("Folio", ["Acme", "Gumbo"]),
+    ("Gumbo", ["Acme", "Folio"]),
+  ] {
+    pin(tab, rival, "1,000,000")
+    tick(tab, rival, watchers)
+  }
+
+  expect tab.texts(css(".board footer")) == [
+    "Your map has 5 loops: Acme → Folio → Acme · Acme → Gumbo → Acme · Folio → Gumbo → Folio · …",
+  ]
+}
+
 test "dragging draws an arrow without selecting a shop, and dragging again rubs it out" {
   tab = open_tab("/")
   pin(tab, "Acme", "100")
