@@ -22,8 +22,9 @@ pub view Board(game: investigation) {
         "Drag from a shop to the rival that it watches, or type that rival's initial. "
         "Click an arrow to rub it out."
       } else {
-        <strong>"Your map has {game.drawn_loops.size.with_noun("loop", "loops")}: "</strong>
-        {first_few(game.drawn_loops)}
+        count = loops.count_loops(game.file.arrows)
+        <strong>"Your map has {count.with_noun("loop", "loops")}: "</strong>
+        {first_few(game.drawn_loops, count)}
       }
     </footer>
   </section>
@@ -43,7 +44,7 @@ view Caption(game: investigation) {
   }
 }
 
-fn first_few(loops: [Loop]) -> Text {
-  listed = loops[..min(loops.size, 3)].map(found => found.in_words()).join(" · ")
-  if loops.size > 3 { "{listed} · …" } else { listed }
+fn first_few(shortest: [Loop], count: Int) -> Text {
+  listed = shortest[..min(shortest.size, 3)].map(found => found.in_words())
+  if listed.size < count { "{listed.join(" · ")} · …" } else { listed.join(" · ") }
 }

@@ -38,6 +38,8 @@ pub fn find_loops(links: [Link]) -> List<Loop> {
   loops
 }
 
+pub fn count_loops(links: [Link]) -> Int { find_loops(links).size }
+
 // A loop is always written from the same shop, so that it's listed only once.
 fn from_first_shop(shops: [Shop]) -> List<Shop> {
   start = shops.find_where(shop => shops.all(other => Int(shop) <= Int(other))) else return []

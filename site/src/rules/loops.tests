@@ -34,6 +34,23 @@ test "an arrow is on a listed loop just when arrows lead back to its start" (lin
   }
 }
 
+// Walks every path that could close into a loop whose earliest shop is the path's first.
+fn loops_from(path: [Shop], links: [Link]) -> Int {
+  end = path[path.size - 1]
+  end.others().filter(next => links.has(link(end, next))).sum(next => {
+    if next == path[0] { return 1 }
+    if Int(next) < Int(path[0]) or path.has(next) { 0 } else { loops_from(path + [next], links) }
+  })
+}
+
+test "every loop is counted, and only once" (links: List<Link>) {
+  expect count_loops(links) == Shop.all.sum(first => loops_from([first], links))
+}
+
+test "a map with every arrow has every loop, and one with none has none" {
+  expect count_loops(shop.all_links()) == 125_664 and count_loops([]) == 0
+}
+
 test "the sample's loop doubles a price" {
   expect runaway_loops(sample).map(found => (found.in_words(), found.gain(sample)))
     == [("Acme → Cedar → Blotto → Acme", 2.0)]
