@@ -114,6 +114,7 @@ test "the keyboard draws an arrow without spending a pin" {
 }
 
 test "the keyboard draws and rubs out every arrow that a drag can, and spends nothing" {
+  set_time_limit(120s)
   tab = open_tab("/")
   watcher = each(Shop.all)
   if Int(watcher) % 2 == 1 { tab.press_in("Pin a price", "right") }

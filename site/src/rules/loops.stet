@@ -38,7 +38,36 @@ pub fn find_loops(links: [Link]) -> List<Loop> {
   loops
 }
 
-pub fn count_loops(links: [Link]) -> Int { find_loops(links).size }
+// Counts every loop, including those that `find_loops` leaves out, each from its earliest shop.
+pub fn count_loops(links: [Link]) -> Int {
+  arrows = Set.of(links)
+  Shop.all.sum(first => count_loops_from(first, arrows))
+}
+
+// A path matters only by where it ends and which shops it has passed, which are the bits of an Int.
+// So paths that agree on those are counted together, and there are never more than a few hundred.
+fn count_loops_from(first: Shop, arrows: Set<Link>) -> Int {
+  var count = 0, paths = Map<(Shop, Int), Int>()
+  paths[(first, 0)] = 1
+  while not paths.is_empty() {
+    var longer = Map<(Shop, Int), Int>()
+    for (end, passed), ways in paths {
+      for arrow in arrows {
+        if arrow.watcher != end { continue }
+        bit = 1 << Int(arrow.rival)
+        if arrow.rival == first {
+          count += ways
+        } else if Int(arrow.rival) > Int(first) and (passed & bit) == 0 {
+          longer.get_or_insert((arrow.rival, passed | bit), 0) += ways
+        }
+      }
+    }
+
+    paths = longer
+  }
+
+  count
+}
 
 // A loop is always written from the same shop, so that it's listed only once.
 fn from_first_shop(shops: [Shop]) -> List<Shop> {
