@@ -93,3 +93,19 @@ test "the findings list the other shops, and count those that moved" {
   expect tab.texts(css("legend")) == ["Nobody moved. Who watches Hexa directly?"]
   expect tab.has_text(css(".tip"), "only notice a rival whose price is extreme")
 }
+
+test "the tip doesn't rule out a watcher that switched to its other rival" {
+  // Cedar charges 121% of the cheaper of Acme and Inky.
+  tab = open_tab("/?case=2B-3")
+  pin(tab, "Acme", "1,000,000")
+  expect tab.texts(css(".findings label"))[..2] == ["Blotto ▲ $990,000.00", "Cedar ▲ $4.22"]
+  expect tab.has_text(css(".tip"), "may still watch this shop")
+}
+
+test "the tip doesn't say to count zeros when a direct watcher has hit the limit" {
+  // Blotto charges 133% of Folio.
+  tab = open_tab("/")
+  pin(tab, "Folio", "900,000,000")
+  expect tab.texts(css(".findings label")).has("Blotto ▲ $999,999,999.99")
+  expect not tab.has_text(css(".tip"), "Count the zeros")
+}
