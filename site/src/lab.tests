@@ -1,5 +1,7 @@
 import test_tabs { css, open_tab, role }
 import ./playing { pin, tags, try_fix }
+import ./rules/cases
+import ./rules/dealer
 
 with test_tabs
 
@@ -108,4 +110,29 @@ test "the tip doesn't say to count zeros when a direct watcher has hit the limit
   pin(tab, "Folio", "900,000,000")
   expect tab.texts(css(".findings label")).has("Blotto ▲ $999,999,999.99")
   expect not tab.has_text(css(".tip"), "Count the zeros")
+}
+
+// These are the suggested pin, and round ones from the smallest up to the limit of a price.
+const round_dollars: List<Int> = [10_000, 30_000, 1_000_000, 490_000_000, 700_000_000, 999_990_000]
+
+test "wherever the tip says to count zeros, they're right, or it says how to find the rest" {
+  market = dealer.deal(each(cases.all_cases())).market
+  for pinned in Shop.all {
+    for price in round_dollars.map(whole => whole * 100) {
+      advice = tip(price, 1)
+      if price == million_dollars { expect advice.contains("Count the zeros") }
+      if not advice.contains("Count the zeros") { continue }
+
+      prices = market.experiment(Pin { shop: pinned, price })
+      for other in pinned.others() {
+        is_watcher = market.formula(other).rivals().has(pinned)
+        if prices.at(other) % (price / 100) == 0 {
+          expect is_watcher
+        } else if is_watcher {
+          expect advice.contains("1¢") and prices.at(other) < highest_price
+          expect market.experiment(Pin { shop: pinned, price: 1 }).at(other) <= 2
+        }
+      }
+    }
+  }
 }
