@@ -65,8 +65,9 @@ fn tip(price: Cents, moved: Int) -> Str {
     return "Some bots only notice a rival whose price is extreme. A shop that's ignored at $1,000,000 may be copied at 1¢."
   }
 
-  if price % 1_000_000 == 0 {
-    return "Count the zeros. A bot charges a whole percentage of its rival's price, so a direct watcher lands on the roundest number. The others heard it second hand."
+  // A lower pin may not trip a tripwire, and at a higher one a watcher may stop at the limit.
+  if price % 1_000_000 == 0 and million_dollars <= price <= highest_price / 2 {
+    return "Count the zeros. A bot that copies this pin directly charges a whole percentage of it, so it lands on the roundest number. The others copied someone else, but may still watch this shop and follow it down to 1¢."
   }
 
   "A big round price, such as $1,000,000, makes it easier to tell who copied it directly."

@@ -129,7 +129,10 @@ test "wherever the tip says to count zeros, they're right, or it says how to fin
         if prices.at(other) % (price / 100) == 0 {
           expect is_watcher
         } else if is_watcher {
-          expect advice.contains("1¢") and prices.at(other) < highest_price
+          // It has to have copied someone else, and not have been stopped short by the limit.
+          expect market.formula(other) is :bot(percent, _)
+            and price * percent / 100 <= highest_price
+          expect advice.contains("1¢")
           expect market.experiment(Pin { shop: pinned, price: 1 }).at(other) <= 2
         }
       }
