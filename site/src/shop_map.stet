@@ -58,8 +58,8 @@ pub view ShopMap(game: investigation) {
   // Typing a rival's initial on a shop does what a drag to that rival does.
   fn type_initial(watcher: Shop, event: KeyEvent) {
     if event.ctrl or event.alt or event.meta or event.repeat or not game.file.is_open() { return }
-    rival = Shop.all.first_where(shop => shop.title[..1].equals_no_case_ascii(event.key))
-      else return
+    rival =
+      Shop.all.first_where(shop => shop.title[..1].equals_no_case_ascii(event.key)) else return
     if rival != watcher { game.toggle_arrow(Link { watcher, rival }) }
   }
 
