@@ -8,6 +8,7 @@ import ./shop { Shop, shop_count }
 // Only `keep` can make one of these. `fix` is a repair that's known to work.
 pub type Puzzle { pub readonly market: Market, pub readonly fix: Fix }
   claim holds(@market, @fix)
+  claim @fix.percent == 100 and @fix.watch is :one(_)  // So a player can put it in the form.
   claim runs_away(@market)
   claim is_fair(@market)
 
@@ -40,7 +41,7 @@ pub fn Puzzle.par(self) -> Int {
   spec pinned_low = Shop.all.filter(shop => needs_low_pin(@market, shop))
   claim result == 9 + pinned_low.size + 4
 
-  // Nobody has to guess at an arrow to stay within par, since those pins show every one.
+  // Those pins show every arrow, though a player isn't told which shops need the low ones.
   claim every link in @market.links() {
     exposes(@market, link, 100_000_000)
       or (pinned_low.has(link.rival) and exposes(@market, link, 1))

@@ -80,6 +80,7 @@ pub fn scored_peak(market: Market, fix: Fix) -> Cents {
 // Looks for the plainest fix that works at this shop, which is to match one rival.
 pub fn find_fix(market: Market, shop: Shop) -> Fix? {
   claim if result is some(fix) { fix.shop == shop and holds(market, fix) }
+  claim if result is some(fix) { fix.percent == 100 and fix.watch is :one(_) }
   claim (result is none) == every rival: Shop {
     rival == shop or not holds(market, Fix { shop, percent: 100, watch: :one(rival) })
   }
