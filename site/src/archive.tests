@@ -167,14 +167,13 @@ test "no move in a tab that's behind loses work that it hasn't shown, or does it
 
 test "a damaged save is set aside" {
   tab = open_tab("/")
-  tab.store(
-    :local,
-    "million-dollar-pencil",
-    `{"files":{"2B-1":{"pins":[{"shop":"acme","price":0}]}}}`,
-  )
+  damaged =
+    each(`{"files":{"2B-1":{"pins":[{"shop":"acme","price":0}]}}}`, `{"files":7}`, `{"files":{"2B`)
+  tab.store(:local, "million-dollar-pencil", damaged)
   tab.reload()
   pin(tab, "Acme", "100")
   expect tab.is_visible("1 pin")
+  expect tab.stored_keys(:local).any(key => tab.stored(:local, key) == damaged)
 }
 
 test "one damaged case loses no other, and its own text is kept" {
