@@ -3,7 +3,7 @@
 Nine shops sell the same pencil, and each reprices it by a secret formula. The bots have copied each other into the millions, and it's your job to find out how.
 
 1. **Pin** one shop at any price, and see the market three rounds later. Try $1,000,000 and count the zeros, and then try 1¢.
-2. **Draw** who watches whom, by dragging between shops or ticking the list, until a loop shows.
+2. **Draw** who watches whom, until a loop shows. Drag between shops, tick the list, or tab to a shop and type its rival's initial.
 3. **Fix** one shop's formula, and watch the pencil come back to earth, or not.
 
 There are sixty cases, graded 2B, HB and 4H. Each has an address to share, such as `/?case=HB-7`, and your work is saved in the browser. A case earns a star for a fix that holds, one for an exact map, and one for staying within its allowance of pins with no failed fix.
@@ -14,6 +14,14 @@ There are sixty cases, graded 2B, HB and 4H. Each has an address to share, such 
     stet release        # writes the site to site/dist
 
 It's written in Stet, whose pages are experimental. It has only been tried in Chromium.
+
+## Open questions for the owner
+
+- **Should a replay earn stars?** A player can give up, read the formulas, start over, and copy a result of three stars in no pins. The case could be marked as seen instead, in its result or by earning nothing.
+- **Should the star for thrift take some luck?** The allowance covers the 1¢ pins that a case needs, but doesn't say which they are. Trying every shop at both extremes takes 18 pins, which is too many in 54 of the sixty cases. The allowance could be 18 throughout.
+- **Should the address always name the case?** `/` opens the case that was last played in any tab, so reloading it, going back to it or sharing it can give a different one. The page could put `?case=` in the address as it opens, but a bookmark would then stay on that case.
+- **Should a save be trusted?** One that's edited to say that a case is solved is believed, even if its fix doesn't hold. The answers are in the page's code too, so only a server could stop cheating.
+- **Should saves outlast a browser that's killed?** They're in local storage, which can then lose its last minute. Stet's `:unsent` area wouldn't, but existing saves would have to be moved there.
 
 ## The rules
 
@@ -27,7 +35,8 @@ The brief left these open, and this is how the page settles them.
 
 - A fix is made at the top of the climb, so it has to bring prices down and not just stop them from rising. A price that falls to a cent still counts as down.
 - A new formula has to watch a rival. It's 50% to 200% of one rival, or of the cheaper or dearer of two.
-- A fix that holds closes the case and shows the answers. Starting over wipes that case's notes and stars.
+- A fix that holds closes the case and shows the answers. Starting over asks first, and then wipes that case's notes and stars, unless another tab has changed them meanwhile.
+- A case that can't be read from the save starts afresh, with no notice, and the others are kept. The next save leaves a copy of the damaged text in the browser's storage.
 
 ## What's proved
 
@@ -39,28 +48,26 @@ These hold for every market, pin and fix. The claims are in site/src/rules/, and
 - An experiment is exactly three such rounds from the opening, with the pinned shop at its pin in each. A pin moves only shops that are within three true arrows of it. ▲ and ▼ mean that a price is higher or lower than the one it's compared with.
 - A trial changes one shop's formula, from round 61, and nothing else. A fix is said to hold exactly when every price in rounds 71 to 100 is $20 or less. Its peak is the highest price in those rounds, so the two never disagree.
 - The form for a fix is ready exactly when it has a percentage from 50 to 200 and one rival, or two different ones, other than the shop itself. The fix that it gives is the one that was filled in.
-- Trying a fix solves an open case exactly when it holds, and otherwise counts as a failure. A repeated pin isn't counted again. No move changes a closed case, or takes back a pin or a failed fix, apart from starting over, which replaces the whole file.
+- Trying a fix solves an open case exactly when it holds, and otherwise counts as a failure. A repeated pin isn't counted again. No move changes a closed case, or takes back a pin or a failed fix, apart from starting over. That empties the file if it's the one that the player saw, and otherwise leaves it alone.
 - A solved case earns the first star, and no other case earns any. It earns the map's star exactly when the arrows are the true ones, and the star for thrift exactly when it's within its allowance with no failed fix. Each arrow is marked right, wrong or missed as it should be.
 - An arrow *shows* at a pin exactly when it's a true arrow, its watcher lands on its own percentage of the pinned price, and it would have landed elsewhere without that arrow. The allowance is nine pins at $1,000,000, one at 1¢ for each shop with an arrow that those don't show, and four more. Those pins show every arrow.
 - No typed price can make the code that reads it panic.
 
 Four things are checked each time that a case is dealt. What's proved is that each check means what's said here, that no puzzle can be made without passing them, and that `keep` refuses no market that does pass.
 
-- It has a fix that holds. The fixes that are tried have one shop match one rival.
+- It has a fix that holds, in which one shop matches one rival.
 - It opens at $20 or less, and its highest price in round 60 is at least $1,000,000 and under $100,000,000.
 - Each arrow shows at a pin of $1,000,000 or 1¢.
 - No bot could drop one of its true rivals and give the same prices at every such pin. That tries one bot at a time, with its own percentage and one threshold for each kind of tripwire, so it doesn't show that the whole map is unique.
 
-**The proofs stop at the page.** No claim says which market, pin or file the page passes to these rules, or what it draws. Three claims in site/src/app.stet do cover all of its code, and they rely on Stet's experimental model of a page. A case is given up only after a yes in a dialog, only `archive.change` saves, and only dealing, a trial and the allowance call `with_formula`. The page could still build a changed market by hand, and only tests would catch that.
+**The proofs stop at the page.** No claim says which market, pin or file the page passes to these rules, or what it draws. Five claims in site/src/app.stet do cover all of its code, and they rely on Stet's experimental model of a page. A case is given up or started over only after a yes in a dialog, only `archive.change` saves, and only dealing, a trial and the allowance call `with_formula`. The page could still build a changed market by hand, or put an empty file in a case's place, and only tests would catch that.
 
 ## What's only tested
 
-- For all sixty cases: dealing ends, and gives the opening prices, formulas, fix and allowance that are recorded in rules/first_dealt.txt. Each has an arrow that makes no difference at pins of $1, $2.50, $5 and $20, and none calms down if left alone. The shops where matching a rival works are those on every runaway loop. Counting zeros never suggests a false arrow, and each true arrow's watcher moves at one of the extreme pins.
-- Finding loops, which price a typed text means, and how prices and formulas are written.
+- For all sixty cases: dealing ends, and gives the opening prices, formulas, fix and allowance that are recorded in rules/first_dealt.txt. Each has an arrow that makes no difference at pins of $1, $2.50, $5 and $20, and none calms down if left alone. The shops where matching a rival works are those on every runaway loop. Counting zeros never suggests a false arrow, a pin of 1¢ shows the arrows that it misses, and each true arrow's watcher moves at one of the extreme pins.
+- Finding and counting loops, which price a typed text means, and how prices and formulas are written.
 - That the page starts every experiment and trial from the case's own market, whatever was pinned or tried before, and shows no answers while a case is open. Six made-up games of twenty moves compare its prices, arrows, notebook, peaks and stars with a plain model after each move.
-- All else that the page draws and saves, and that starting over wipes just one case. Page tests play whole games, and compare the prices, arrows, chart and notebook with known figures. They also try every case as the page deals it, half-filled forms, abandoned drags, two tabs, reloads, damaged or full storage, a phone and random steps.
-
-Nothing stops a player from reading the answers out of the page's code, or from editing their save.
+- All else that the page draws and saves, and that starting over wipes just one case. Page tests play whole games, and compare the prices, arrows, chart and notebook with known figures. They also try every case as the page deals it, half-filled forms, abandoned drags, every arrow by keyboard, two tabs, each move from a tab that's behind, reloads, damaged or full storage, a phone and random steps.
 
 ## The code
 
