@@ -1,5 +1,6 @@
 // The address, and which case a link, a reload, Back or Forward shows.
-import test_tabs { BrowserTab, css, open_tab }
+import random
+import test_tabs { BrowserTab, css, open_tab, wait }
 import ./playing { pin, try_fix }
 
 with test_tabs
@@ -48,4 +49,89 @@ test "an address with no name, or one in lowercase, is corrected with no notice"
   tab = open_tab(address)
   expect_case(tab, name)
   expect tab.count(css(".toast")) == 0
+}
+
+// Each link has the case that it names, if any, and whether it calls for the notice.
+const links: List<(Text, Text?, Bool)> = [
+  ("/", none, false),
+  ("/?case=", none, false),
+  ("/?case", none, false),
+  ("/?case=XX-99", none, true),
+  ("/?case=2B-01", none, true),
+  ("/?case=%20", none, true),
+  ("/?case=2B-2", some("2B-2"), false),
+  ("/?case=hb-7", some("HB-7"), false),
+  ("/?case=2B%2D3", some("2B-3"), false),
+  ("/?case=2B-4&case=HB-7", some("2B-4"), false),
+]
+
+test "any link opens its case or the last one played, and is one step in the history" {
+  set_time_limit(120s)
+  (link, name, is_mistyped) = each(links)
+  tab = open_tab("/?case=HB-3")
+  pin(tab, "Etch", "5")
+  tab.visit("/?case=2B-9")
+  tab.visit(link)
+  expect_case(tab, name else "HB-3")
+  expect tab.is_visible(no_such_case) == is_mistyped
+  tab.back()
+  expect_case(tab, "2B-9")
+}
+
+// A plain model of a tab's history, with the case that was on the screen at each step.
+data History { shown: List<Text>, at: Int = 0 }
+
+fn History.go_to(edit self, name: Str) {
+  @shown.truncate(@at + 1)
+  @shown.push(name)
+  @at += 1
+}
+
+test "every step in a tab's history keeps the case that it showed, whatever is played" {
+  set_time_limit(120s)
+  var rng = random.new(each(1, 2, 3))
+  tabs = [open_tab("/"), open_tab("/")]
+  var histories = [History { shown: ["2B-1"] }, History { shown: ["2B-1"] }]
+  var last_played = "2B-1"
+
+  for step in 1..=40 {
+    turn = rng.below(2)
+    tab = tabs[turn]
+    edit history = histories[turn]
+    current = copy history.shown[history.at]
+    var notices = List<Text>()
+    match rng.below(10) {
+      0..=1 => {
+        (link, name, is_mistyped) = links[rng.below(links.size)]
+
+        // A browser takes a visit to its present address as a reload.
+        if link != tab.address() { history.go_to(name else last_played) }
+        if is_mistyped { notices.push("{no_such_case} ×") }
+        tab.visit(link)
+      }
+      2 => {
+        chosen = "2B-{5 + rng.below(16)}"
+        if chosen != current { history.go_to(chosen) }
+        tab.click("Case {current}")
+        tab.click(css(".cases a[href='?case={chosen}']"))
+      }
+      3..=4 => {
+        pin(tab, "Acme", "{step}")
+        last_played = current
+      }
+      5..=7 if history.at > 0 => {
+        tab.back()
+        history.at -= 1
+      }
+      8 if history.at + 1 < history.shown.size => {
+        tab.forward()
+        history.at += 1
+      }
+      else => tab.reload()
+    }
+
+    for i, each_tab in tabs { expect_case(each_tab, histories[i].shown[histories[i].at]) }
+    expect tab.texts(css(".toast")) == notices
+    if not notices.is_empty() { wait(10s) }
+  }
 }
