@@ -19,7 +19,6 @@ It's written in Stet, whose pages are experimental. It has only been tried in Ch
 
 - **Should a replay earn stars?** A player can give up, read the formulas, start over, and copy a result of three stars in no pins. The case could be marked as seen instead, in its result or by earning nothing.
 - **Should the star for thrift take some luck?** The allowance covers the 1¢ pins that a case needs, but doesn't say which they are. Trying every shop at both extremes takes 18 pins, which is too many in 54 of the sixty cases. The allowance could be 18 throughout.
-- **Should the address always name the case?** `/` opens the case that was last played in any tab, so reloading it, going back to it or sharing it can give a different one. The page could put `?case=` in the address as it opens, but a bookmark would then stay on that case.
 - **Should a save be trusted?** One that's edited to say that a case is solved is believed, even if its fix doesn't hold. The answers are in the page's code too, so only a server could stop cheating.
 - **Should saves outlast a browser that's killed?** They're in local storage, which can then lose its last minute. Stet's `:unsent` area wouldn't, but existing saves would have to be moved there.
 
@@ -37,6 +36,12 @@ The brief left these open, and this is how the page settles them.
 - A new formula has to watch a rival. It's 50% to 200% of one rival, or of the cheaper or dearer of two.
 - A fix that holds closes the case and shows the answers. Starting over asks first, and then wipes that case's notes and stars, unless another tab has changed them meanwhile.
 - A case that can't be read from the save starts afresh, with no notice, and the others are kept. The next save leaves a copy of the damaged text in the browser's storage.
+
+The address says which case is showing.
+
+- It names the case on the screen, spelled as the page spells it, from the moment that the page opens. Correcting it adds no step to the history, and leaves the rest of the address alone.
+- So a reload, Back or Forward shows the case that was on the screen at that step, whatever any tab has played since, and a bookmark stays on its case.
+- `/` opens the case last played, or 2B-1 for a newcomer, and so does an empty name. A name that's no case does too, with a notice that the link's case doesn't exist. In a tab that opens in the background, that notice stays until it's dismissed.
 
 ## What's proved
 
@@ -67,6 +72,7 @@ Four things are checked each time that a case is dealt. What's proved is that ea
 - For all sixty cases: dealing ends, and gives the opening prices, formulas, fix and allowance that are recorded in rules/first_dealt.txt. Each has an arrow that makes no difference at pins of $1, $2.50, $5 and $20, and none calms down if left alone. The shops where matching a rival works are those on every runaway loop. Counting zeros never suggests a false arrow, a pin of 1¢ shows the arrows that it misses, and each true arrow's watcher moves at one of the extreme pins.
 - Finding and counting loops, which price a typed text means, and how prices and formulas are written.
 - That the page starts every experiment and trial from the case's own market, whatever was pinned or tried before, and shows no answers while a case is open. Six made-up games of twenty moves compare its prices, arrows, notebook, peaks and stars with a plain model after each move.
+- The address and its notice. Ten kinds of link are tried, and two tabs that play, reload and move through their histories at random are compared with a plain model after each step.
 - All else that the page draws and saves, and that starting over wipes just one case. Page tests play whole games, and compare the prices, arrows, chart and notebook with known figures. They also try every case as the page deals it, half-filled forms, abandoned drags, every arrow by keyboard, two tabs, each move from a tab that's behind, reloads, damaged or full storage, a phone and random steps.
 
 ## The code

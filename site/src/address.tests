@@ -1,6 +1,6 @@
 // The address, and which case a link, a reload, Back or Forward shows.
 import random
-import test_tabs { BrowserTab, css, open_tab, wait }
+import test_tabs { BrowserTab, css, open_blank_tab, open_tab, wait }
 import ./playing { pin, try_fix }
 
 with test_tabs
@@ -49,6 +49,20 @@ test "an address with no name, or one in lowercase, is corrected with no notice"
   tab = open_tab(address)
   expect_case(tab, name)
   expect tab.count(css(".toast")) == 0
+}
+
+test "correcting the case leaves the rest of the address" {
+  expect open_tab("/?case=hb-7&from=a%20friend#sky").address() == "/?case=HB-7&from=a%20friend#sky"
+}
+
+test "the notice waits for a player who opened the link in the background" {
+  tab = open_blank_tab()
+  tab.hide()
+  tab.visit("/?case=XX-99")
+  wait(1m)
+  expect tab.address() == "/?case=2B-1"
+  tab.show()
+  expect tab.is_visible(no_such_case)
 }
 
 // Each link has the case that it names, if any, and whether it calls for the notice.

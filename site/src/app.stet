@@ -26,7 +26,23 @@ claim never uses market.Market.with_formula except [dealer.deal, repair.trial, p
 
 // This is read once, so that play in another tab doesn't switch this one's case.
 var usual_case = archive.latest_case()
-live case = cases.named(router.query("case") else "") else @usual_case
+live linked_name = router.query("case") else ""
+live case = cases.named(@linked_name) else @usual_case
+
+// A reload, Back or Forward has only the address to go by, so it has to name the case.
+task correct_address {
+  restart on @linked_name
+
+  if not @linked_name.is_empty() and cases.named(@linked_name) is none {
+    // In a tab that opens behind another, the notice stays until it's dismissed.
+    duration = if Window.is_visible() { 5s } else { 0s }
+    toasts.show("The case in that link doesn't exist.", kind: :warning, duration: duration)
+  }
+
+  (name, fragment) = (@case.name(), router.fragment())
+  address: Href = if fragment.is_empty() { "?case={name}" } else { "?case={name}#{fragment}" }
+  router.replace(router.with_current_query(address))
+}
 
 view Page() {
   var is_browsing = false
