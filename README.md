@@ -15,13 +15,6 @@ There are sixty cases, graded 2B, HB and 4H. Each has an address to share, such 
 
 It's written in Stet, whose pages are experimental. It has only been tried in Chromium.
 
-## Open questions for the owner
-
-- **Should a replay earn stars?** A player can give up, read the formulas, start over, and copy a result of three stars in no pins. The case could be marked as seen instead, in its result or by earning nothing.
-- **Should the star for thrift take some luck?** The allowance covers the 1¢ pins that a case needs, but doesn't say which they are. Trying every shop at both extremes takes 18 pins, which is too many in 54 of the sixty cases. The allowance could be 18 throughout.
-- **Should a save be trusted?** One that's edited to say that a case is solved is believed, even if its fix doesn't hold. The answers are in the page's code too, so only a server could stop cheating.
-- **Should saves outlast a browser that's killed?** They're in local storage, which can then lose its last minute. Stet's `:unsent` area wouldn't, but existing saves would have to be moved there.
-
 ## The rules
 
 - A price is a whole number of cents, from $0.01 to $999,999,999.99. A percentage of a price is rounded to the nearest cent, half a cent goes up, and the result stops at that limit.
@@ -34,7 +27,10 @@ The brief left these open, and this is how the page settles them.
 
 - A fix is made at the top of the climb, so it has to bring prices down and not just stop them from rising. A price that falls to a cent still counts as down.
 - A new formula has to watch a rival. It's 50% to 200% of one rival, or of the cheaper or dearer of two.
+- The star for thrift can take some luck. The allowance covers the 1¢ pins that a case needs, but doesn't say which they are. Trying every shop at both extremes takes 18 pins, which is too many in 54 of the sixty cases.
 - A fix that holds closes the case and shows the answers. Starting over asks first, and then wipes that case's notes and stars, unless another tab has changed them meanwhile.
+- Saves are in the browser's local storage, so a browser that's killed may lose the last minute.
+- A save is trusted, even an edited one. If it says that a case is solved, that's believed even when its fix doesn't hold. The answers are in the page's code too, so nothing stops a player who wants to cheat.
 - A case that can't be read from the save starts afresh, with no notice, and the others are kept. The next save leaves a copy of the damaged text in the browser's storage.
 
 The address says which case is showing.
@@ -42,6 +38,12 @@ The address says which case is showing.
 - It names the case on the screen, spelled as the page spells it, from the moment that the page opens. Correcting it adds no step to the history, and leaves the rest of the address alone.
 - So a reload, Back or Forward shows the case that was on the screen at that step, whatever any tab has played since, and a bookmark stays on its case.
 - `/` opens the case last played, or 2B-1 for a newcomer, and so does an empty name. A name that's no case does too, with a notice that the link's case doesn't exist. In a tab that opens in the background, that notice stays until it's dismissed.
+
+A result says when it's a replay.
+
+- Once a case that was solved or given up is started over, it's a replay for good, in every tab. The question before starting over says so. A wipe that's cancelled or refused marks nothing.
+- A replay is played and scored just as a first try is. The word "replay" shows with its goals and on its tile on the shelf, and the first line of its copied result ends with " (replay)". A first try never says so.
+- In a save from before replays were marked, no case is one until it's next started over.
 
 ## What's proved
 
