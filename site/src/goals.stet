@@ -4,6 +4,9 @@ import ./investigation { investigation }
 import ./rules/score { Star }
 
 pub view Goals(game: investigation) {
+  if game.file.is_replay {
+    <p class="replay">"This is a " <b>"replay"</b> ", since you've seen the answers."</p>
+  }
   <ul class="goals" aria-label="Stars to earn">
     for star in Star.all {
       is_earned = game.shows_verdict and score.earns(game.puzzle, game.file, star)

@@ -105,7 +105,7 @@ pub helper investigation(case: Case) {
 
   pub fn start_over(seen: Casefile) {
     archive.wipe(case, seen)
-    if @file != Casefile() {
+    if @file != Casefile(is_replay: true) {
       toasts.show("This case has changed in another tab, so nothing was wiped.")
       return
     }

@@ -43,7 +43,7 @@ view CaseLink(case: Case, ...a) {
   live state = match @file.outcome {
     :solved(_) => "{@stars} of 3 stars"
     :revealed => "given up"
-    :open => if @file == Casefile() { "new" } else { "started" }
+    :open => if @file == Casefile(is_replay: @file.is_replay) { "new" } else { "started" }
   }
 
   <a href="?case={case.name()}" aria-label="{case.name()}, {@state}" ...>

@@ -57,7 +57,7 @@ pub view Verdict(game: investigation, case: Case) {
 fn is_sure() -> Bool {
   await dialog.confirm(
     "Start this case over?",
-    detail: "That wipes its pins, its map and any stars.",
+    detail: "That wipes its pins, its map and any stars. Your next try will be marked as a replay.",
     accept: "Wipe it",
     is_destructive: true,
   )

@@ -13,6 +13,7 @@ pub type Casefile {
   pub readonly arrows: List<Link> = [],
   pub readonly failed_fixes: List<Fix> = [],
   pub readonly outcome: Outcome = :open,
+  pub readonly is_replay: Bool = false,
 }
   claim every method { old @outcome == :open or self == old self }
 
@@ -21,12 +22,15 @@ pub type Casefile {
     @pins.starts_with(old @pins) and @failed_fixes.starts_with(old @failed_fixes)
   }
 
+  // No move passes a replay off as a first try, or makes a first try look like a replay.
+  claim every method { @is_replay == old @is_replay }
+
 pub Casefile is Json
 
-pub fn Casefile.new() -> Casefile {
-  claim result == Casefile { pins: [], arrows: [], failed_fixes: [], outcome: :open }
+pub fn Casefile.new(is_replay: Bool = false) -> Casefile {
+  claim result == Casefile { pins: [], arrows: [], failed_fixes: [], outcome: :open, is_replay }
 
-  Casefile {}
+  Casefile { is_replay }
 }
 
 pub fn Casefile.is_open(self) -> Bool {
@@ -78,7 +82,10 @@ pub fn Casefile.give_up(edit self) {
 
 // `seen` is the file that the player chose to wipe. Another tab may have replaced it since.
 pub fn start_over(edit file: Casefile, seen: Casefile) {
-  claim file == if old file == seen { Casefile() } else { old file }
+  claim file == if old file == seen { Casefile(is_replay: true) } else { old file }
 
-  if file == seen { file = Casefile() }
+  // Nobody who has seen the answers gets another first try.
+  claim if old file.is_replay or not old file.is_open() { file.is_replay or not file.is_open() }
+
+  if file == seen { file = Casefile(is_replay: true) }
 }

@@ -19,3 +19,17 @@ test "a fix that fails leaves the case open, and one that holds closes it" {
 test "a casefile reads back as it was saved" (file: Casefile) {
   expect json.try_decode<Casefile>(json.encode(file)) == file
 }
+
+test "starting over makes a replay for good, unless the wipe is refused" {
+  var file = Casefile()
+  if each(true, false) { file.try_fix(sample, good_fix) } else { file.give_up() }
+  first_try = copy file
+  start_over(edit file, Casefile())
+  expect file == first_try and not file.is_replay
+
+  start_over(edit file, first_try)
+  expect file.is_open() and file.is_replay
+  file.try_fix(sample, good_fix)
+  start_over(edit file, first_try)
+  expect file.outcome == :solved(good_fix) and file.is_replay
+}
