@@ -163,6 +163,7 @@ test "no move in a tab that's behind loses work that it hasn't shown, or does it
   expect kept.arrows == newer.arrows
   expect kept.pins.starts_with(newer.pins) and kept.failed_fixes.starts_with(newer.failed_fixes)
   expect newer.is_open() or kept == newer
+  expect not kept.is_replay
 }
 
 test "a damaged save is set aside" {

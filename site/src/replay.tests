@@ -21,6 +21,20 @@ fn start_over(tab: BrowserTab) {
 
 fn is_marked(tab: BrowserTab) -> Bool { tab.has_text(css(".panel"), "replay") }
 
+fn copied_lines(tab: BrowserTab) -> List<Text> {
+  tab.click("Copy result")
+  (tab.copied() else panic("it has copied")).lines().map(line => "{line}")
+}
+
+// Gives what the tiles of 2B-1 and 2B-2 show, and what a screen reader calls them.
+fn first_tiles(tab: BrowserTab) -> List<(Text, Text)> {
+  tab.click("Case 2B-1")
+  tiles = ["2B-1", "2B-2"].map(name => css(".cases a[href='?case={name}']"))
+  found = tiles.map(tile => (tab.texts(tile).join(""), tab.name_of(tile)))
+  tab.click("Close")
+  found
+}
+
 test "the question warns of a replay, and cancelling it marks nothing" {
   tab = open_tab("/")
   solve(tab)
@@ -28,6 +42,8 @@ test "the question warns of a replay, and cancelling it marks nothing" {
   expect tab.has_text(css("dialog"), "Your next try will be marked as a replay.")
   tab.click("Cancel")
   expect tab.is_visible("Back to earth!") and not is_marked(tab)
+  expect copied_lines(tab)[0] == "The Million Dollar Pencil, case 2B-1 ★★☆"
+  expect first_tiles(tab)[0] == ("1", "2B-1, 2 of 3 stars")
 }
 
 test "a case that was given up is a replay once it's started over, and can still earn stars" {
@@ -37,10 +53,36 @@ test "a case that was given up is a replay once it's started over, and can still
   start_over(tab)
   tab.reload()
   expect tab.is_visible("0 pins") and is_marked(tab)
+  expect first_tiles(tab) == [("1 replay", "2B-1, new, replay"), ("2", "2B-2, new")]
+
   solve(tab)
   expect tab.is_visible(role(:img, "2 of 3 stars")) and is_marked(tab)
+  expect first_tiles(tab)[0] == ("1 replay", "2B-1, 2 of 3 stars, replay")
+  expect copied_lines(tab)[..2]
+    == ["The Million Dollar Pencil, case 2B-1 ★★☆ (replay)", "$8,748,892.36 → $5.35 in 0 pins"]
   tab.click("Next case")
   expect not is_marked(tab)
+}
+
+test "a replay's tile still says that it's started, or given up" {
+  tab = open_tab("/")
+  solve(tab)
+  start_over(tab)
+  pin(tab, "Acme", "100")
+  expect first_tiles(tab)[0] == ("1 started replay", "2B-1, started, replay")
+  give_up(tab)
+  expect first_tiles(tab)[0] == ("1 given up replay", "2B-1, given up, replay")
+}
+
+test "a win in a tab that hasn't heard of the fresh start is a replay" {
+  ahead = open_tab("/", browser: "other")
+  give_up(ahead)
+  start_over(ahead)
+
+  tab = open_tab("/")
+  tab.store(:local, key, ahead.stored(:local, key), is_heard: false)
+  solve(tab)
+  expect copied_lines(tab)[0] == "The Million Dollar Pencil, case 2B-1 ★★☆ (replay)"
 }
 
 test "a replay is marked in every tab, and can be started over again" {

@@ -9,6 +9,7 @@ p { color: var(--muted-foreground) }
 
 a {
   display: grid;
+  align-content: start;
   justify-items: center;
   padding: .3rem 0 .2rem;
   border: 1px solid var(--rule);

@@ -46,7 +46,9 @@ view CaseLink(case: Case, ...a) {
     :open => if @file == Casefile(is_replay: @file.is_replay) { "new" } else { "started" }
   }
 
-  <a href="?case={case.name()}" aria-label="{case.name()}, {@state}" ...>
+  live mark = if @file.is_replay { ", replay" } else { "" }
+
+  <a href="?case={case.name()}" aria-label="{case.name()}, {@state}{@mark}" ...>
     <b>{case.number}</b>
     <small>
       if @stars > 0 {
@@ -55,5 +57,6 @@ view CaseLink(case: Case, ...a) {
         {@state}
       }
     </small>
+    if @file.is_replay { <small>"replay"</small> }
   </a>
 }

@@ -73,9 +73,10 @@ view Receipt(game: investigation, case: Case, fix: Fix, stars: Int) {
     skip if running
 
     site = "{window.location.origin}{window.location.pathname}"
-    text =
-      "The Million Dollar Pencil, case {case.name()} {"★".repeat(stars)}{"☆".repeat(3 - stars)}\n"
-        + "{@summary} in {game.file.pins.size.with_noun("pin", "pins")}\n{site}?case={case.name()}"
+    rating = "★".repeat(stars) + "☆".repeat(3 - stars)
+    mark = if game.file.is_replay { " (replay)" } else { "" }
+    text = "The Million Dollar Pencil, case {case.name()} {rating}{mark}\n"
+      + "{@summary} in {game.file.pins.size.with_noun("pin", "pins")}\n{site}?case={case.name()}"
     if await Clipboard.write(text) {
       toasts.show("Copied. Send it to a friend.", kind: :success)
     } else {

@@ -21,6 +21,7 @@ data Notes {
   failed: List<Fix> = [],
   last_fix: Fix? = none,
   has_given_up: Bool = false,
+  has_started_over: Bool = false,
 }
 
 // These are on and beside the tripwires' thresholds, and at the limits of a price.
@@ -89,7 +90,7 @@ fn give_up(tab: BrowserTab, puzzle: Puzzle, edit notes: Notes) {
 fn start_over(tab: BrowserTab, edit notes: Notes) {
   tab.click("Start this case over")
   tab.click("Wipe it")
-  notes = Notes {}
+  notes = Notes { has_started_over: true }
 }
 
 fn price_tags(market: Market, held: Pin?) -> List<Text> {
@@ -119,6 +120,7 @@ fn expect_notes(tab: BrowserTab, market: Market, notes: Notes) {
 
   failed = if notes.failed.is_empty() { "" } else { ", {notes.failed.size} failed" }
   expect tab.texts(css(".goals .progress"))[2] == notes.pins.size.with_noun("pin", "pins") + failed
+  expect tab.has_text(css(".panel"), "replay") == notes.has_started_over
 }
 
 // An open case gives nothing away: its arrows are the player's own, with no marks.
@@ -150,6 +152,10 @@ fn expect_closed(tab: BrowserTab, puzzle: Puzzle, notes: Notes, fix: Fix) {
   is_thrifty = notes.pins.size <= puzzle.par() and notes.failed.is_empty()
   stars = if notes.has_given_up { 0 } else { [true, is_mapped, is_thrifty].count(it => it) }
   expect tab.is_visible(role(:img, "{stars} of 3 stars"))
+  if notes.has_given_up { return }
+
+  tab.click("Copy result")
+  expect (tab.copied() else "").lines()[0].ends_with(" (replay)") == notes.has_started_over
 }
 
 test "the page agrees with a plain model, move after move" {
