@@ -1,7 +1,7 @@
-.replay { margin: 0 0 .3rem; color: var(--muted-foreground); font-size: .875rem }
+.goals { font-size: .875rem }
+.replay { margin: 0 0 .3rem; color: var(--muted-foreground) }
 .replay b { color: var(--graphite) }
-
-.goals { display: grid; gap: .2rem; margin: 0; padding: 0; list-style: none; font-size: .875rem }
+ul { display: grid; gap: .2rem; margin: 0; padding: 0; list-style: none }
 li { display: flex; align-items: center; gap: .45rem }
 .progress { margin-inline-start: auto; color: var(--muted-foreground); text-align: end }
 

@@ -4,30 +4,32 @@ import ./investigation { investigation }
 import ./rules/score { Star }
 
 pub view Goals(game: investigation) {
-  if game.file.is_replay {
-    <p class="replay">"This is a " <b>"replay"</b> ", since you've seen the answers."</p>
-  }
-  <ul class="goals" aria-label="Stars to earn">
-    for star in Star.all {
-      is_earned = game.shows_verdict and score.earns(game.puzzle, game.file, star)
-      <li class.earned={is_earned}>
-        <StarIcon is_lit={is_earned}/>
-        if game.shows_verdict {
-          <span class="sr-only">
-            if is_earned { "Earned: " } else { "Missed: " }
-          </span>
-        }
-        <span class="aim">
-          match star {
-            :grounded => "Bring the pencil back to earth"
-            :mapped => "Draw all {game.puzzle.market.links().size} arrows, and no others"
-            :thrifty => "At most {game.puzzle.par()} pins, and no failed fix"
-          }
-        </span>
-        <span class="progress"><Progress game={game} star={star}/></span>
-      </li>
+  <div class="goals">
+    if game.file.is_replay {
+      <p class="replay">"This is a " <b>"replay"</b> ", since you've seen the answers."</p>
     }
-  </ul>
+    <ul aria-label="Stars to earn">
+      for star in Star.all {
+        is_earned = game.shows_verdict and score.earns(game.puzzle, game.file, star)
+        <li class.earned={is_earned}>
+          <StarIcon is_lit={is_earned}/>
+          if game.shows_verdict {
+            <span class="sr-only">
+              if is_earned { "Earned: " } else { "Missed: " }
+            </span>
+          }
+          <span class="aim">
+            match star {
+              :grounded => "Bring the pencil back to earth"
+              :mapped => "Draw all {game.puzzle.market.links().size} arrows, and no others"
+              :thrifty => "At most {game.puzzle.par()} pins, and no failed fix"
+            }
+          </span>
+          <span class="progress"><Progress game={game} star={star}/></span>
+        </li>
+      }
+    </ul>
+  </div>
 }
 
 view Progress(game: investigation, star: Star) {

@@ -19,7 +19,7 @@ fn start_over(tab: BrowserTab) {
   tab.click("Wipe it")
 }
 
-fn is_marked(tab: BrowserTab) -> Bool { tab.has_text(css(".panel"), "replay") }
+fn is_marked(tab: BrowserTab) -> Bool { tab.has_text(css(".goals"), "replay") }
 
 fn copied_lines(tab: BrowserTab) -> List<Text> {
   tab.click("Copy result")

@@ -120,7 +120,7 @@ fn expect_notes(tab: BrowserTab, market: Market, notes: Notes) {
 
   failed = if notes.failed.is_empty() { "" } else { ", {notes.failed.size} failed" }
   expect tab.texts(css(".goals .progress"))[2] == notes.pins.size.with_noun("pin", "pins") + failed
-  expect tab.has_text(css(".panel"), "replay") == notes.has_started_over
+  expect tab.has_text(css(".goals"), "replay") == notes.has_started_over
 }
 
 // An open case gives nothing away: its arrows are the player's own, with no marks.
