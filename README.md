@@ -31,7 +31,7 @@ The brief left these open, and this is how the page settles them.
 - A fix that holds closes the case and shows the answers. Starting over asks first, and then wipes that case's notes and stars, unless another tab has changed them meanwhile.
 - Saves are in the browser's local storage, so a browser that's killed may lose the last minute.
 - A save is trusted, even an edited one. If it says that a case is solved, that's believed even when its fix doesn't hold. The answers are in the page's code too, so nothing stops a player who wants to cheat.
-- A case that can't be read from the save starts afresh, with no notice, and the others are kept. The next save leaves a copy of the damaged text in the browser's storage.
+- A case that can't be read from the save starts afresh, with no notice, and the others are kept. If it was a replay it stays one, so long as that mark can be read. The next save leaves a copy of the damaged text in the browser's storage.
 
 The address says which case is showing.
 

@@ -20,10 +20,20 @@ fn salvage(text: Str) -> Archive? {
   var archive = Archive {}
   if json.try_decode<Case>(doc.at("latest").json()) is some(case) { archive.latest = case }
   for entry in (doc.at("files").entries() catch _ { return none }) {
-    archive.files[entry.name] = json.try_decode<Casefile>(entry.value.json()) else continue
+    archive.files[entry.name] = salvage_file(entry.value) else continue
   }
 
   archive
+}
+
+// A damaged replay loses its work, but doesn't become a first try.
+fn salvage_file(written: json.Node) -> Casefile? {
+  if json.try_decode<Casefile>(written.json()) is some(whole) { return whole }
+  if json.try_decode<Bool>(written.at("is_replay").json()) == true {
+    Casefile(is_replay: true)
+  } else {
+    none
+  }
 }
 
 pub fn latest_case() -> Case { @saved.value.latest }

@@ -205,6 +205,8 @@ const damage: List<Text> = [
   `{"arrows":[{"watcher":"acme","rival":"acme"}]}`,
   `{"failed_fixes":[{"shop":"acme","percent":201}]}`,
   `{"outcome":"paused"}`,
+  `{"outcome":"paused","is_replay":false}`,
+  `{"is_replay":"maybe"}`,
 ]
 
 test "damage to any part of a save costs only that part" (
@@ -222,6 +224,21 @@ test "damage to any part of a save costs only that part" (
 
   latest_text = if latest is some(case) { json.encode(case) } else { broken }
   expect read_archive("\{\"latest\":{latest_text},\"files\":\{{written.join(",")}}}") == expected
+}
+
+test "damage to a replay's work leaves it a replay" {
+  tab = open_tab("/")
+  try_fix(tab, "Acme", "Doodle")
+  tab.click("Start this case over")
+  tab.click("Wipe it")
+  pin(tab, "Etch", "5")
+  whole = tab.stored(:local, "million-dollar-pencil") else panic("it has saved")
+  tab.store(:local, "million-dollar-pencil", whole.replace(`"price":500`, `"price":0`))
+  tab.reload()
+  expect tab.is_visible("0 pins") and tab.has_text(css(".goals"), "replay")
+  pin(tab, "Acme", "100")
+  tab.reload()
+  expect tab.is_visible("1 pin") and tab.has_text(css(".goals"), "replay")
 }
 
 test "the game can be played when nothing can be saved" {
