@@ -6,7 +6,7 @@ Nine shops sell the same pencil, and each reprices it by a secret formula. The b
 2. **Draw** who watches whom, until a loop shows. Drag between shops, tick the list, or tab to a shop and type its rival's initial.
 3. **Fix** one shop's formula, and watch the pencil come back to earth, or not.
 
-There are sixty cases, graded 2B, HB and 4H. Each has an address to share, such as `/?case=HB-7`, and your work is saved in the browser. A case earns a star for a fix that holds, one for an exact map, and one for staying within its allowance of pins with no failed fix.
+There are sixty cases, graded 2B, HB and 4H. Each has an address to share, such as `/?case=HB-7`, and your work is saved in the browser. A case earns a star for a fix that holds, one for an exact map, and one for staying within its allowance of pins with no failed fix. A case that you start over is marked as a replay.
 
     stet run --watch    # serves it at http://127.0.0.1:8080
     stet test           # needs Node 22.15 or later, and Chromium for dragging and layout
@@ -44,6 +44,7 @@ A result says when it's a replay.
 - Once a case that was solved or given up is started over, it's a replay for good, in every tab. The question before starting over says so. A wipe that's cancelled or refused marks nothing.
 - A replay is played and scored just as a first try is. The word "replay" shows with its goals and on its tile on the shelf, and the first line of its copied result ends with " (replay)". A first try never says so.
 - In a save from before replays were marked, no case is one until it's next started over.
+- The mark is only in the save, so another browser doesn't have it, and it goes if the save is cleared, edited or wholly unreadable. A version of the page from before replays, in a tab that's still open or after a rollback, drops every mark when it saves.
 
 ## What's proved
 
@@ -55,7 +56,8 @@ These hold for every market, pin and fix. The claims are in site/src/rules/, and
 - An experiment is exactly three such rounds from the opening, with the pinned shop at its pin in each. A pin moves only shops that are within three true arrows of it. ▲ and ▼ mean that a price is higher or lower than the one it's compared with.
 - A trial changes one shop's formula, from round 61, and nothing else. A fix is said to hold exactly when every price in rounds 71 to 100 is $20 or less. Its peak is the highest price in those rounds, so the two never disagree.
 - The form for a fix is ready exactly when it has a percentage from 50 to 200 and one rival, or two different ones, other than the shop itself. The fix that it gives is the one that was filled in.
-- Trying a fix solves an open case exactly when it holds, and otherwise counts as a failure. A repeated pin isn't counted again. No move changes a closed case, or takes back a pin or a failed fix, apart from starting over. That empties the file if it's the one that the player saw, and otherwise leaves it alone.
+- Trying a fix solves an open case exactly when it holds, and otherwise counts as a failure. A repeated pin isn't counted again. No move changes a closed case, or takes back a pin or a failed fix, apart from starting over. That empties the file and marks it as a replay if it's the one that the player saw, and otherwise leaves it alone.
+- No pin, arrow, fix or giving up adds or removes that mark, and starting over never removes it. The rules here for moves and stars hold for a replay just as for a first try. Saving the mark and showing it are only tested.
 - A solved case earns the first star, and no other case earns any. It earns the map's star exactly when the arrows are the true ones, and the star for thrift exactly when it's within its allowance with no failed fix. Each arrow is marked right, wrong or missed as it should be.
 - An arrow *shows* at a pin exactly when it's a true arrow, its watcher lands on its own percentage of the pinned price, and it would have landed elsewhere without that arrow. The allowance is nine pins at $1,000,000, one at 1¢ for each shop with an arrow that those don't show, and four more. Those pins show every arrow.
 - No typed price can make the code that reads it panic.
@@ -67,14 +69,15 @@ Four things are checked each time that a case is dealt. What's proved is that ea
 - Each arrow shows at a pin of $1,000,000 or 1¢.
 - No bot could drop one of its true rivals and give the same prices at every such pin. That tries one bot at a time, with its own percentage and one threshold for each kind of tripwire, so it doesn't show that the whole map is unique.
 
-**The proofs stop at the page.** No claim says which market, pin or file the page passes to these rules, or what it draws. Five claims in site/src/app.stet do cover all of its code, and they rely on Stet's experimental model of a page. A case is given up or started over only after a yes in a dialog, only `archive.change` saves, and only dealing, a trial and the allowance call `with_formula`. The page could still build a changed market by hand, or put an empty file in a case's place, and only tests would catch that.
+**The proofs stop at the page.** No claim says which market, pin or file the page passes to these rules, or what it draws. Five claims in site/src/app.stet do cover all of its code, and they rely on Stet's experimental model of a page. A case is given up or started over only after a yes in a dialog, only `archive.change` saves, and only dealing, a trial and the allowance call `with_formula`. The page could still build a changed market by hand, or put an empty file in a case's place, with the wrong mark too, and only tests would catch that.
 
 ## What's only tested
 
 - For all sixty cases: dealing ends, and gives the opening prices, formulas, fix and allowance that are recorded in rules/first_dealt.txt. Each has an arrow that makes no difference at pins of $1, $2.50, $5 and $20, and none calms down if left alone. The shops where matching a rival works are those on every runaway loop. Counting zeros never suggests a false arrow, a pin of 1¢ shows the arrows that it misses, and each true arrow's watcher moves at one of the extreme pins.
 - Finding and counting loops, which price a typed text means, and how prices and formulas are written.
-- That the page starts every experiment and trial from the case's own market, whatever was pinned or tried before, and shows no answers while a case is open. Six made-up games of twenty moves compare its prices, arrows, notebook, peaks and stars with a plain model after each move.
+- That the page starts every experiment and trial from the case's own market, whatever was pinned or tried before, and shows no answers while a case is open. Six made-up games of twenty moves compare its prices, arrows, notebook, peaks, stars and replay mark with a plain model after each move.
 - The address and its notice. Ten kinds of link are tried, and two tabs that play, reload and move through their histories at random are compared with a plain model after each step.
+- That a replay says so with its goals, on the shelf and in its copied result, and that a first try doesn't. That's tried with reloads, two tabs, a refused wipe, a save from before replays, and damaged or full storage.
 - All else that the page draws and saves, and that starting over wipes just one case. Page tests play whole games, and compare the prices, arrows, chart and notebook with known figures. They also try every case as the page deals it, half-filled forms, abandoned drags, every arrow by keyboard, two tabs, each move from a tab that's behind, reloads, damaged or full storage, a phone and random steps.
 
 ## The code
