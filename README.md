@@ -6,6 +6,8 @@ Nine shops sell the same pencil, and each reprices it by a secret formula. The b
 2. **Draw** who watches whom, until a loop shows. Drag between shops, tick the list, or tab to a shop and type its rival's initial.
 3. **Fix** one shop's formula, and watch the pencil come back to earth, or not.
 
+Along the way you can **test a theory**: guess at the shops' formulas, see which prices in your notebook the guesses explain, and rehearse a fix on them.
+
 There are sixty cases, graded 2B, HB and 4H. Each has an address to share, such as `/?case=HB-7`, and your work is saved in the browser. A case earns a star for a fix that holds, one for an exact map, and one for staying within its allowance of pins with no failed fix. A case that you start over is marked as a replay.
 
     stet run --watch    # serves it at http://127.0.0.1:8080
@@ -45,6 +47,18 @@ A result says when it's a replay.
 - A replay is played and scored just as a first try is. The word "replay" shows with its goals and on its tile on the shelf, and the first line of its copied result ends with " (replay)". A first try never says so.
 - In a save from before replays were marked, no case is one until it's next started over.
 - The mark is only in the save, so another browser doesn't have it, and it goes if the save is cleared, edited or wholly unreadable. A version of the page from before replays, in a tab that's still open or after a rollback, drops every mark when it saves.
+
+A theory is the player's guesses at the formulas.
+
+- Each shop can have one guess, of any of the guide's six kinds of bot. Its percentage is a whole number from 50 to 200, its steady price or threshold is any valid price, and its rivals differ from each other and from the shop. An unfinished guess changes nothing.
+- Writing a guess sets the arrows from that shop to just its rivals, and rubbing it out leaves them. If they're then changed by hand, the guess stays and says that it differs from the map.
+- Guesses are free. Like arrows, they're saved, shared between tabs, frozen when the case closes, and wiped by starting over. A save from before theories opens with none.
+- The notebook is always there, and lists the opening prices. For each experiment, "Nobody" included, the guesses are run from those prices, with that pin, by the market's own rules.
+- After the opening, a shop that isn't pinned has an unknown price if it has no guess, or if its guess needs an unknown price. "Cheaper" and "dearer" need both rivals. A tripwire needs the rival that trips it, and its usual one only while it isn't tripped.
+- Each round 3 price that isn't pinned fits its prediction to the cent, is missed, or is unknown. Choosing a fit or a miss shows its working: the predicted prices that it needed, round by round.
+- With all nine guesses, a fix can be rehearsed. That's its whole trial, with the guesses in place of the secret formulas. It changes nothing in the case, and its answer goes when the fix or a guess changes.
+- The verdict calls each guess exact, right but for its threshold, or wrong. The rivals of "cheaper" or "dearer" may be in either order.
+- A theory gives nothing away. While a case is open, all that it shows depends only on the player's entries and the prices in the notebook.
 
 ## What's proved
 
