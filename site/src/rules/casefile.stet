@@ -2,7 +2,8 @@
 import json { Json }
 import ./market { Market, Pin }
 import ./repair { Fix, holds }
-import ./shop { Link }
+import ./shop { Link, Shop }
+import ./theory { Guess, Theory }
 
 pub type Outcome = open | solved(fix: Fix) | revealed
 pub Outcome is Json
@@ -14,6 +15,7 @@ pub type Casefile {
   pub readonly failed_fixes: List<Fix> = [],
   pub readonly outcome: Outcome = :open,
   pub readonly is_replay: Bool = false,
+  pub readonly theory: Theory = Theory(),
 }
   claim every method { old @outcome == :open or self == old self }
 
@@ -29,6 +31,7 @@ pub Casefile is Json
 
 pub fn Casefile.new(is_replay: Bool = false) -> Casefile {
   claim result == Casefile { pins: [], arrows: [], failed_fixes: [], outcome: :open, is_replay }
+  claim every shop: Shop { result.theory.formula(shop) is none }
 
   Casefile { is_replay }
 }
@@ -58,6 +61,37 @@ pub fn Casefile.set_arrow(edit self, arrow: Link, is_drawn: Bool) {
 
   if not @is_open() or @arrows.has(arrow) == is_drawn { return }
   if is_drawn { @arrows.push(arrow) } else { @arrows.retain(other => other != arrow) }
+}
+
+pub fn Casefile.write_guess(edit self, guess: Guess) {
+  claim if old @is_open() { @theory.formula(guess.shop) == guess.formula }
+  claim every other: Shop {
+    other == guess.shop or @theory.formula(other) == old @theory.formula(other)
+  }
+
+  claim if old @is_open() { guess.matches_map(@arrows) }
+  claim every link: Link {
+    link.watcher == guess.shop or @arrows.has(link) == old @arrows.has(link)
+  }
+
+  // Guessing is free, and never closes a case.
+  claim self == Casefile { ..old self, arrows: @arrows, theory: @theory }
+
+  if not @is_open() { return }
+  @theory.write(guess)
+  @arrows.retain(arrow => arrow.watcher != guess.shop)
+  for rival in guess.formula.rivals() { @arrows.push(Link { watcher: guess.shop, rival }) }
+}
+
+pub fn Casefile.rub_out_guess(edit self, shop: Shop) {
+  claim if old @is_open() { @theory.formula(shop) is none }
+  claim every other: Shop {
+    other == shop or @theory.formula(other) == old @theory.formula(other)
+  }
+
+  claim self == Casefile { ..old self, theory: @theory }
+
+  if @is_open() { @theory.rub_out(shop) }
 }
 
 pub fn Casefile.try_fix(edit self, market: Market, fix: Fix) {

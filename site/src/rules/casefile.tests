@@ -1,4 +1,5 @@
 import json
+import ./formula { Formula }
 import ./samples { bad_fix, good_fix, sample }
 
 test "the same experiment is counted once" {
@@ -32,4 +33,30 @@ test "starting over makes a replay for good, unless the wipe is refused" {
   file.try_fix(sample, good_fix)
   start_over(edit file, first_try)
   expect file.outcome == :solved(good_fix) and file.is_replay
+}
+
+test "a guess replaces its shop's last guess and arrows, and rubbing it out leaves the arrows" {
+  var file = Casefile()
+  incoming = Link { watcher: :etch, rival: :cedar }
+  file.set_arrow(incoming, true)
+  file.write_guess(Guess { shop: :cedar, formula: :bot(83, :cheaper(:acme, :gumbo)) })
+  file.write_guess(Guess { shop: :cedar, formula: :bot(90, :one(:doodle)) })
+  expect file.theory.formula(:cedar) == Formula.bot(90, :one(:doodle))
+  file.rub_out_guess(:cedar)
+  expect file.theory == Theory()
+  expect file.arrows == [incoming, Link { watcher: :cedar, rival: :doodle }]
+  file.write_guess(Guess { shop: :cedar, formula: :steady(5) })
+  expect file.arrows == [incoming]
+}
+
+test "a closed case's guesses are frozen until it's started over" (first: Guess, late: Guess) {
+  var file = Casefile()
+  file.write_guess(first)
+  file.give_up()
+  closed = copy file
+  file.write_guess(late)
+  file.rub_out_guess(first.shop)
+  expect file == closed
+  start_over(edit file, closed)
+  expect file.theory == Theory()
 }

@@ -68,6 +68,7 @@ pub fn Watch.copied(self, prices: Prices) -> Shop {
 }
 
 pub type Formula = steady(price: Cents) | bot(percent: Percent, watch: Watch)
+pub Formula is Json
 
 pub fn Formula.rivals(self) -> List<Shop> {
   claim every shop: Shop {
