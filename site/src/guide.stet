@@ -1,16 +1,8 @@
 // How to play, and the kinds of bot that a player may meet.
 import widgets/dialog
+import ./rules/guess_draft { Bot }
 import ./rules/money { briefly, dollars, highest_price }
 import ./rules/repair { ceiling, first_scored_round, last_round, today }
-
-table Bot   | nickname: Str        | habit: Str {
-  copycat   | "The copycat"        | "Charges a percentage of one rival."
-  hunter    | "The bargain hunter" | "Charges a percentage of the cheaper of two rivals."
-  snob      | "The snob"           | "Charges a percentage of the dearer of two rivals."
-  chaser    | "The bubble chaser"  | "Copies one rival, but switches to another whose price has soared."
-  warrior   | "The price warrior"  | "Copies one rival, but switches to another whose price has crashed."
-  old_timer | "The old-timer"      | "Watches nobody, and never changes its price."
-}
 
 pub view Guide(on.close) {
   <dialog.Dialog class="guide" aria-label="How to play" on.close={on.close()}>

@@ -47,7 +47,9 @@ pub fn Theory.formula(self, shop: Shop) -> Formula? { @formulas[Int(shop)] }
 
 pub fn Theory.write(edit self, guess: Guess) {
   claim @formula(guess.shop) == guess.formula
-  claim every other: Shop { other == guess.shop or @formula(other) == old @formula(other) }
+  claim every other: Shop {
+    other == guess.shop or @formula(other) == old @formula(other)
+  }
 
   @formulas[Int(guess.shop)] = guess.formula
 }
