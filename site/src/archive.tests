@@ -1,5 +1,6 @@
 import json
 import test_tabs { css, open_tab, wait }
+import ./guessing { guess, guesses }
 import ./playing { has_arrow, pin, tick, try_fix }
 import ./rules/dealer
 import ./rules/market { Pin }
@@ -74,9 +75,10 @@ test "a tab that hasn't heard of a win can't change the closed case" {
   pin(tab, "Acme", "100")
   key = "million-dollar-pencil"
   tab.store(:local, key, winner.stored(:local, key), is_heard: false)
-  match each("pin", "draw", "fix", "give up") {
+  match each("pin", "draw", "guess", "fix", "give up") {
     "pin" => pin(tab, "Folio", "1")
     "draw" => tick(tab, "Acme", ["Folio"])
+    "guess" => guess(tab, :folio, :bot(159, :one(:acme)))
     "fix" => try_fix(tab, "Hexa", "Doodle")
     else => {
       tab.click("Fix a formula")
@@ -113,6 +115,24 @@ test "ticking an arrow in a tab that's behind doesn't rub it out" {
   tab.store(:local, key, ahead.stored(:local, key), is_heard: false)
   tick(tab, "Acme", ["Folio"])
   expect has_arrow(tab, "Folio watches Acme", "pencil")
+}
+
+test "guessing in a tab that's behind keeps the guesses that it hasn't shown" {
+  ahead = open_tab("/", browser: "other")
+  guess(ahead, :doodle, :steady(209))
+  guess(ahead, :etch, :steady(5))
+
+  tab = open_tab("/")
+  guess(tab, :etch, :steady(5))
+  key = "million-dollar-pencil"
+  tab.store(:local, key, ahead.stored(:local, key), is_heard: false)
+  if each(true, false) {
+    guess(tab, :etch, :steady(6))
+    expect guesses(tab) == ["Doodle always $2.09", "Etch always 6¢"]
+  } else {
+    tab.click("Rub out Etch's guess")
+    expect guesses(tab) == ["Doodle always $2.09"]
+  }
 }
 
 type Stage = playing | solved | given_up
@@ -207,6 +227,8 @@ const damage: List<Text> = [
   `{"outcome":"paused"}`,
   `{"outcome":"paused","is_replay":false}`,
   `{"is_replay":"maybe"}`,
+  `{"theory":{"formulas":[null]}}`,
+  `{"theory":{"formulas":[{"bot":[100,{"one":"acme"}]},null,null,null,null,null,null,null,null]}}`,
 ]
 
 test "damage to any part of a save costs only that part" (

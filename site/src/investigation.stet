@@ -9,10 +9,12 @@ import ./rules/market { Pin }
 import ./rules/movement { Reading, compare }
 import ./rules/repair { Fix }
 import ./rules/shop { Link, Shop }
+import ./rules/theory { Guess }
 
 pub table Tool | title: Str {
   lab          | "Pin a price"
   workshop     | "Fix a formula"
+  study        | "Test a theory"
 }
 
 pub helper investigation(case: Case) {
@@ -59,7 +61,7 @@ pub helper investigation(case: Case) {
   }
 
   // The map follows either the experiment or the chart.
-  pub live shows_experiment = @tool == :lab and @file.is_open()
+  pub live shows_experiment = @tool != :workshop and @file.is_open()
 
   pub fn experiment_reading(shop: Shop) -> Reading {
     compare(shop, @shown_pin, @shown_prices, @unpinned_prices)
@@ -91,6 +93,10 @@ pub helper investigation(case: Case) {
     is_drawn = not @file.arrows.has(arrow)
     archive.change(case, it => it.set_arrow(arrow, is_drawn))
   }
+
+  pub fn write_guess(guess: Guess) { archive.change(case, it => it.write_guess(guess)) }
+
+  pub fn rub_out_guess(shop: Shop) { archive.change(case, it => it.rub_out_guess(shop)) }
 
   pub fn try_fix(fix: Fix) {
     market = @puzzle.market

@@ -7,6 +7,7 @@ import ./lab { Lab }
 import ./notebook { Notebook }
 import ./rules/cases { Case }
 import ./sky { Sky }
+import ./study { Study }
 import ./verdict { Formulas, Verdict }
 import ./workshop { Workshop }
 
@@ -45,7 +46,7 @@ view News(game: investigation, case: Case) {
   }
 }
 
-// Both tools stay drawn, so that a half-filled form is still there after a look at the other.
+// All the tools stay drawn, so that a half-filled form is still there after a look at another.
 view Tools(game: investigation) {
   <tabs.Tabs
     id="tools"
@@ -59,6 +60,7 @@ view Tools(game: investigation) {
   <tabs.Panel id="tools" class="tool">
     <div hidden={game.tool != :lab}><Lab game={game}/></div>
     <div hidden={game.tool != :workshop}><Workshop game={game}/></div>
+    <div hidden={game.tool != :study}><Study game={game}/></div>
   </tabs.Panel>
   <footer>
     <Goals game={game}/>

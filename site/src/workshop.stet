@@ -73,7 +73,7 @@ view FixForm(game: investigation) {
   </form>
 }
 
-view RivalSelect(label: Str, edit rival: Shop?) {
+pub view RivalSelect(label: Str, edit rival: Shop?) {
   <select aria-label={label} value={edit @rival}>
     <option value="">"Choose…"</option>
     for shop in Shop.all { <option value={shop.name}>{shop.title}</option> }

@@ -1,0 +1,63 @@
+// Steps that the page tests of theories share.
+import test_tabs { BrowserTab, css }
+import ./rules/formula { Formula }
+import ./rules/money { dollars }
+import ./rules/shop { Shop }
+
+// The first case's formulas, from Acme to Inky.
+pub const true_theory: List<Formula> = [
+  :bot(133, :one(:gumbo)),
+  :bot(133, :spike(:folio, :cedar, 2_500_000)),
+  :bot(83, :cheaper(:doodle, :gumbo)),
+  :steady(209),
+  :bot(133, :one(:inky)),
+  :bot(159, :one(:acme)),
+  :bot(99, :one(:folio)),
+  :bot(121, :one(:blotto)),
+  :bot(87, :one(:folio)),
+]
+
+pub fn fill_in(tab: BrowserTab, shop: Shop, formula: Formula) {
+  tab.click("Test a theory")
+  tab.type("Shop to guess", shop.title)
+  match formula {
+    :steady(price) => {
+      tab.type("Kind of bot", "The old-timer")
+      tab.type("Steady price", dollars(price))
+    }
+    :bot(percent, watch) => {
+      tab.type("Kind of bot", match watch {
+        :one(_) => "The copycat"
+        :cheaper(_, _) => "The bargain hunter"
+        :dearer(_, _) => "The snob"
+        :spike(_, _, _) => "The bubble chaser"
+        :crash(_, _, _) => "The price warrior"
+      })
+
+      tab.type("Guessed percentage", "{percent}")
+      tab.type("Guessed rival", watch.rivals()[0].title)
+      match watch {
+        :one(_) => {}
+        :cheaper(_, second) | :dearer(_, second) => tab.type("Second guessed rival", second.title)
+        :spike(_, other, threshold) | :crash(_, other, threshold) => {
+          tab.type("Rival that trips it", other.title)
+          tab.type("Threshold", dollars(threshold))
+        }
+      }
+    }
+  }
+}
+
+pub fn guess(tab: BrowserTab, shop: Shop, formula: Formula) {
+  fill_in(tab, shop, formula)
+  tab.click("Write this guess")
+}
+
+pub fn guess_truly(tab: BrowserTab, shops: [Shop]) {
+  for shop in shops { guess(tab, shop, true_theory[Int(shop)]) }
+}
+
+pub fn guesses(tab: BrowserTab) -> List<Text> {
+  tab.click("Test a theory")
+  tab.texts(css(".guesses li"))
+}

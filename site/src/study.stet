@@ -1,0 +1,145 @@
+// Where the player guesses at the shops' formulas.
+import icons { Icon }
+import ./investigation { investigation }
+import ./rules/guess_draft { Bot, GuessDraft, draft_of }
+import ./rules/shop { Shop }
+import ./rules/theory { Guess }
+import ./storefront { ShopName }
+import ./workshop { RivalSelect }
+
+pub view Study(game: investigation) {
+  <div class="sentence">
+    "Guess the formula of"
+    <select
+      id="shop-to-guess"
+      aria-label="Shop to guess"
+      value={game.selected}
+      on.change={game.select(value)}
+    >
+      for shop in Shop.all { <option value={shop.name}>{shop.title}</option> }
+    </select>
+  </div>
+
+  // Each shop keeps its own half-filled form, until its guess changes.
+  for shop in Shop.all {
+    <GuessForm key={game.file.theory.formula(shop)} game={game} shop={shop}/>
+  }
+  <Guesses game={game}/>
+}
+
+view GuessForm(game: investigation, shop: Shop) {
+  var draft = game.file.theory.formula(shop).map(draft_of) else GuessDraft {}
+  live checked = @draft.check(shop)
+
+  // The next guess begins with choosing a shop.
+  fn write() {
+    :ready(guess) = @checked else return
+    game.write_guess(guess)
+    Window.focus("shop-to-guess")
+  }
+
+  if shop != game.selected { return }
+  <form on.submit={write()}>
+    <div class="sentence">
+      <select aria-label="Kind of bot" value={edit @draft.bot}>
+        for bot in Bot.all { <option value={bot.name}>{bot.nickname}</option> }
+      </select>
+      <small>{@draft.bot.habit}</small>
+    </div>
+    <div class="sentence"><Blanks draft={edit @draft}/></div>
+    <div class="sentence">
+      <button class="primary" disabled={@checked is :unready(_) or game.is_trying}>
+        <Icon name={icons.pencil}/>
+        "Write this guess"
+      </button>
+      <small class="missing" role="status">
+        if @checked is :unready(advice) { {advice} }
+      </small>
+    </div>
+  </form>
+}
+
+// This reads as the formula will, once it's written.
+view Blanks(edit draft: GuessDraft) {
+  if @draft.bot == :old_timer {
+    "Always"
+    <PriceField label="Steady price" typed={edit @draft.price}/>
+    return
+  }
+
+  <input
+    class="price percent"
+    aria-label="Guessed percentage"
+    inputmode="numeric"
+    autocomplete="off"
+    value={edit @draft.percent}
+  />
+  match @draft.bot {
+    :hunter => "% of the cheaper of"
+    :snob => "% of the dearer of"
+    else => "% of"
+  }
+  <RivalSelect label="Guessed rival" rival={edit @draft.first}/>
+  if @draft.bot is :hunter | :snob {
+    <span class="sentence">
+      "and"
+      <RivalSelect label="Second guessed rival" rival={edit @draft.second}/>
+    </span>
+  } else if @draft.bot is :chaser | :warrior {
+    <span class="sentence">
+      "or of"
+      <RivalSelect label="Rival that trips it" rival={edit @draft.second}/>
+    </span>
+    <span class="sentence">
+      if @draft.bot == :chaser { "while that's over" } else { "while that's under" }
+      <PriceField label="Threshold" typed={edit @draft.price}/>
+    </span>
+  }
+}
+
+view PriceField(label: Str, edit typed: Text) {
+  <input
+    class="price"
+    aria-label={label}
+    inputmode="decimal"
+    autocomplete="off"
+    placeholder="$"
+    value={edit @typed}
+  />
+}
+
+// The list takes the focus from a row that's rubbed out.
+view Guesses(game: investigation) {
+  <ul class="guesses" aria-label="Your guesses" aria-live="polite" tabindex="-1">
+    for shop in Shop.all {
+      formula = game.file.theory.formula(shop) else continue
+      <li>
+        <button
+          class="link"
+          aria-label="Change {shop.title}'s guess"
+          on.click={
+            game.select(shop)
+            Window.focus("shop-to-guess")
+          }
+        >
+          <ShopName shop={shop}/>
+        </button>
+        <div>
+          {formula.in_words()}
+          if not (Guess { shop, formula }).matches_map(game.file.arrows) {
+            <p class="problem">"Differs from the map"</p>
+          }
+        </div>
+        <button
+          class="icon ghost small"
+          aria-label="Rub out {shop.title}'s guess"
+          title="Rub out"
+          disabled={game.is_trying}
+          on.click={game.rub_out_guess(shop)}
+        >
+          <Icon name={icons.eraser}/>
+        </button>
+      </li>
+    }
+  </ul>
+}

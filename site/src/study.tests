@@ -1,0 +1,122 @@
+import test_tabs { BrowserTab, css, open_blank_tab, open_tab }
+import ./guessing { fill_in, guess, guess_truly, guesses }
+import ./playing { has_arrow, pin }
+import ./rules/formula { Formula }
+
+with test_tabs
+
+fn has_just_arrows(tab: BrowserTab, labels: [Str]) -> Bool {
+  tab.count(css(".arrow")) == labels.size and labels.all(label => has_arrow(tab, label, "pencil"))
+}
+
+test "each kind of bot can be guessed, for free" {
+  tab = open_tab("/")
+  guess_truly(tab, [:doodle, :cedar, :blotto, :acme])
+  guess(tab, :etch, :bot(200, :dearer(:inky, :acme)))
+  guess(tab, :inky, :bot(50, :crash(:hexa, :folio, 1)))
+  expect guesses(tab) == [
+    "Acme 133% of Gumbo",
+    "Blotto 133% of Folio, or of Cedar while that's over $25,000",
+    "Cedar 83% of the cheaper of Doodle and Gumbo",
+    "Doodle always $2.09",
+    "Etch 200% of the dearer of Inky and Acme",
+    "Inky 50% of Hexa, or of Folio while that's under 1¢",
+  ]
+  expect tab.texts(css(".goals .progress")) == ["", "9 drawn", "0 pins"]
+}
+
+test "a guess sets its shop's arrows, and says when they've been changed by hand" {
+  tab = open_tab("/")
+  tab.press_in(css(".shop.shop-cedar"), "a")
+  tab.press_in(css(".shop.shop-etch"), "i")
+  guess(tab, :cedar, :bot(83, :one(:doodle)))
+  expect has_just_arrows(tab, ["Cedar watches Doodle", "Etch watches Inky"])
+  expect guesses(tab) == ["Cedar 83% of Doodle"]
+
+  tab.press_in(css(".shop.shop-cedar"), "g")
+  expect guesses(tab) == ["Cedar 83% of Doodle Differs from the map"]
+  tab.click("Rub out Cedar's guess")
+  expect guesses(tab).is_empty()
+  expect has_just_arrows(tab, ["Cedar watches Doodle", "Cedar watches Gumbo", "Etch watches Inky"])
+}
+
+test "writing the same guess again puts back an arrow that was rubbed out" {
+  tab = open_tab("/")
+  guess(tab, :cedar, :bot(83, :one(:doodle)))
+  tab.press_in(css(".shop.shop-cedar"), "d")
+  expect guesses(tab) == ["Cedar 83% of Doodle Differs from the map"]
+  tab.click("Write this guess")
+  expect guesses(tab) == ["Cedar 83% of Doodle"] and has_just_arrows(tab, ["Cedar watches Doodle"])
+}
+
+test "a guess that breaks a rule is refused with a reason, and changes nothing" {
+  tab = open_tab("/")
+  guess(tab, :cedar, :bot(83, :one(:acme)))
+  before = tab.stored(:local, "million-dollar-pencil")
+  copycat = Formula.bot(90, :one(:doodle))
+  hunter = Formula.bot(90, :cheaper(:doodle, :gumbo))
+  chaser = Formula.bot(90, :spike(:doodle, :gumbo, 500))
+  for (formula, field, typed, reason) in [
+    (
+      copycat,
+      "Guessed percentage",
+      "49",
+      "The percentage has to be a whole number from 50 to 200.",
+    ),
+    (
+      copycat,
+      "Guessed percentage",
+      "201",
+      "The percentage has to be a whole number from 50 to 200.",
+    ),
+    (copycat, "Guessed rival", "Cedar", "Cedar can't watch itself."),
+    (hunter, "Second guessed rival", "Doodle", "Choose two different rivals."),
+    (chaser, "Threshold", "$0", "Give a threshold in whole cents, from $0.01 to $999,999,999.99."),
+  ] {
+    fill_in(tab, :cedar, formula)
+    expect not tab.is_disabled("Write this guess")
+    tab.type(field, typed)
+    tab.press_in("Guessed percentage", "enter")
+    expect tab.is_disabled("Write this guess") and tab.texts(css(".missing")) == [reason]
+    expect tab.stored(:local, "million-dollar-pencil") == before
+  }
+}
+
+test "a shop's form has its guess, or what was half written for it" {
+  tab = open_tab("/")
+  guess_truly(tab, [:blotto])
+  fill_in(tab, :etch, :bot(77, :one(:inky)))
+  tab.click("Pin a price")
+  pin(tab, "Inky", "100")
+  tab.click("Test a theory")
+  expect tab.value("Guessed percentage") == "100"
+  tab.click("Change Blotto's guess")
+  expect tab.value("Guessed percentage") == "133" and tab.value("Threshold") == "$25,000"
+  tab.click(css(".shop.shop-etch"))
+  expect tab.value("Guessed percentage") == "77"
+  expect tab.is_visible("Round 3, with Inky pinned at $100")
+}
+
+test "two tabs add to one theory, which outlasts a reload" {
+  (one, another) = (open_tab("/"), open_tab("/"))
+  guess(one, :doodle, :steady(209))
+  guess(another, :cedar, :bot(83, :one(:doodle)))
+  for tab in [one, another, one, another] {
+    expect guesses(tab) == ["Cedar 83% of Doodle", "Doodle always $2.09"]
+    tab.reload()
+  }
+
+  one.visit("/?case=2B-2")
+  expect guesses(one).is_empty()
+}
+
+// The page wrote this before it had theories.
+const old_save = `{"files":{"2B-1":{"pins":[{"shop":"acme","price":10000}],"arrows":[],"failed_fixes":[],"outcome":"open","is_replay":true}},"latest":{"grade":"soft","number":1}}`
+
+test "a save from before theories opens with all its work, and no guesses" {
+  tab = open_blank_tab()
+  tab.store(:local, "million-dollar-pencil", old_save)
+  tab.visit("/")
+  expect tab.is_visible("Round 3, with Acme pinned at $100")
+  expect tab.has_text(css(".goals"), "replay") and guesses(tab).is_empty()
+}
