@@ -61,3 +61,13 @@ pub fn guesses(tab: BrowserTab) -> List<Text> {
   tab.click("Test a theory")
   tab.texts(css(".guesses li"))
 }
+
+pub fn totals(tab: BrowserTab) -> Text {
+  tab.click("Test a theory")
+  tab.texts(css(".totals b")).join("")
+}
+
+// Gives what the notebook has for a shop. Row 0 is the one where nobody is pinned.
+pub fn cell(tab: BrowserTab, row: Int, shop: Shop) -> Text {
+  tab.texts(css("tbody .cell"))[row * 9 + Int(shop)]
+}

@@ -7,6 +7,7 @@ import ./rules/dealer
 import ./rules/loops
 import ./rules/market { Pin }
 import ./rules/movement { Reading, compare }
+import ./rules/prediction { Row }
 import ./rules/repair { Fix }
 import ./rules/shop { Link, Shop }
 import ./rules/theory { Guess }
@@ -33,6 +34,13 @@ pub helper investigation(case: Case) {
   pub live shown_pin = @file.pins.first_where(pin => pin == @chosen_pin)
   live shown_prices = @puzzle.market.experiment(@shown_pin)
   pub live unpinned_prices = @puzzle.market.experiment(none)
+
+  // The notebook begins with the market where nobody is pinned.
+  pub live rows = [row_for(none)] + @file.pins.map(pin => row_for(pin))
+
+  fn row_for(pin: Pin?) -> Row {
+    Row(@file.theory, @puzzle.market.opening, pin, @puzzle.market.experiment(pin))
+  }
 
   // The chart has the latest fix's trial. While it's playing, `playhead` is the round that it has
   // reached.

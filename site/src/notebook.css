@@ -5,3 +5,12 @@
 .notebook :global(tr) { --row-background: var(--paper) }
 button { font-size: inherit; white-space: nowrap }
 button[aria-current="true"] { color: inherit; font-weight: 700; text-decoration: none }
+
+.opening { display: flex; flex-wrap: wrap; gap: .2rem 1.1rem; margin: 0 0 1.2rem; padding: 0; list-style: none; font-size: .8125rem }
+
+.cell { display: grid; justify-items: end; gap: .1rem }
+.mark { display: inline-flex; align-items: center; gap: .15em; padding-inline: .25em; font-size: .75rem }
+.mark :global(svg) { width: 1em; height: 1em; stroke-width: 3.5 }
+.mark .price { letter-spacing: -.03em }
+.fit { color: var(--good) }
+.miss { border-radius: .35em; color: var(--paper); background: var(--graphite) }

@@ -1,12 +1,15 @@
-// Every experiment so far, side by side.
+// Every experiment so far, side by side, and how the player's theory fares in each.
 import fields
+import icons { Icon }
 import extra/data_table
 import ./investigation { investigation }
 import ./reading { PriceTag }
 import ./rules/market { Pin }
-import ./rules/money { briefly }
+import ./rules/money { briefly, dollars }
 import ./rules/movement { compare }
+import ./rules/prediction { Mark }
 import ./rules/shop { Shop }
+import ./storefront { ShopName }
 
 // Row 0 is the market with no pin, which the others are compared with.
 data Entry { number: Int, pinned: Text }
@@ -34,16 +37,28 @@ pub view Notebook(game: investigation) {
 
   <section class="sheet notebook">
     <h2>"Notebook"</h2>
+    <p id="opening-prices">"Every experiment starts from these opening prices."</p>
+    <ul class="opening" aria-labelledby="opening-prices">
+      for shop in Shop.all {
+        <li>
+          <ShopName shop={shop}/>" "
+          <span class="price">{dollars(game.puzzle.market.opening.at(shop))}</span>
+        </li>
+      }
+    </ul>
     <p>
-      "These are the prices at round 3. ▲ and ▼ compare each with the market where nobody is pinned."
+      "These are the prices at round 3. ▲ and ▼ compare each with the market where nobody is pinned. "
+      "A tick marks a price that fits your theory, and a cross one that it misses, with the price that it predicted."
     </p>
     <data_table.Table table={@table} label="Experiments" cards={false} class="pin-first">
       view cell(entry, field) {
-        pin = game.file.pins.get(entry.number - 1)
+        row = game.rows.get(entry.number) else return
+        pin = row.pin
         if Shop.from_name(field) is some(shop) {
-          <PriceTag
-            reading={compare(shop, pin, game.puzzle.market.experiment(pin), game.unpinned_prices)}
-          />
+          <div class="cell">
+            <PriceTag reading={compare(shop, pin, row.real, game.unpinned_prices)}/>
+            <MarkTag mark={row.mark(shop)}/>
+          </div>
         } else if game.file.is_open() {
           <button class="link" aria-current={pin == game.shown_pin} on.click={game.revisit(pin)}>
             {entry.pinned}
@@ -55,4 +70,16 @@ pub view Notebook(game: investigation) {
     </data_table.Table>
     if @table.page_count > 1 { <data_table.Footer table={@table}/> }
   </section>
+}
+
+view MarkTag(mark: Mark) {
+  match mark {
+    :fit => <span class="mark fit"><Icon name={icons.check}/>"fits"</span>
+    :missed(predicted) => <span class="mark miss">
+      <Icon name={icons.x}/>
+      <span class="sr-only">"missed, predicted "</span>
+      <span class="price">{dollars(predicted)}</span>
+    </span>
+    :pinned | :unknown => {}
+  }
 }

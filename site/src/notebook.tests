@@ -1,11 +1,12 @@
 import test_tabs { css, open_tab }
+import ./guessing { cell, guess, guess_truly, totals }
 import ./playing { pin, tags }
 
 with test_tabs
 
 test "the notebook has a row for each experiment, under the market with no pin" {
   tab = open_tab("/")
-  expect not tab.is_visible("Notebook")
+  expect tab.is_visible("Notebook") and tab.count(css("tbody tr")) == 1
   pin(tab, "Inky", "100")
   pin(tab, "Doodle", "1")
   pin(tab, "Inky", "100")
@@ -43,4 +44,56 @@ test "a long notebook's later pages have their own experiments' prices" {
   while not tab.is_disabled("Next page") { tab.click("Next page") }
   expect tab.texts(css("tbody tr")).last()
     == "Inky at $600 $4.59 $7.00 $1.73 $2.09 ▲ $798.00 $5.01 $5.21 $5.60 $600.00"
+
+  // The totals cover every page.
+  guess_truly(tab, [:etch])
+  expect totals(tab) == "60 fit, 0 missed, 429 unknown"
+  expect tab.texts(css("tbody tr")).last()
+    == "Inky at $600 $4.59 $7.00 $1.73 $2.09 ▲ $798.00 fits $5.01 $5.21 $5.60 $600.00"
+}
+
+test "the marks and totals follow each pin and each guess" {
+  tab = open_tab("/")
+  expect tab.texts(css(".opening li")).join(", ")
+    == "Acme $2.19, Blotto $1.99, Cedar $1.39, Doodle $2.09, Etch $2.89, Folio $2.39, Gumbo $2.49, Hexa $2.09, Inky $1.89"
+  expect totals(tab) == "0 fit, 0 missed, 9 unknown"
+  pin(tab, "Acme", "1,000,000")
+  expect totals(tab) == "0 fit, 0 missed, 17 unknown"
+
+  guess(tab, :folio, :bot(160, :one(:acme)))
+  guess(tab, :gumbo, :bot(99, :one(:folio)))
+  expect totals(tab) == "0 fit, 2 missed, 15 unknown"
+  expect cell(tab, 1, :folio) == "▲ $1,590,000.00 missed, predicted $1,600,000.00"
+  expect cell(tab, 1, :gumbo) == "▲ $1,574,100.00 missed, predicted $1,584,000.00"
+
+  guess(tab, :folio, :bot(159, :one(:acme)))
+  expect totals(tab) == "2 fit, 0 missed, 15 unknown"
+  guess(tab, :acme, :bot(133, :one(:gumbo)))
+  expect totals(tab) == "5 fit, 0 missed, 12 unknown"
+  expect tab.texts(css("tbody tr"))[0]
+    == "Nobody $4.59 fits $7.00 $1.73 $2.09 $4.03 $5.01 fits $5.21 fits $5.60 $4.58"
+  expect cell(tab, 1, :acme) == "$1,000,000.00"
+  expect tab.count(css(".arrow")) == 3 and tab.is_visible("1 pin")
+}
+
+test "a guess at the cheaper of two rivals needs both their prices" {
+  tab = open_tab("/")
+  guess(tab, :doodle, :steady(209))
+  guess(tab, :cedar, :bot(83, :one(:doodle)))
+  expect totals(tab) == "2 fit, 0 missed, 7 unknown"
+  pin(tab, "Gumbo", "1¢")
+  expect totals(tab) == "3 fit, 1 missed, 13 unknown"
+  expect cell(tab, 1, :cedar) == "▼ $0.01 missed, predicted $1.73"
+  guess(tab, :cedar, :bot(83, :cheaper(:gumbo, :doodle)))
+  expect totals(tab) == "3 fit, 0 missed, 14 unknown"
+  expect cell(tab, 1, :cedar) == "▼ $0.01 fits" and cell(tab, 0, :cedar) == "$1.73"
+}
+
+test "a tripwire needs its usual rival only while it isn't tripped" {
+  tab = open_tab("/")
+  guess(tab, :blotto, :bot(133, :spike(:folio, :cedar, 100_000)))
+  for price in ["$1,000,000", "$1,000.00", "$1,000.01"] { pin(tab, "Cedar", price) }
+  expect [1, 2, 3].map(row => cell(tab, row, :blotto))
+    == ["▲ $1,330,000.00 fits", "$7.00", "$7.00 missed, predicted $1,330.01"]
+  expect totals(tab) == "1 fit, 1 missed, 31 unknown"
 }

@@ -3,6 +3,7 @@
 import test_tabs { BrowserTab, css, role, wait }
 
 pub fn pin(tab: BrowserTab, shop: Str, price: Str) {
+  if not tab.is_visible("Pin it") { tab.click("Pin a price") }
   tab.type("Shop to pin", shop)
   tab.type("Price to pin", price)
   tab.click("Pin it")

@@ -3,6 +3,9 @@ input { width: 9.5rem }
 .percent { width: 4.25rem; text-align: end }
 small { flex: 1; color: var(--muted-foreground) }
 
+.totals { margin: 0 0 .5rem }
+.totals b { white-space: nowrap }
+
 .guesses { margin: 0; padding: 0; list-style: none; font-size: .875rem }
 .guesses li {
   display: grid;

@@ -2,6 +2,7 @@
 import icons { Icon }
 import ./investigation { investigation }
 import ./rules/guess_draft { Bot, GuessDraft, draft_of }
+import ./rules/prediction
 import ./rules/shop { Shop }
 import ./rules/theory { Guess }
 import ./storefront { ShopName }
@@ -24,7 +25,19 @@ pub view Study(game: investigation) {
   for shop in Shop.all {
     <GuessForm key={game.file.theory.formula(shop)} game={game} shop={shop}/>
   }
+  <Totals game={game}/>
   <Guesses game={game}/>
+}
+
+view Totals(game: investigation) {
+  live totals = prediction.total(game.rows)
+
+  <p class="totals" role="status">
+    "Prices in your notebook: "
+    <b>
+      "{@totals.fit.with_commas()} fit, {@totals.missed.with_commas()} missed, {@totals.unknown.with_commas()} unknown"
+    </b>
+  </p>
 }
 
 view GuessForm(game: investigation, shop: Shop) {

@@ -1,5 +1,5 @@
 import test_tabs { BrowserTab, css, open_blank_tab, open_tab }
-import ./guessing { fill_in, guess, guess_truly, guesses }
+import ./guessing { fill_in, guess, guess_truly, guesses, totals }
 import ./playing { has_arrow, pin }
 import ./rules/formula { Formula }
 
@@ -86,7 +86,6 @@ test "a shop's form has its guess, or what was half written for it" {
   tab = open_tab("/")
   guess_truly(tab, [:blotto])
   fill_in(tab, :etch, :bot(77, :one(:inky)))
-  tab.click("Pin a price")
   pin(tab, "Inky", "100")
   tab.click("Test a theory")
   expect tab.value("Guessed percentage") == "100"
@@ -103,6 +102,7 @@ test "two tabs add to one theory, which outlasts a reload" {
   guess(another, :cedar, :bot(83, :one(:doodle)))
   for tab in [one, another, one, another] {
     expect guesses(tab) == ["Cedar 83% of Doodle", "Doodle always $2.09"]
+    expect totals(tab) == "2 fit, 0 missed, 7 unknown"
     tab.reload()
   }
 

@@ -25,7 +25,7 @@ pub view Workbench(case: Case) {
       }
     </section>
     if @game.shows_verdict { <Formulas game={@game}/> }
-    if not @game.file.pins.is_empty() { <Notebook game={@game}/> }
+    <Notebook game={@game}/>
   </div>
 }
 

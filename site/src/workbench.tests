@@ -116,7 +116,7 @@ fn expect_notes(tab: BrowserTab, market: Market, notes: Notes) {
   })
 
   unpinned = "Nobody {price_tags(market, none).join(" ")}"
-  expect tab.texts(css("tbody tr")) == if rows.is_empty() { rows } else { [unpinned] + rows }
+  expect tab.texts(css("tbody tr")) == [unpinned] + rows
 
   failed = if notes.failed.is_empty() { "" } else { ", {notes.failed.size} failed" }
   expect tab.texts(css(".goals .progress"))[2] == notes.pins.size.with_noun("pin", "pins") + failed
