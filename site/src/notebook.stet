@@ -10,6 +10,7 @@ import ./rules/movement { compare }
 import ./rules/prediction { Mark }
 import ./rules/shop { Shop }
 import ./storefront { ShopName }
+import ./workings { Working, price_name }
 
 // Row 0 is the market with no pin, which the others are compared with.
 data Entry { number: Int, pinned: Text }
@@ -35,6 +36,9 @@ fn columns() -> List<data_table.Column> {
 pub view Notebook(game: investigation) {
   live table = data_table.table(entries(game.file.pins), entry => "{entry.number}", columns())
 
+  // The price whose working is open.
+  var chosen: (Pin?, Shop)? = none
+
   <section class="sheet notebook">
     <h2>"Notebook"</h2>
     <p id="opening-prices">"Every experiment starts from these opening prices."</p>
@@ -48,7 +52,8 @@ pub view Notebook(game: investigation) {
     </ul>
     <p>
       "These are the prices at round 3. ▲ and ▼ compare each with the market where nobody is pinned. "
-      "A tick marks a price that fits your theory, and a cross one that it misses, with the price that it predicted."
+      "A tick marks a price that fits your theory, and a cross one that it misses, with the price "
+      "that it predicted. Choose either to see its working."
     </p>
     <data_table.Table table={@table} label="Experiments" cards={false} class="pin-first">
       view cell(entry, field) {
@@ -57,7 +62,11 @@ pub view Notebook(game: investigation) {
         if Shop.from_name(field) is some(shop) {
           <div class="cell">
             <PriceTag reading={compare(shop, pin, row.real, game.unpinned_prices)}/>
-            <MarkTag mark={row.mark(shop)}/>
+            <MarkButton
+              mark={row.mark(shop)}
+              name={price_name(shop, pin)}
+              on.click={@chosen = (pin, shop)}
+            />
           </div>
         } else if game.file.is_open() {
           <button class="link" aria-current={pin == game.shown_pin} on.click={game.revisit(pin)}>
@@ -70,16 +79,38 @@ pub view Notebook(game: investigation) {
     </data_table.Table>
     if @table.page_count > 1 { <data_table.Footer table={@table}/> }
   </section>
+  if @chosen is some((pin, shop)) {
+    <Working
+      guesses={game.file.theory}
+      opening={game.puzzle.market.opening}
+      row={game.rows.first_where(row => row.pin == pin)}
+      shop={shop}
+      on.close={@chosen = none}
+    />
+  }
 }
 
-view MarkTag(mark: Mark) {
-  match mark {
-    :fit => <span class="mark fit"><Icon name={icons.check}/>"fits"</span>
-    :missed(predicted) => <span class="mark miss">
+view MarkButton(mark: Mark, name: Str, ...button) {
+  words = match mark {
+    :fit => "fits"
+    :missed(predicted) => "missed, predicted {dollars(predicted)}"
+    :pinned | :unknown => return
+  }
+
+  <button
+    class="plain mark"
+    class.miss={mark != :fit}
+    aria-label="{name}: {words}"
+    aria-haspopup="dialog"
+    ...
+  >
+    if mark is :missed(predicted) {
       <Icon name={icons.x}/>
       <span class="sr-only">"missed, predicted "</span>
       <span class="price">{dollars(predicted)}</span>
-    </span>
-    :pinned | :unknown => {}
-  }
+    } else {
+      <Icon name={icons.check}/>
+      "fits"
+    }
+  </button>
 }

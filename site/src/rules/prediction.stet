@@ -49,6 +49,18 @@ fn next_price(theory: Theory, pin: Pin?, previous: Forecast, shop: Shop) -> Cent
 
 // Gives the rivals whose previous prices a formula can't do without.
 pub fn needs(formula: Formula, previous: Forecast) -> List<Shop> {
+  claim every shop: Shop {
+    result.has(shop) == match formula {
+      :steady(_) => false
+      :bot(_, :one(a)) => shop == a
+      :bot(_, :cheaper(a, b) | :dearer(a, b)) => shop == a or shop == b
+      :bot(_, :spike(a, b, above)) =>
+        shop == b or (shop == a and (previous.at(b) else above) <= above)
+      :bot(_, :crash(a, b, below)) =>
+        shop == b or (shop == a and (previous.at(b) else below) >= below)
+    }
+  }
+
   match formula {
     :bot(_, :spike(_, other, above)) if previous.at(other) is some(price) and price > above => [
       other,
