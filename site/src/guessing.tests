@@ -1,8 +1,11 @@
 // Steps that the page tests of theories share.
-import test_tabs { BrowserTab, css }
+import json
+import test_tabs { BrowserTab, css, open_blank_tab }
+import ./rules/casefile { Casefile }
 import ./rules/formula { Formula }
 import ./rules/money { dollars }
 import ./rules/shop { Shop }
+import ./rules/theory { Guess }
 
 // The first case's formulas, from Acme to Inky.
 pub const true_theory: List<Formula> = [
@@ -16,6 +19,16 @@ pub const true_theory: List<Formula> = [
   :bot(121, :one(:blotto)),
   :bot(87, :one(:folio)),
 ]
+
+// Opens the first case with these guesses, which is quicker than typing them.
+pub fn open_with_guesses(formulas: [Formula]) -> BrowserTab {
+  var file = Casefile()
+  for i, formula in formulas { file.write_guess(Guess { shop: Shop.all[i], formula }) }
+  tab = open_blank_tab()
+  tab.store(:local, "million-dollar-pencil", "\{\"files\":\{\"2B-1\":{json.encode(file)}}}")
+  tab.visit("/")
+  tab
+}
 
 pub fn fill_in(tab: BrowserTab, shop: Shop, formula: Formula) {
   tab.click("Test a theory")

@@ -20,6 +20,7 @@ pub table Tool | title: Str {
 
 pub helper investigation(case: Case) {
   pub live puzzle = dealer.deal(case)
+  pub live opening = @puzzle.market.opening
   pub live file = archive.file_of(case)
   pub live drawn_loops = loops.find_loops(@file.arrows)
   pub live guilty_loops = loops.runaway_loops(@puzzle.market)
@@ -39,7 +40,7 @@ pub helper investigation(case: Case) {
   pub live rows = [row_for(none)] + @file.pins.map(pin => row_for(pin))
 
   fn row_for(pin: Pin?) -> Row {
-    Row(@file.theory, @puzzle.market.opening, pin, @puzzle.market.experiment(pin))
+    Row(@file.theory, @opening, pin, @puzzle.market.experiment(pin))
   }
 
   // The chart has the latest fix's trial. While it's playing, `playhead` is the round that it has

@@ -46,7 +46,7 @@ pub view Notebook(game: investigation) {
       for shop in Shop.all {
         <li>
           <ShopName shop={shop}/>" "
-          <span class="price">{dollars(game.puzzle.market.opening.at(shop))}</span>
+          <span class="price">{dollars(game.opening.at(shop))}</span>
         </li>
       }
     </ul>
@@ -82,7 +82,7 @@ pub view Notebook(game: investigation) {
   if @chosen is some((pin, shop)) {
     <Working
       guesses={game.file.theory}
-      opening={game.puzzle.market.opening}
+      opening={game.opening}
       row={game.rows.first_where(row => row.pin == pin)}
       shop={shop}
       on.close={@chosen = none}

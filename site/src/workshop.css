@@ -2,7 +2,8 @@
 
 form { display: grid; gap: .6rem; max-width: none; margin-bottom: .9rem }
 input { width: 4.25rem; text-align: end }
-.advice { flex: 1; color: var(--muted-foreground) }
+small { flex: 1 1 9rem; color: var(--muted-foreground) }
+.rehearsal { margin: 0; padding: .6rem .8rem; border: 1px dashed var(--muted-foreground); border-radius: 8px }
 
 h2 { margin: 0 0 .25rem; font-size: 1rem }
 .failures { margin: 0 0 .9rem; padding: 0; list-style: none; font-size: .875rem }

@@ -1,11 +1,15 @@
 // Where the player writes a new formula for one shop, and tries it on the market.
 import icons { Icon }
 import widgets/dialog
+import ./archive
 import ./investigation { investigation }
 import ./rules/draft { Checked, Choice, Draft }
+import ./rules/formula { Prices }
 import ./rules/money { briefly, dollars }
+import ./rules/rehearsal { Rehearsal, rehearse }
 import ./rules/repair { ceiling, first_scored_round, last_round, today }
-import ./rules/shop { Shop }
+import ./rules/shop { Shop, shop_count }
+import ./rules/theory { Theory }
 
 pub view Workshop(game: investigation) {
   <p class="terms">
@@ -37,7 +41,8 @@ fn is_sure() -> Bool {
 
 view FixForm(game: investigation) {
   var draft = Draft {}
-  live checked = match @draft.check(game.selected) {
+  live written = @draft.check(game.selected)
+  live checked = match @written {
     :ready(fix) if game.file.failed_fixes.has(fix) => Checked.unready("You've tried this one.")
     other => other
   }
@@ -70,7 +75,48 @@ view FixForm(game: investigation) {
         <small class="advice">{advice}</small>
       }
     </div>
+    // A new key takes the last answer away.
+    <Rehearse
+      key={(@written, game.file.theory)}
+      guesses={game.file.theory}
+      opening={game.opening}
+      written={@written}
+    />
   </form>
+}
+
+view Rehearse(guesses: Theory, opening: Prices, written: Checked) {
+  // A rehearsal saves nothing, so it can't close the case or count against it.
+  claim never uses archive.change
+
+  var answer: Rehearsal? = none
+  live guessed = Shop.all.count(shop => guesses.formula(shop) is not none)
+
+  <div class="sentence">
+    <button
+      type="button"
+      disabled={@guessed < shop_count or written is :unready(_)}
+      on.click={if written is :ready(fix) { @answer = rehearse(guesses, opening, fix) }}
+    >
+      <Icon name={icons.drama}/>
+      "Rehearse on my theory"
+    </button>
+    if @guessed < shop_count {
+      <small>"A rehearsal needs a guess for all nine shops, and you have {@guessed}."</small>
+    }
+  </div>
+  <div role="status">
+    if @answer is some(answer) {
+      <p class="rehearsal">
+        <b>"Prediction: "</b>
+        "on your theory, this fix would "
+        <b>
+          if answer.would_hold { "hold" } else { "fail" }
+        </b>
+        ", with a peak of {dollars(answer.peak)}."
+      </p>
+    }
+  </div>
 }
 
 pub view RivalSelect(label: Str, edit rival: Shop?) {
