@@ -24,10 +24,14 @@ footer > * { flex: 1 }
 .receipt .price { color: var(--good); font-size: 1rem; font-weight: 700 }
 
 .formulas { display: grid; grid-template-columns: repeat(auto-fill, minmax(min(20rem, 100%), 1fr)); gap: .4rem; margin: 0 }
-.formulas div { display: flex; gap: .5rem; padding: .5rem .7rem; border: 1px solid var(--rule); border-radius: 8px }
+.formulas div { display: grid; grid-template-columns: 4.5rem 1fr; align-content: start; gap: .2rem .5rem; padding: .5rem .7rem; border: 1px solid var(--rule); border-radius: 8px }
 .formulas .guilty { border-color: transparent; background: var(--hot-wash) }
-dt { flex: 0 0 4.5rem; color: inherit; font-weight: 600 }
-dd { margin: 0 }
+dt { color: inherit; font-weight: 600 }
+dd { grid-column: 2; margin: 0 }
+.guess { color: var(--muted-foreground); font-size: .8125rem }
+.guess-exact b { color: var(--good) }
+.guess-near b { color: var(--cold) }
+.guess-wrong b { color: var(--hot) }
 
 @media (prefers-reduced-motion: no-preference) {
   .stars :global(.lit) { animation: land 500ms backwards }

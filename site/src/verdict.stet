@@ -5,6 +5,7 @@ import widgets/dialog
 import widgets/toasts
 import ./goals { Goals, StarIcon }
 import ./investigation { investigation }
+import ./rules/accuracy { judge }
 import ./rules/cases { Case }
 import ./rules/loops { Loop }
 import ./rules/market { Market }
@@ -105,9 +106,16 @@ pub view Formulas(game: investigation) {
     <h2>"The secret formulas"</h2>
     <dl class="formulas">
       for shop in Shop.all {
+        secret = game.puzzle.market.formula(shop)
         <div class.guilty={game.guilty_loops.any(culprit => culprit.shops.has(shop))}>
           <dt><ShopName shop={shop}/></dt>
-          <dd>{game.puzzle.market.formula(shop).in_words()}</dd>
+          <dd>{secret.in_words()}</dd>
+          if game.file.theory.formula(shop) is some(guess) {
+            judged = judge(guess, secret)
+            <dd class="guess guess-{judged.name}">
+              "Your guess was "<b>{judged.words}</b>": {guess.in_words()}"
+            </dd>
+          }
         </div>
       }
     </dl>

@@ -1,4 +1,5 @@
 import test_tabs { css, open_tab, role, wait }
+import ./guessing { guess, guess_truly, guesses, totals }
 import ./playing { draw_true_map, has_arrow, pin, tick, try_fix }
 
 with test_tabs
@@ -142,4 +143,53 @@ test "a stray click on Start over doesn't lose the map of a case that was given 
   tab.click("Start this case over")
   tab.press("escape")
   expect tab.texts(css(".goals .progress")) == ["", "1 right, 0 wrong", "1 pin"]
+}
+
+test "each guess is judged beside its secret formula, and then frozen until a fresh start" {
+  set_time_limit(120s)
+  tab = open_tab("/")
+  guess_truly(tab, [:acme, :doodle, :etch, :folio, :gumbo, :inky])
+  guess(tab, :blotto, :bot(133, :spike(:folio, :cedar, 100_000)))
+  guess(tab, :cedar, :bot(83, :cheaper(:gumbo, :doodle)))
+  guess(tab, :hexa, :bot(200, :one(:blotto)))
+  try_fix(tab, "Acme", "Doodle")
+  expect tab.is_visible(role(:img, "3 of 3 stars"))
+  expect tab.texts(css(".formulas .guess")) == [
+    "Your guess was exact: 133% of Gumbo",
+    "Your guess was right but for its threshold: 133% of Folio, or of Cedar while that's over $1,000",
+    "Your guess was exact: 83% of the cheaper of Gumbo and Doodle",
+    "Your guess was exact: always $2.09",
+    "Your guess was exact: 133% of Inky",
+    "Your guess was exact: 159% of Acme",
+    "Your guess was exact: 99% of Folio",
+    "Your guess was wrong: 200% of Blotto",
+    "Your guess was exact: 87% of Folio",
+  ]
+  expect tab.texts(css(".formulas div"))[7]
+    == "Hexa 121% of Blotto Your guess was wrong: 200% of Blotto"
+  expect not tab.is_visible("Test a theory") and tab.count(css("form, .guesses")) == 0
+
+  tab.click("Start this case over")
+  tab.click("Wipe it")
+  expect tab.has_text(css(".goals"), "replay") and guesses(tab).is_empty()
+  expect totals(tab) == "0 fit, 0 missed, 9 unknown"
+}
+
+test "guesses wait for any trial to play, so they don't give its result away" {
+  tab = open_tab("/")
+  guess_truly(tab, [:acme, :hexa])
+  (shop, is_winning) = each(("Acme", true), ("Hexa", false))
+  tab.click("Fix a formula")
+  tab.type("Shop to fix", shop)
+  tab.type("Rival", "Doodle")
+  tab.click("Try this fix")
+  tab.click("Test a theory")
+  expect tab.is_disabled("Write this guess") and tab.is_disabled("Rub out Acme's guess")
+  expect tab.count(css(".guess")) == 0
+  wait(4s)
+  expect if is_winning {
+    tab.count(css(".guess")) == 2
+  } else {
+    not tab.is_disabled("Write this guess")
+  }
 }
