@@ -1,6 +1,7 @@
 import json
 import test_tabs { css, open_tab, wait }
 import ./chart
+import ./guessing { guess, open_with_guesses, true_theory }
 import ./playing { pin, try_fix }
 import ./rules/casefile { Casefile }
 import ./rules/dealer
@@ -22,6 +23,7 @@ test "the guide opens and closes, and leaves the game as it was" {
   tab.click("Pin it")
   tab.click("How to play")
   expect tab.has_text(css("dialog"), "no price is above $20 from round 71 to round 100")
+  expect tab.has_text(css("dialog"), "Guess any shop's formula, for free.")
   tab.press("escape")
   expect tab.count(css("dialog")) == 0 and tab.is_visible("1 pin")
 }
@@ -83,4 +85,32 @@ test "the page fits a small phone, even with the longest prices" {
   expect not tab.overflows_horizontally(css("html"))
   try_fix(tab, "Acme", "Doodle")
   expect tab.is_visible("Back to earth!") and not tab.overflows_horizontally(css("html"))
+}
+
+test "a theory works by touch on a small phone, even with the longest prices" {
+  set_time_limit(120s)
+  tab = open_with_guesses(true_theory)
+  tab.resize(360, 740)
+  pin(tab, "Acme", "999,999,999.99")
+  guess(tab, :inky, :bot(99, :crash(:folio, :acme, 99_999_999_999)))
+  expect not tab.overflows_horizontally(css("html"))
+    and not tab.overflows_horizontally(css("[role=tablist]"))
+  tab.tap("Inky, with Acme pinned at $999,999,999.99: missed, predicted $989,999,999.99")
+  box = tab.bounding_box(css(".working"))
+  expect 0.0 <= box.x
+    and box.x + box.width <= 360.0
+    and not tab.overflows_horizontally(css(".working"))
+  tab.tap("Close")
+
+  tab.tap("Fix a formula")
+  tab.type("Rival", "Doodle")
+  tab.tap("Rehearse on my theory")
+  expect tab.count(css(".rehearsal")) == 1 and not tab.overflows_horizontally(css("html"))
+  try_fix(tab, "Acme", "Doodle")
+  expect tab.count(css(".guess")) == 9 and not tab.overflows_horizontally(css("html"))
+}
+
+test "no order of clicks, keys and reloads breaks a page that has a theory" {
+  set_time_limit(120s)
+  open_with_guesses(true_theory).run_random_steps(60)
 }

@@ -37,6 +37,18 @@ pub view Guide(on.close) {
         <div><dt>{bot.nickname}</dt><dd>{bot.habit}</dd></div>
       }
     </dl>
+    <h3>"Test a theory"</h3>
+    <p>
+      "Guess any shop's formula, for free. That sets the shop's arrows, and your guesses are run from "
+      "the opening prices for each experiment in your notebook. A price that they predict to the cent "
+      "gets a tick, and one that they miss gets a cross. It's unknown, and has no mark, if its shop has "
+      "no guess or the guess needs a price that's unknown."
+    </p>
+    <p>
+      "A miss may be another guess's fault, so choose a tick or a cross to see its working. With all "
+      "nine shops guessed, you can rehearse a fix before you try it. That's free too, but it's only as "
+      "good as your theory, and a theory that fits your notebook may still be wrong."
+    </p>
     <h3>"The small print"</h3>
     <p>
       "All shops reprice together, from the previous round's prices. Each price is rounded to the "

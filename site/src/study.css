@@ -1,7 +1,7 @@
 form { display: grid; gap: .6rem; max-width: none; margin: .6rem 0 .9rem }
 input { width: 9.5rem }
 .percent { width: 4.25rem; text-align: end }
-small { flex: 1; color: var(--muted-foreground) }
+small { flex: 1 1 11rem; color: var(--muted-foreground) }
 
 .totals { margin: 0 0 .5rem }
 .totals b { white-space: nowrap }
@@ -13,5 +13,6 @@ small { flex: 1; color: var(--muted-foreground) }
   align-items: center;
   justify-items: start;
   gap: .4rem;
+  padding-block: .1rem;
   border-top: 1px solid var(--rule);
 }

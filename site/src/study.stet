@@ -9,14 +9,9 @@ import ./storefront { ShopName }
 import ./workshop { RivalSelect }
 
 pub view Study(game: investigation) {
-  <div class="sentence">
+  <div id="guess-form" class="sentence" tabindex="-1">
     "Guess the formula of"
-    <select
-      id="shop-to-guess"
-      aria-label="Shop to guess"
-      value={game.selected}
-      on.change={game.select(value)}
-    >
+    <select aria-label="Shop to guess" value={game.selected} on.change={game.select(value)}>
       for shop in Shop.all { <option value={shop.name}>{shop.title}</option> }
     </select>
   </div>
@@ -28,6 +23,10 @@ pub view Study(game: investigation) {
   <Totals game={game}/>
   <Guesses game={game}/>
 }
+
+// Writing a guess or rubbing it out removes the button that had the focus. It doesn't go to a
+// field, since a phone may open that field's picker.
+fn focus_form() { Window.focus("guess-form") }
 
 view Totals(game: investigation) {
   live totals = prediction.total(game.rows)
@@ -44,11 +43,10 @@ view GuessForm(game: investigation, shop: Shop) {
   var draft = game.file.theory.formula(shop).map(draft_of) else GuessDraft {}
   live checked = @draft.check(shop)
 
-  // The next guess begins with choosing a shop.
   fn write() {
     :ready(guess) = @checked else return
     game.write_guess(guess)
-    Window.focus("shop-to-guess")
+    focus_form()
   }
 
   if shop != game.selected { return }
@@ -121,9 +119,8 @@ view PriceField(label: Str, edit typed: Text) {
   />
 }
 
-// The list takes the focus from a row that's rubbed out.
 view Guesses(game: investigation) {
-  <ul class="guesses" aria-label="Your guesses" aria-live="polite" tabindex="-1">
+  <ul class="guesses" aria-label="Your guesses" aria-live="polite">
     for shop in Shop.all {
       formula = game.file.theory.formula(shop) else continue
       <li>
@@ -132,7 +129,7 @@ view Guesses(game: investigation) {
           aria-label="Change {shop.title}'s guess"
           on.click={
             game.select(shop)
-            Window.focus("shop-to-guess")
+            focus_form()
           }
         >
           <ShopName shop={shop}/>
@@ -148,7 +145,10 @@ view Guesses(game: investigation) {
           aria-label="Rub out {shop.title}'s guess"
           title="Rub out"
           disabled={game.is_trying}
-          on.click={game.rub_out_guess(shop)}
+          on.click={
+            game.rub_out_guess(shop)
+            focus_form()
+          }
         >
           <Icon name={icons.eraser}/>
         </button>

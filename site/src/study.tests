@@ -120,3 +120,29 @@ test "a save from before theories opens with all its work, and no guesses" {
   expect tab.is_visible("Round 3, with Acme pinned at $100")
   expect tab.has_text(css(".goals"), "replay") and guesses(tab).is_empty()
 }
+
+test "the keyboard writes a guess, opens its working and rubs it out, and never loses its place" {
+  tab = open_tab("/")
+  tab.press_in("Pin a price", "end")
+  tab.focus("Shop to guess")
+  for (field, typed) in [
+    ("Shop to guess", "Doodle"), ("Kind of bot", "The old-timer"), ("Steady price", "2.09"),
+  ] {
+    expect tab.is_focused(field)
+    tab.type(field, typed)
+    tab.press("tab")
+  }
+
+  expect tab.is_focused("Write this guess")
+  tab.press("enter")
+  tab.press("tab")
+  expect tab.is_focused("Shop to guess")
+
+  mark = "Doodle, with nobody pinned: fits"
+  tab.press_in(mark, "enter")
+  expect tab.texts(css(".working section")) == ["Round 3 Doodle $2.09 always $2.09"]
+  tab.press("escape")
+  expect tab.is_focused(mark)
+  tab.press_in("Rub out Doodle's guess", "enter")
+  expect tab.is_focused(css("#guess-form")) and not tab.is_visible(mark)
+}
