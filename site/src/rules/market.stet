@@ -61,7 +61,7 @@ pub fn Market.experiment(self, pin: Pin?) -> Prices {
   prices
 }
 
-fn Market.pinned_round(self, previous: Prices, pin: Pin?) -> Prices {
+pub fn Market.pinned_round(self, previous: Prices, pin: Pin?) -> Prices {
   claim every shop: Shop {
     pin?.shop == shop or result.at(shop) == @formula(shop).price(previous)
   }

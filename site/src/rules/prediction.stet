@@ -31,7 +31,11 @@ fn next_forecast(theory: Theory, pin: Pin?, previous: Forecast) -> Forecast {
   claim comes_next(theory, pin, previous, result)
 
   var next = previous
-  for shop in Shop.all {
+  for done, shop in Shop.all {
+    invariant every other: Shop {
+      Int(other) >= done or next.at(other) == next_price(theory, pin, previous, other)
+    }
+
     price = next_price(theory, pin, previous, shop)
     next.is_known[Int(shop)] = price is not none
     if price is some(known) { next.prices.cents[Int(shop)] = known }
@@ -41,6 +45,9 @@ fn next_forecast(theory: Theory, pin: Pin?, previous: Forecast) -> Forecast {
 }
 
 fn next_price(theory: Theory, pin: Pin?, previous: Forecast, shop: Shop) -> Cents? {
+  claim result
+    == if pin?.shop == shop { pin?.price } else { by_the_rules(theory.formula(shop), previous) }
+
   if pin?.shop == shop { return pin?.price }
   formula = try theory.formula(shop)
   if needs(formula, previous).any(rival => previous.at(rival) is none) { return none }
@@ -80,7 +87,7 @@ pub spec fn comes_next(theory: Theory, pin: Pin?, previous: Forecast, next: Fore
 }
 
 // This is the README's rule, in which each `try` is something that has to be known.
-pub spec fn by_the_rules(guess: Formula?, previous: Forecast) -> Cents? {
+spec fn by_the_rules(guess: Formula?, previous: Forecast) -> Cents? {
   match try guess {
     :steady(price) => price
     :bot(percent, watch) => {
@@ -103,8 +110,6 @@ pub type Mark = pinned | unknown | fit | missed(predicted: Cents)
 pub data Row { pin: Pin?, real: Prices, predicted: Forecast }
 
 pub fn Row.new(theory: Theory, opening: Prices, pin: Pin?, real: Prices) -> Row {
-  claim result == Row { pin, real, predicted: predict(theory, opening, pin)[3] }
-
   Row { pin, real, predicted: predict(theory, opening, pin)[3] }
 }
 
@@ -125,10 +130,7 @@ pub data Totals { fit: Int, missed: Int, unknown: Int }
 pub fn total(rows: [Row]) -> Totals {
   claim result.fit == rows.sum(row => Shop.all.count(shop => row.mark(shop) == :fit))
   claim result.missed == rows.sum(row => Shop.all.count(shop => row.mark(shop) is :missed(_)))
-
-  // Every price that isn't pinned is counted once.
-  claim result.fit + result.missed + result.unknown
-    == rows.sum(row => if row.pin is none { 9 } else { 8 })
+  claim result.unknown == rows.sum(row => Shop.all.count(shop => row.mark(shop) == :unknown))
 
   var totals = Totals { fit: 0, missed: 0, unknown: 0 }
   for row in rows {

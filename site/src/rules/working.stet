@@ -1,7 +1,7 @@
 // Which predicted prices another one came from.
 import ./formula { Prices }
 import ./market { Pin }
-import ./prediction { Forecast, needs, predict }
+import ./prediction { Forecast, comes_next, needs, predict }
 import ./shop { Shop }
 import ./theory { Theory }
 
@@ -31,6 +31,9 @@ pub fn work_out(theory: Theory, opening: Prices, pin: Pin?, shop: Shop) -> [Stag
 
 fn stage_before(theory: Theory, pin: Pin?, forecast: Forecast, later: Stage) -> Stage {
   claim result.forecast == forecast and leads_to(theory, pin, result, later)
+  claim if comes_next(theory, pin, forecast, later.forecast) and is_all_known(later) {
+    is_all_known(result)
+  }
 
   shops = Shop.all.filter(rival => later.shops.any(shop => {
     pin?.shop != shop
