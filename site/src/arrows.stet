@@ -8,12 +8,14 @@ import ./rules/shop { Link }
 pub type Ink = pencil | looped | loose | missed | missed_loop | wrong
 
 pub view DrawnArrows(game: investigation, layout: Ring) {
+  live curves = layout.arrows(game.file.arrows)
+
   for link in game.file.arrows key link.in_words() {
     ink = if is_on_any(game.drawn_loops, link) { Ink.looped } else { Ink.pencil }
 
     // From the keyboard, typing the rival's initial on the watcher does the same.
     <g class="erasable" role="presentation" on.click={game.toggle_arrow(link)}>
-      <Arrow curve={layout.arrow(link)} ink={ink} label={link.in_words()}/>
+      <Arrow curve={@curves[link]} ink={ink} label={link.in_words()}/>
     </g>
   }
 }
@@ -21,17 +23,18 @@ pub view DrawnArrows(game: investigation, layout: Ring) {
 // The true arrows, and the player's mistakes.
 pub view MarkedArrows(game: investigation, layout: Ring) {
   live marks = score.mark(game.puzzle.market, game.file.arrows)
+  live curves = layout.arrows(@marks.wrong + @marks.missed + @marks.right)
 
   for link in @marks.wrong key link.in_words() {
-    <Arrow curve={layout.arrow(link)} ink={:wrong} label="Wrong: {link.in_words()}"/>
+    <Arrow curve={@curves[link]} ink={:wrong} label="Wrong: {link.in_words()}"/>
   }
   for link in @marks.missed key link.in_words() {
     ink = if is_on_any(game.guilty_loops, link) { Ink.missed_loop } else { Ink.missed }
-    <Arrow curve={layout.arrow(link)} ink={ink} label="Missed: {link.in_words()}"/>
+    <Arrow curve={@curves[link]} ink={ink} label="Missed: {link.in_words()}"/>
   }
   for link in @marks.right key link.in_words() {
     ink = if is_on_any(game.guilty_loops, link) { Ink.looped } else { Ink.pencil }
-    <Arrow curve={layout.arrow(link)} ink={ink} label={link.in_words()}/>
+    <Arrow curve={@curves[link]} ink={ink} label={link.in_words()}/>
   }
 }
 

@@ -1,5 +1,6 @@
 import test_tabs { BrowserTab, css, open_tab, role }
-import ./playing { has_arrow, pin, tick }
+import ./guessing { open_with_guesses, true_theory }
+import ./playing { has_arrow, pin, tick, try_fix }
 import ./rules/shop { Shop }
 
 with test_tabs
@@ -133,4 +134,14 @@ test "the keyboard draws and rubs out every arrow that a drag can, and spends no
   }
 
   expect tab.is_visible("0 pins")
+}
+
+test "the arrowheads at Folio don't overlap, on the player's map or in the answers" {
+  tab = open_with_guesses(true_theory)
+  tab.resize(each(1280, 390), 900)
+  if each(false, true) { try_fix(tab, "Acme", "Doodle") }
+  [gumbo, inky] = ["Gumbo", "Inky"].map(
+    watcher => tab.bounding_box(css("[aria-label='{watcher} watches Folio'] .head"))
+  ) else panic("there are two")
+  expect (inky.x + inky.width / 2.0) - (gumbo.x + gumbo.width / 2.0) > 12.0
 }

@@ -10,6 +10,11 @@ pub fn Point.toward(self, other: Point, share: F64) -> Point {
   Point { x: @x + (other.x - @x) * share, y: @y + (other.y - @y) * share }
 }
 
+fn Point.turned(self, pivot: Point, degrees: F64) -> Point {
+  angle = (@y - pivot.y).atan2(@x - pivot.x) + degrees.to_radians()
+  Point { x: pivot.x + angle.cos() * @distance(pivot), y: pivot.y + angle.sin() * @distance(pivot) }
+}
+
 pub fn Point.text(self) -> Text { "{@x.to_fixed(1)} {@y.to_fixed(1)}" }
 
 // `shop_size` is the width of a shop, in the same units as the map.
@@ -44,13 +49,82 @@ pub fn Ring.gaze(self, shop: Shop, arrows: [Link]) -> Point {
   }
 }
 
+// An arrowhead fits in a circle of this radius, whose middle is `head_setback` behind its curve's
+// end.
+const head_radius = 8.3
+const head_setback = 5.7
+const tail_radius = 3.8
+
+// Lays out a map's arrows. An end that would touch another slides along its shop's edge to the
+// nearest free spot. The heads choose first, and a tail that finds no room stays where it was.
+pub fn Ring.arrows(self, links: [Link]) -> Map<Link, Curve> {
+  var curves = Map<Link, Curve>(), taken = List<Spot>()
+  for link in links.sorted_by(link => (-places_apart(link), Int(link.watcher), Int(link.rival))) {
+    curves[link] = @arrow(link)
+  }
+
+  for link in curves.keys() {
+    edit curve = curves[link]
+    curve = @slide_until(curve, link.watcher, link.rival, moved => moved.head().is_clear_of(taken))
+    taken.push(curve.head())
+  }
+
+  for link in curves.keys() {
+    edit curve = curves[link]
+    backward = @slide_until(curve.reversed(), link.rival, link.watcher, moved => {
+      moved.end.distance(curve.start) < 3.0 * head_radius
+        and moved.reversed().tail().is_clear_of(taken)
+    })
+
+    curve = backward.reversed()
+    taken.push(curve.tail())
+  }
+
+  curves
+}
+
+// Turns a curve's end round the shop `to`, by as few degrees as will do. At a crowded shop it
+// stops a head's length short, and goes round to the side only if that's no good either.
+fn Ring.slide_until(self, curve: Curve, from: Shop, to: Shop, will_do: fn(Curve) -> Bool) -> Curve {
+  place = @place(to)
+  for (most_degrees, gap) in [(44, 0.0), (44, 2.0 * head_radius + 0.5), (90, 0.0)] {
+    for degrees in 0..=most_degrees by 2 {
+      ends = [degrees, -degrees].map(turn => @edge(place, curve.bend.turned(place, F64(turn))))
+      for end in ends.sorted_by(end => end.distance(curve.start).sort_key()) {
+        moved = Curve { ..curve, end: end.toward(place, -gap / end.distance(place)) }
+        if will_do(moved) and @is_legible(moved, from, to) { return moved }
+      }
+    }
+  }
+
+  curve
+}
+
+// An arrow needs room for its shaft, has to end nearest its own shop, and mustn't run over a third.
+fn Ring.is_legible(self, curve: Curve, from: Shop, to: Shop) -> Bool {
+  points = List.filled_by(21, step => curve.point_at(F64(step) / 20.0))
+  bystanders = from.others().filter(shop => shop != to).map(shop => @place(shop))
+  reach = curve.end.distance(@place(to))
+  curve.start.distance(curve.end) > 20.0
+    and reach < @shop_size * 0.7
+    and bystanders.all(place => reach < curve.end.distance(place))
+    and reach < curve.end.distance(@place(from))
+    and bystanders.all(place => points.all(point => point.distance(place) > @shop_size * 0.5))
+}
+
+// Counts the shorter way round the ring.
+fn places_apart(link: Link) -> Int {
+  apart = (Int(link.watcher) - Int(link.rival)).abs()
+  min(apart, shop_count - apart)
+}
+
 // An arrow between near shops bows toward the middle, to miss any between them. Each arrow also
 // keeps to one side, so that two shops that watch each other get two separate arrows.
-pub fn Ring.arrow(self, link: Link) -> Curve {
+fn Ring.arrow(self, link: Link) -> Curve {
   (from, to) = (@place(link.watcher), @place(link.rival))
-  bow = match (Int(link.watcher) - Int(link.rival)).abs() {
-    1 | 8 => 0.36
-    2 | 7 => 0.46
+  bow = match places_apart(link) {
+    1 => 0.36
+    2 => 0.46
     else => 0.1
   }
 
@@ -79,3 +153,22 @@ pub fn Curve.path(self) -> Text { "M{@start.text()} Q{@bend.text()} {@end.text()
 
 // Gives the direction in which the curve arrives at its end.
 pub fn Curve.degrees(self) -> F64 { (@end.y - @bend.y).atan2(@end.x - @bend.x).to_degrees() }
+
+fn Curve.point_at(self, share: F64) -> Point {
+  @start.toward(@bend, share).toward(@bend.toward(@end, share), share)
+}
+
+fn Curve.reversed(self) -> Curve { Curve { start: @end, bend: @bend, end: @start } }
+
+// The room that an arrow's head or tail takes up.
+data Spot { middle: Point, radius: F64 }
+
+fn Curve.head(self) -> Spot {
+  Spot { middle: @end.toward(@bend, head_setback / @end.distance(@bend)), radius: head_radius }
+}
+
+fn Curve.tail(self) -> Spot { Spot { middle: @start, radius: tail_radius } }
+
+fn Spot.is_clear_of(self, others: [Spot]) -> Bool {
+  others.all(other => @middle.distance(other.middle) >= @radius + other.radius)
+}

@@ -83,7 +83,11 @@ pub view ShopMap(game: investigation) {
         <DrawnArrows game={game} layout={@layout}/>
       }
       if @drag is some(held) and @has_left_shop {
-        <Arrow curve={dragged_curve(@layout, held)} ink={:loose} label="A new arrow"/>
+        <Arrow
+          curve={dragged_curve(@layout, held, game.file.arrows)}
+          ink={:loose}
+          label="A new arrow"
+        />
       }
     </svg>
     for shop in Shop.all {
@@ -109,9 +113,9 @@ fn dragged_link(layout: Ring, drag: Drag) -> Link? {
   if rival == drag.from { none } else { Link { watcher: drag.from, rival } }
 }
 
-fn dragged_curve(layout: Ring, drag: Drag) -> Curve {
+fn dragged_curve(layout: Ring, drag: Drag, drawn: [Link]) -> Curve {
   link = dragged_link(layout, drag) else return layout.loose_arrow(drag.from, drag.to)
-  layout.arrow(link)
+  layout.arrows(drawn + [link])[link]
 }
 
 fn fitting_ring() -> Ring {
