@@ -21,6 +21,7 @@ footer > * { flex: 1 }
   border-radius: 8px;
 }
 
+.verdict .notice { min-height: 1lh; margin: -.6rem 0; font-weight: 600; text-align: end }
 .receipt .price { color: var(--good); font-size: 1rem; font-weight: 700 }
 
 .formulas { display: grid; grid-template-columns: repeat(auto-fill, minmax(min(20rem, 100%), 1fr)); gap: .4rem; margin: 0 }

@@ -2,7 +2,6 @@
 import browser
 import icons { Icon }
 import widgets/dialog
-import widgets/toasts
 import ./goals { Goals, StarIcon }
 import ./investigation { investigation }
 import ./rules/accuracy { judge }
@@ -70,6 +69,17 @@ view Receipt(game: investigation, case: Case, fix: Fix, stars: Int) {
   live summary =
     "{dollars(@rounds[repair.today].highest())} → {dollars(@rounds[repair.last_round].highest())}"
 
+  // This has a line of its own, since a toast would cover the buttons below.
+  var notice = ""
+
+  action tell(news: Text) {
+    restart if running
+
+    @notice = news
+    await sleep(5s)
+    @notice = ""
+  }
+
   action share() {
     skip if running
 
@@ -79,9 +89,9 @@ view Receipt(game: investigation, case: Case, fix: Fix, stars: Int) {
     text = "The Million Dollar Pencil, case {case.name()} {rating}{mark}\n"
       + "{@summary} in {game.file.pins.size.with_noun("pin", "pins")}\n{site}?case={case.name()}"
     if await Clipboard.write(text) {
-      toasts.show("Copied. Send it to a friend.", kind: :success)
+      tell("Copied. Send it to a friend.")
     } else {
-      toasts.show("This browser wouldn't copy it.", kind: :error)
+      tell("This browser wouldn't copy it.")
     }
   }
 
@@ -89,6 +99,7 @@ view Receipt(game: investigation, case: Case, fix: Fix, stars: Int) {
     <span class="price">{@summary}</span>
     <button class="small" on.click={share()}><Icon name={icons.clipboard}/>"Copy result"</button>
   </div>
+  <p class="notice" role="status">{@notice}</p>
 }
 
 view Culprit(market: Market, culprit: Loop) {

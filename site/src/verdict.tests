@@ -193,3 +193,17 @@ test "guesses wait for any trial to play, so they don't give its result away" {
     not tab.is_disabled("Write this guess")
   }
 }
+
+test "the notice that a result was copied neither covers nor moves Next case" {
+  tab = open_tab("/")
+  tab.resize(each(1280, 360), 800)
+  try_fix(tab, "Acme", "Doodle")
+  tab.click("Copy result")
+  expect tab.texts(css(".notice")) == ["Copied. Send it to a friend."]
+    and tab.count(css(".toast")) == 0
+  (notice, next) = (tab.bounding_box(css(".notice")), tab.bounding_box("Next case"))
+  expect notice.y + notice.height <= next.y
+  wait(6s)
+  expect not tab.is_visible("Copied. Send it to a friend.")
+  expect tab.bounding_box("Next case").y - tab.bounding_box(css(".notice")).y == next.y - notice.y
+}
