@@ -60,6 +60,14 @@ A theory is the player's guesses at the formulas.
 - The verdict calls each guess exact, right but for its threshold, or wrong. The rivals of "cheaper" or "dearer" may be in either order.
 - A theory gives nothing away. While a case is open, all that it shows depends only on the player's entries and the prices in the notebook.
 
+The ticket for theories left these open.
+
+- A fix that has failed for real can still be rehearsed. A rehearsal's answer isn't saved, and changing back to its fix doesn't bring it back.
+- Guesses can't be changed while a trial plays, whether or not it will hold, so they don't give its result away.
+- A half-written guess is kept for each shop, until a reload or until that shop's guess changes. The marks and their workings are still there once a case has closed.
+- "Right but for its threshold" means the same kind of tripwire, with the same percentage and the same rivals in the same places.
+- A version of the page from before theories, in a tab that's still open or after a rollback, drops every guess when it saves.
+
 ## What's proved
 
 These hold for every market, pin and fix. The claims are in site/src/rules/, and they spell out the rules' prices and rounds, so changing one of those in the code breaks a proof.
@@ -76,6 +84,16 @@ These hold for every market, pin and fix. The claims are in site/src/rules/, and
 - An arrow *shows* at a pin exactly when it's a true arrow, its watcher lands on its own percentage of the pinned price, and it would have landed elsewhere without that arrow. The allowance is nine pins at $1,000,000, one at 1¢ for each shop with an arrow that those don't show, and four more. Those pins show every arrow.
 - No typed price can make the code that reads it panic.
 
+These hold for every theory too.
+
+- The form for a guess is ready exactly when it has all that its kind of bot needs, within the limits above, and it gives the guess that was filled in. Which price a typed text means is only tested.
+- In an open case, writing a guess sets that shop's guess and arrows, and rubbing it out removes just the guess. Neither changes anything else in the file, so not its pins, its failed fixes or whether it's open. Neither changes a closed case, and starting over leaves no guesses.
+- A prediction starts from the opening prices and the pin, and in each round a price is known, and has its value, just as the rules above say. Each price is marked as it should be, and the totals count those marks.
+- A working has just the prices that were needed in each round, and none of them is unknown.
+- If every guess that's written is exact, no price is missed at any pin. With all nine exact, every price that isn't pinned fits, and a rehearsal of any fix has the real trial's peak and result.
+- There's a rehearsal exactly when all nine shops have guesses, and it's the trial of the market that has those for its formulas.
+- A guess is called exact, right but for its threshold, or wrong just as described, and an exact one always charges what the secret formula does.
+
 Four things are checked each time that a case is dealt. What's proved is that each check means what's said here, that no puzzle can be made without passing them, and that `keep` refuses no market that does pass.
 
 - It has a fix that holds, in which one shop matches one rival.
@@ -83,13 +101,15 @@ Four things are checked each time that a case is dealt. What's proved is that ea
 - Each arrow shows at a pin of $1,000,000 or 1¢.
 - No bot could drop one of its true rivals and give the same prices at every such pin. That tries one bot at a time, with its own percentage and one threshold for each kind of tripwire, so it doesn't show that the whole map is unique.
 
-**The proofs stop at the page.** No claim says which market, pin or file the page passes to these rules, or what it draws. Five claims in site/src/app.stet do cover all of its code, and they rely on Stet's experimental model of a page. A case is given up or started over only after a yes in a dialog, only `archive.change` saves, and only dealing, a trial and the allowance call `with_formula`. The page could still build a changed market by hand, or put an empty file in a case's place, with the wrong mark too, and only tests would catch that.
+**The proofs stop at the page.** No claim says which market, pin or file the page passes to these rules, or what it draws. Five claims in site/src/app.stet do cover all of its code, and they rely on Stet's experimental model of a page. A case is given up or started over only after a yes in a dialog, only `archive.change` saves, and only dealing, a trial and the allowance call `with_formula`. A sixth, in workshop.stet, says that rehearsing never saves. The page could still build a changed market by hand, or put an empty file in a case's place, with the wrong mark too, and only tests would catch that.
 
 ## What's only tested
 
 - For all sixty cases: dealing ends, and gives the opening prices, formulas, fix and allowance that are recorded in rules/first_dealt.txt. Each has an arrow that makes no difference at pins of $1, $2.50, $5 and $20, and none calms down if left alone. The shops where matching a rival works are those on every runaway loop. Counting zeros never suggests a false arrow, a pin of 1¢ shows the arrows that it misses, and each true arrow's watcher moves at one of the extreme pins.
 - Finding and counting loops, which price a typed text means, and how prices and formulas are written.
 - That the page starts every experiment and trial from the case's own market, whatever was pinned or tried before, and shows no answers while a case is open. Six made-up games of twenty moves compare its prices, arrows, notebook, peaks, stars and replay mark with a plain model after each move.
+- That a theory gives nothing away. The rules for predictions, workings and rehearsals take no market, but what the page passes them is only tested. Three made-up theories have their marks and totals compared with a plain model after each guess, and then a rehearsal. That model reads its prices off the screen, and has no secret formulas. Workings are compared with known figures.
+- That arrowheads don't overlap, in both layouts. That's tried on all sixty answers, on random maps and with all 72 arrows drawn. At a crowded shop a head may stop a little short, and a tail may still touch one.
 - The address and its notice. Ten kinds of link are tried, and two tabs that play, reload and move through their histories at random are compared with a plain model after each step.
 - That a replay says so with its goals, on the shelf and in its copied result, and that a first try doesn't. That's tried with reloads, two tabs, a refused wipe, a save from before replays, and damaged or full storage.
 - All else that the page draws and saves, and that starting over wipes just one case. Page tests play whole games, and compare the prices, arrows, chart and notebook with known figures. They also try every case as the page deals it, half-filled forms, abandoned drags, every arrow by keyboard, two tabs, each move from a tab that's behind, reloads, damaged or full storage, a phone and random steps.
@@ -102,10 +122,12 @@ Four things are checked each time that a case is dealt. What's proved is that ea
 | rules/movement, draft | How a price is marked, and which fixes the form allows |
 | rules/dealer, puzzle, evidence, loops, cases | Proposing markets, and deciding which to keep |
 | rules/casefile, score | What a player has done, and what it earns |
+| rules/theory, guess_draft, accuracy | Guesses, their form, and how the verdict judges them |
+| rules/prediction, working, rehearsal, exact_theory | What a theory predicts, and the proofs that an exact one is right |
 | investigation, archive | The state of the case on the screen, and what's saved |
 | ring, chart | The geometry of the map and the chart |
 | The rest | The views, each with its own styles, starting from app and workbench |
 
 Saves and links name a case only by its number, so a change to the dealer changes what they mean. A test in rules/dealer.tests fails if any case differs from its line in rules/first_dealt.txt. If it does, mend the code and leave the record alone.
 
-The page uses Stet's look, icons, tabs, dialogs, toasts and data table. It leaves out extra/zoomable, since the map always fits the window and a drag there draws an arrow, and extra/undo, since an arrow is rubbed out the way it was drawn and pins and fixes are meant to count.
+The page uses Stet's look, icons, tabs, dialogs, toasts and data table. It leaves out extra/zoomable, since the map always fits the window and a drag there draws an arrow, and extra/undo, since an arrow is rubbed out the way it was drawn and pins and fixes are meant to count. The notice that a result was copied isn't a toast, since that covered "Next case".
