@@ -25,9 +25,11 @@ fn charge(formula: Formula, previous: [Int]) -> Int {
 
 fn opening(market: Market) -> List<Int> { List.filled_by(9, i => Int(market.opening.cents[i])) }
 
-pub fn third_round(market: Market, pin: Pin?) -> List<Int> {
+pub fn third_round(market: Market, pin: Pin?) -> List<Int> { prices_in(market, pin, 3) }
+
+pub fn prices_in(market: Market, pin: Pin?, last_round: Int) -> List<Int> {
   var prices = opening(market)
-  for round in 0..=3 {
+  for round in 0..=last_round {
     if round > 0 {
       prices = market.formulas.map(formula => charge(formula, prices))
     }

@@ -61,6 +61,17 @@ pub fn Market.experiment(self, pin: Pin?) -> Prices {
   prices
 }
 
+// Gives the prices in each round of that experiment, from the opening to round 3.
+pub fn Market.experiment_rounds(self, pin: Pin?) -> [Prices; 4] {
+  claim result[0] == pinned(@opening, pin) and result[3] == @experiment(pin)
+  claim every round in 1..=3 { result[round] == @pinned_round(result[round - 1], pin) }
+
+  start = pinned(@opening, pin)
+  first = @pinned_round(start, pin)
+  second = @pinned_round(first, pin)
+  [start, first, second, @pinned_round(second, pin)]
+}
+
 pub fn Market.pinned_round(self, previous: Prices, pin: Pin?) -> Prices {
   claim every shop: Shop {
     pin?.shop == shop or result.at(shop) == @formula(shop).price(previous)
