@@ -7,6 +7,7 @@ import ./rules/dealer
 import ./rules/loops
 import ./rules/market { Pin }
 import ./rules/movement { Reading, compare }
+import ./rules/observation { Observation }
 import ./rules/prediction { Row }
 import ./rules/repair { Fix }
 import ./rules/shop { Link, Shop }
@@ -67,6 +68,11 @@ pub helper investigation(case: Case) {
     :open => false
     :solved(_) => not @is_trying
     :revealed => true
+  }
+
+  // Hidden prices wait for the verdict, or they would give away a trial that's still playing.
+  pub fn observe(pin: Pin?) -> Observation {
+    observation.observe(@puzzle.market, pin, @shows_verdict)
   }
 
   // The map follows either the experiment or the chart.

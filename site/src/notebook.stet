@@ -84,6 +84,7 @@ pub view Notebook(game: investigation) {
       guesses={game.file.theory}
       opening={game.opening}
       row={game.rows.first_where(row => row.pin == pin)}
+      real={game.observe(pin)}
       shop={shop}
       on.close={@chosen = none}
     />

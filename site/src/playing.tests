@@ -30,6 +30,12 @@ pub fn try_fix(tab: BrowserTab, shop: Str, rival: Str) {
   wait(4s)
 }
 
+pub fn give_up(tab: BrowserTab) {
+  tab.click("Fix a formula")
+  tab.click("Give up and see the answer")
+  tab.click("Show me")
+}
+
 pub fn draw_true_map(tab: BrowserTab) {
   for (rival, watchers) in [
     ("Acme", "Folio"),

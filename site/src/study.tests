@@ -140,7 +140,7 @@ test "the keyboard writes a guess, opens its working and rubs it out, and never 
 
   mark = "Doodle, with nobody pinned: fits"
   tab.press_in(mark, "enter")
-  expect tab.texts(css(".working section")) == ["Round 3 Doodle $2.09 always $2.09"]
+  expect tab.texts(css(".working tbody tr")) == ["Round 3 Doodle always $2.09 $2.09 $2.09"]
   tab.press("escape")
   expect tab.is_focused(mark)
   tab.press_in("Rub out Doodle's guess", "enter")

@@ -1,9 +1,23 @@
-.working { width: min(30rem, 100vw - 1rem); max-width: none }
+.working { width: min(38rem, 100vw - 1rem); max-width: none }
 header { display: flex; align-items: center; justify-content: space-between }
 h2 { margin: 0; font-size: 1.5rem }
+.fault { font-weight: 600 }
 
-section { display: grid; grid-template-columns: 4.25rem 1fr; align-items: baseline; padding-top: .6rem; border-top: 1px solid var(--rule) }
-h3 { margin: 0; font-size: .875rem }
-ul { display: grid; gap: .4rem; margin: 0; padding: 0; list-style: none }
-li { display: flex; flex-wrap: wrap; justify-content: space-between; gap: 0 .5rem }
+.working :global(:is(td, th)) { height: auto; padding-block: .4rem }
+.working :global(td) { vertical-align: baseline; white-space: normal }
+.working :global(tr):has(.differs) { --row-background: var(--hot-wash) }
+.price { white-space: nowrap }
+.step { display: flex; flex-wrap: wrap; align-items: baseline; gap: 0 .5rem }
 small { flex-basis: 100%; color: var(--muted-foreground) }
+.differs { padding-inline: .35em; border-radius: .35em; color: var(--paper); background: var(--graphite); font-size: .75rem; white-space: nowrap }
+.differs :global(svg) { width: 1em; height: 1em; margin-inline-end: .15em; stroke-width: 3.5 }
+
+/* A phone has room for just the two longest prices, so they go under their step. */
+@media (width < 36rem) {
+  .working { padding-inline: .75rem }
+  .working :global(tr) { display: grid; grid-template-columns: 1fr 1fr }
+  .working :global(tr > *) { padding: 0 .25rem .4rem; box-shadow: none }
+  .working :global(tr > :first-child) { grid-column: 1 / -1; padding-block: .4rem 0; border-bottom: 0 }
+  .working :global(thead tr > :first-child) { position: absolute; clip-path: inset(50%) }
+  .price { font-size: .8125rem }
+}
