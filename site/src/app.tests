@@ -24,6 +24,8 @@ test "the guide opens and closes, and leaves the game as it was" {
   tab.click("How to play")
   expect tab.has_text(css("dialog"), "no price is above $20 from round 71 to round 100")
   expect tab.has_text(css("dialog"), "Guess any shop's formula, for free.")
+  expect tab.has_text(css("dialog"), "each step's predicted price beside the real one")
+  expect tab.has_text(css("dialog"), "real prices that aren't in your notebook stay hidden")
   tab.press("escape")
   expect tab.count(css("dialog")) == 0 and tab.is_visible("1 pin")
 }

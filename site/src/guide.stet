@@ -45,9 +45,14 @@ pub view Guide(on.close) {
       "no guess or the guess needs a price that's unknown."
     </p>
     <p>
-      "A miss may be another guess's fault, so choose a tick or a cross to see its working. With all "
-      "nine shops guessed, you can rehearse a fix before you try it. That's free too, but it's only as "
-      "good as your theory, and a theory that fits your notebook may still be wrong."
+      "A miss may be another guess's fault, and two errors can cancel, so choose a tick or a cross to "
+      "see its working. That has each step's predicted price beside the real one, marks those that "
+      "differ, and says where it first goes wrong. Until the case closes, real prices that aren't in "
+      "your notebook stay hidden, and a working that needs one can't say where."
+    </p>
+    <p>
+      "With all nine shops guessed, you can rehearse a fix before you try it. That's free too, but it's "
+      "only as good as your theory, and a theory that fits your notebook may still be wrong."
     </p>
     <h3>"The small print"</h3>
     <p>
