@@ -84,3 +84,15 @@ pub fn totals(tab: BrowserTab) -> Text {
 pub fn cell(tab: BrowserTab, row: Int, shop: Shop) -> Text {
   tab.texts(css("tbody .cell"))[row * 9 + Int(shop)]
 }
+
+pub const no_telling = "Some real prices are hidden until the case closes, so there's no telling yet whether it goes wrong before round 3."
+
+// Gives the open working's sentences, and then its lines.
+pub fn shown(tab: BrowserTab) -> List<Text> { tab.texts(css(".working p, .working tbody tr")) }
+
+pub fn working_of(tab: BrowserTab, mark: Str) -> List<Text> {
+  tab.click(mark)
+  texts = shown(tab)
+  tab.click("Close")
+  texts
+}

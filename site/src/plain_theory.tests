@@ -27,3 +27,20 @@ pub fn Paper.price(self, shop: Shop, round: Int) -> Int? {
     }
   }
 }
+
+// Whether a shop's price in a round is a line in the working of the target's price in round 3.
+pub fn Paper.has_line(self, target: Shop, shop: Shop, round: Int) -> Bool {
+  if round == 3 { return shop == target }
+  Shop.all.any(watcher => {
+    if @pin?.shop == watcher or not @has_line(target, watcher, round + 1) { return false }
+    match @guesses[Int(watcher)] {
+      some(:bot(_, :one(a))) => shop == a
+      some(:bot(_, :cheaper(a, b) | :dearer(a, b))) => shop == a or shop == b
+      some(:bot(_, :spike(a, b, above))) =>
+        shop == b or (shop == a and @price(b, round) is some(price) and price <= above)
+      some(:bot(_, :crash(a, b, below))) =>
+        shop == b or (shop == a and @price(b, round) is some(price) and price >= below)
+      else => false
+    }
+  })
+}

@@ -1,12 +1,12 @@
-// Makes up theories on the page, and compares their marks, totals and rehearsals with a plain
-// model. The model gets its prices from the screen and no secret formulas, so if the page used one,
-// they would differ.
+// Makes up theories on the page, and compares their marks, totals, workings and rehearsals with a
+// plain model. While a case is open, the model gets its prices from the screen and no secret
+// formulas, so if the page used one, they would differ.
 import random { Rng }
 import test_tabs { BrowserTab, css, open_tab }
-import ./guessing { guess, totals }
-import ./plain_market { peak, third_round }
+import ./guessing { guess, no_telling, totals, working_of }
+import ./plain_market { peak, prices_in, third_round }
 import ./plain_theory { Paper }
-import ./playing { pin }
+import ./playing { give_up, pin }
 import ./rules/cases
 import ./rules/dealer
 import ./rules/formula { Formula, Prices, Watch }
@@ -14,6 +14,7 @@ import ./rules/market { Market, Pin }
 import ./rules/money { Cents, dollars, read_price }
 import ./rules/repair { Fix }
 import ./rules/shop { Shop }
+import ./workings { price_name }
 
 with test_tabs
 
@@ -64,6 +65,60 @@ fn expect_marks(tab: BrowserTab, guesses: [Formula?], pins: [Pin?]) {
   expect totals(tab) == "{fit} fit, {missed} missed, {unknown} unknown"
 }
 
+// Gives a working's finding and then its lines. `real` has no price where the player can't see one.
+fn plain_working(paper: Paper, target: Shop, real: fn(Int, Shop) -> Int?) -> List<Text> {
+  var lines = List<Text>(), finding: Text? = none
+  for round in 0..=3 {
+    var wrong = List<Text>()
+    for shop in Shop.all.filter(shop => paper.has_line(target, shop, round)) {
+      predicted = paper.price(shop, round) else panic("a line's price is known")
+      seen = real(round, shop)
+      var line = if round == 0 { "Opening {shop.title}" } else { "Round {round} {shop.title}" }
+      if seen is none { finding = finding else no_telling }
+      if seen is some(price) and price != predicted {
+        wrong.push(shop.title)
+        line += " differs"
+      }
+
+      if paper.pin?.shop == shop {
+        line += " pinned"
+      } else if round > 0 and paper.guesses[Int(shop)] is some(formula) {
+        line += " {formula.in_words()}"
+      }
+
+      lines.push("{line} {dollars(predicted)} {seen.map(price => dollars(price)) else "hidden"}")
+    }
+
+    if finding is none and wrong.pop() is some(last) {
+      names = if wrong.is_empty() { last } else { "{wrong.join(", ")} and {last}" }
+      finding = "It first goes wrong at {names}, in round {round}."
+    }
+  }
+
+  [finding else "Every step agrees."] + lines
+}
+
+// Opens every working in a row. The model is given the market only once the case has closed.
+fn expect_workings(tab: BrowserTab, guesses: [Formula?], row: Int, held: Pin?, revealed: Market?) {
+  paper = Paper { guesses, opening: read_prices(tab.texts(css(".opening li"))), pin: held }
+  third = read_prices(tab.texts(css("tbody .tag")))[row * 9..][..9].list()
+  for target in Shop.all.filter(shop => held?.shop != shop) {
+    predicted = paper.price(target, 3) else panic("every shop has a guess")
+    mark = if predicted == third[Int(target)] {
+      "fits"
+    } else {
+      "missed, predicted {dollars(predicted)}"
+    }
+
+    expect working_of(tab, "{price_name(target, held)}: {mark}")[1..]
+      == plain_working(paper, target, (round, shop) => {
+        if revealed is some(market) { return some(prices_in(market, held, round)[Int(shop)]) }
+        if round == 0 or held?.shop == shop { return paper.price(shop, round) }
+        if round == 3 { some(third[Int(shop)]) } else { none }
+      })
+  }
+}
+
 fn expect_rehearsal(tab: BrowserTab, guesses: [Formula?], fix: Fix) {
   var imagined = Market { formulas: [Formula.steady(1); 9], opening: Prices { cents: [1; 9] } }
   for i, price in read_prices(tab.texts(css(".opening li"))) {
@@ -108,9 +163,14 @@ test "all that a theory shows follows from the guesses and the notebook" {
   }
 
   expect_rehearsal(tab, guesses, puzzle.fix)
+  rows = [0, pins.size - 1]
+  for row in rows { expect_workings(tab, guesses, row, pins[row], none) }
 
   // None of that has changed anything real.
   expect read_prices(tab.texts(css("tbody .tag")))
     == pins.flat_map(held => third_round(puzzle.market, held))
   expect tab.texts(css(".goals .progress"))[2] == (pins.size - 1).with_noun("pin", "pins")
+
+  give_up(tab)
+  for row in rows { expect_workings(tab, guesses, row, pins[row], puzzle.market) }
 }

@@ -1,21 +1,11 @@
-import test_tabs { BrowserTab, css, open_tab, wait }
-import ./guessing { guess, guess_truly, open_with_guesses, totals, true_theory }
+import test_tabs { css, open_tab, wait }
+import ./guessing {
+  guess, guess_truly, no_telling, open_with_guesses, shown, totals, true_theory, working_of,
+}
 import ./playing { give_up, pin, try_fix }
 import ./rules/formula { Formula }
 
 with test_tabs
-
-const no_telling = "Some real prices are hidden until the case closes, so there's no telling yet whether it goes wrong before round 3."
-
-// Gives the open working's sentences, and then its lines.
-fn shown(tab: BrowserTab) -> List<Text> { tab.texts(css(".working p, .working tbody tr")) }
-
-fn working_of(tab: BrowserTab, mark: Str) -> List<Text> {
-  tab.click(mark)
-  texts = shown(tab)
-  tab.click("Close")
-  texts
-}
 
 test "a working has the real prices beside the predicted ones, and looking changes nothing" {
   tab = open_tab("/")
