@@ -1,12 +1,15 @@
 // What a player whose guesses are exact can rely on. This file has only proofs.
 import ./accuracy { judge }
+import ./fault { find_fault }
 import ./formula { Prices }
 import ./market { Market, Pin, pinned }
-import ./prediction { Forecast, Row, comes_next, predict }
+import ./observation { observe }
+import ./prediction { Forecast, Row, comes_next, needs, predict }
 import ./rehearsal { Rehearsal, imagine, rehearse }
 import ./repair { Fix, holds, scored_peak, trial }
 import ./shop { Shop }
 import ./theory { Theory }
+import ./working { work_out }
 
 // Every guess that has been written is one that the verdict would call exact.
 spec fn is_exact(theory: Theory, market: Market) -> Bool {
@@ -68,4 +71,68 @@ proof fn trials_agree(imagined: Market, real: Market, fix: Fix, last: Int) {
   claim every round in 0..=last { trial(imagined, fix)[round] == trial(real, fix)[round] }
 
   if last > 0 { trials_agree(imagined, real, fix, last - 1) }
+}
+
+// A shop that a working names isn't pinned and has a guess, which isn't exact. That holds whatever
+// the other guesses are, and whether or not the case has closed.
+pub proof fn exact_guess_is_never_blamed(
+  theory: Theory,
+  market: Market,
+  pin: Pin?,
+  is_closed: Bool,
+  target: Shop,
+  blamed: Shop,
+) {
+  spec stages = work_out(theory, market.opening, pin, target)
+
+  require stages[3].forecast.at(target) is not none
+  require find_fault(stages, observe(market, pin, is_closed)) is :first_at(_, shops)
+    and shops.has(blamed)
+
+  claim pin?.shop != blamed
+  claim theory.formula(blamed) is some(guess) and judge(guess, market.formula(blamed)) != :exact
+
+  real = market.experiment_rounds(pin)
+  if find_fault(stages, observe(market, pin, is_closed)) is :first_at(round, _) {
+    (predicted, price) = (stages[round].forecast.at(blamed), real[round].at(blamed))
+    prove stages[round].shops.has(blamed) and predicted is not none and predicted != price
+
+    // The opening always agrees, and so does every line in the round before the one that's named.
+    prove round > 0
+    earlier = stages[round - 1]
+    prove every rival in earlier.shops { earlier.forecast.at(rival) == real[round - 1].at(rival) }
+    prove comes_next(theory, pin, earlier.forecast, stages[round].forecast)
+    prove pin?.shop != blamed
+    prove if theory.formula(blamed) is some(guess) {
+      every rival in needs(guess, earlier.forecast) { earlier.shops.has(rival) }
+    }
+
+    wrong_step_has_a_wrong_guess(
+      theory,
+      market,
+      pin,
+      earlier.forecast,
+      stages[round].forecast,
+      real[round - 1],
+      blamed,
+    )
+  }
+}
+
+proof fn wrong_step_has_a_wrong_guess(
+  theory: Theory,
+  market: Market,
+  pin: Pin?,
+  previous: Forecast,
+  next: Forecast,
+  real: Prices,
+  shop: Shop,
+) {
+  require comes_next(theory, pin, previous, next) and pin?.shop != shop
+  require next.at(shop) is some(price) and price != market.pinned_round(real, pin).at(shop)
+  require if theory.formula(shop) is some(guess) {
+    every rival in needs(guess, previous) { previous.at(rival) == real.at(rival) }
+  }
+
+  claim theory.formula(shop) is some(guess) and judge(guess, market.formula(shop)) != :exact
 }

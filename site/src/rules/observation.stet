@@ -34,3 +34,9 @@ pub fn observe(market: Market, pin: Pin?, is_closed: Bool) -> Observation {
 
   seen
 }
+
+// While a case is open, two markets with the same notebook show the same prices.
+pub proof fn gives_nothing_away(one: Market, another: Market, pin: Pin?, round: Round, shop: Shop) {
+  require one.opening == another.opening and one.experiment(pin) == another.experiment(pin)
+  claim observe(one, pin, false).at(round, shop) == observe(another, pin, false).at(round, shop)
+}
