@@ -97,11 +97,12 @@ pub proof fn exact_guess_is_never_blamed(
     (predicted, price) = (stages[round].forecast.at(blamed), real[round].at(blamed))
     prove stages[round].shops.has(blamed) and predicted is not none and predicted != price
 
-    // The opening always agrees, and so does every line in the round before the one that's named.
+    // The opening always agrees, so there's a round before the one that's named.
     prove round > 0
     earlier = stages[round - 1]
+
+    // Every line in that round agrees, so the blamed shop's guess was given the real prices.
     prove every rival in earlier.shops { earlier.forecast.at(rival) == real[round - 1].at(rival) }
-    prove comes_next(theory, pin, earlier.forecast, stages[round].forecast)
     prove pin?.shop != blamed
     prove if theory.formula(blamed) is some(guess) {
       every rival in needs(guess, earlier.forecast) { earlier.shops.has(rival) }
