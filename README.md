@@ -6,7 +6,7 @@ Nine shops sell the same pencil, and each reprices it by a secret formula. The b
 2. **Draw** who watches whom, until a loop shows. Drag between shops, tick the list, or tab to a shop and type its rival's initial.
 3. **Fix** one shop's formula, and watch the pencil come back to earth, or not.
 
-Along the way you can **test a theory**: guess at the shops' formulas, see which prices in your notebook the guesses explain, and rehearse a fix on them.
+Along the way you can **test a theory**: guess at the shops' formulas, see which prices in your notebook the guesses explain and where they go wrong, and rehearse a fix on them.
 
 There are sixty cases, graded 2B, HB and 4H. Each has an address to share, such as `/?case=HB-7`, and your work is saved in the browser. A case earns a star for a fix that holds, one for an exact map, and one for staying within its allowance of pins with no failed fix. A case that you start over is marked as a replay.
 
@@ -25,7 +25,7 @@ Should a working show the real prices of rounds 1 and 2 while its case is open? 
 
 - A price is a whole number of cents, from $0.01 to $999,999,999.99. A percentage of a price is rounded to the nearest cent, half a cent goes up, and the result stops at that limit.
 - All shops update together, from the previous round's prices.
-- Every experiment starts from the case's opening prices, with the pin in force from the start. Only round 3 is shown. Repeating an experiment is free.
+- Every experiment starts from the case's opening prices, with the pin in force from the start. Only round 3 is shown while the case is open. Repeating an experiment is free.
 - A fix's trial starts from those opening prices too. The old formulas run until round 60, and the new one from round 61. It holds if no price is above $20 in rounds 71 to 100.
 - A market is kept as a puzzle only if it reaches the millions, a one-shop fix has been run and holds, and each of its arrows shows at a pin of $1,000,000 or 1¢.
 
@@ -102,6 +102,9 @@ These hold for every theory too.
 - In an open case, writing a guess sets that shop's guess and arrows, and rubbing it out removes just the guess. Neither changes anything else in the file, so not its pins, its failed fixes or whether it's open. Neither changes a closed case, and starting over leaves no guesses.
 - A prediction starts from the opening prices and the pin, and in each round a price is known, and has its value, just as the rules above say. Each price is marked as it should be, and the totals count those marks.
 - A working has just the prices that were needed in each round, and none of them is unknown.
+- A real price that's given to a working is the one that the market had in that round of that experiment. A closed case gives them all. An open one gives just the opening, the pin and round 3, so two markets that agree on those give the same prices.
+- A line differs exactly when its real price is given and isn't the predicted one. A working finds no fault exactly when every line's real price is given and agrees. Otherwise it goes by the earliest round where that isn't so. If that has a hidden price it names nobody, and if not it names just the shops that differ there, from Acme to Inky. The sentence that says so is only tested.
+- A shop that a working names has a guess that isn't exact, and isn't pinned, whatever the other guesses are.
 - If every guess that's written is exact, no price is missed at any pin. With all nine exact, every price that isn't pinned fits, and a rehearsal of any fix has the real trial's peak and result.
 - There's a rehearsal exactly when all nine shops have guesses, and it's the trial of the market that has those for its formulas.
 - A guess is called exact, right but for its threshold, or wrong just as described, and an exact one always charges what the secret formula does.
@@ -120,7 +123,8 @@ Four things are checked each time that a case is dealt. What's proved is that ea
 - For all sixty cases: dealing ends, and gives the opening prices, formulas, fix and allowance that are recorded in rules/first_dealt.txt. Each has an arrow that makes no difference at pins of $1, $2.50, $5 and $20, and none calms down if left alone. The shops where matching a rival works are those on every runaway loop. Counting zeros never suggests a false arrow, a pin of 1¢ shows the arrows that it misses, and each true arrow's watcher moves at one of the extreme pins.
 - Finding and counting loops, which price a typed text means, and how prices and formulas are written.
 - That the page starts every experiment and trial from the case's own market, whatever was pinned or tried before, and shows no answers while a case is open. Six made-up games of twenty moves compare its prices, arrows, notebook, peaks, stars and replay mark with a plain model after each move.
-- That a theory gives nothing away. The rules for predictions, workings and rehearsals take no market, but what the page passes them is only tested. Three made-up theories have their marks and totals compared with a plain model after each guess, and then a rehearsal. That model reads its prices off the screen, and has no secret formulas. Workings are compared with known figures.
+- That a theory gives nothing away. The rules for predictions, workings and rehearsals take no market, but what the page passes them is only tested, and so is when it treats a case as closed. Three made-up theories have their marks and totals compared with a plain model after each guess, and then a rehearsal and two rows' workings. That model reads its prices off the screen, and has no secret formulas.
+- What a working draws, and that looking at one changes nothing. Those same workings are compared with a plain market once the case is given up, and others with known figures: in two tabs, during a trial, in a replay, with all fifteen lines, and with the longest prices on screens 320 and 390 pixels wide.
 - That arrowheads don't overlap, in both layouts. That's tried on all sixty answers, on random maps and with all 72 arrows drawn. At a crowded shop a head may stop a little short, and a tail may still touch one.
 - The address and its notice. Ten kinds of link are tried, and two tabs that play, reload and move through their histories at random are compared with a plain model after each step.
 - That a replay says so with its goals, on the shelf and in its copied result, and that a first try doesn't. That's tried with reloads, two tabs, a refused wipe, a save from before replays, and damaged or full storage.
@@ -136,6 +140,7 @@ Four things are checked each time that a case is dealt. What's proved is that ea
 | rules/casefile, score | What a player has done, and what it earns |
 | rules/theory, guess_draft, accuracy | Guesses, their form, and how the verdict judges them |
 | rules/prediction, working, rehearsal, exact_theory | What a theory predicts, and the proofs that an exact one is right |
+| rules/observation, fault | Which real prices a working may show, and where it first goes wrong |
 | investigation, archive | The state of the case on the screen, and what's saved |
 | ring, chart | The geometry of the map and the chart |
 | The rest | The views, each with its own styles, starting from app and workbench |
