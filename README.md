@@ -82,41 +82,51 @@ A working shows where a theory goes wrong.
 
 ## What's proved
 
-These hold for every market, pin and fix. The claims are in site/src/rules/, and they spell out the rules' prices and rounds, so changing one of those in the code breaks a proof.
+The proofs cover the game's rules, and stop at the page. How a click or a form reaches a rule, what's drawn, and what's saved and read back are only tested. The claims are in site/src/rules/.
+
+These hold for every market, pin and fix.
 
 - Prices and percentages have the limits given above. Rounding is as described, never turns an undercut into a rise or a markup into a discount, and never reverses the order of two prices.
-- In each round, a steady shop charges its price, and a bot charges its percentage of one rival's price in the previous round: its only rival, the cheaper of two, or the dearer. A tripwire switches to its other rival just while that one is past the threshold, and not when it's exactly on it.
-- No price but its rivals' makes any difference to a formula, and the true map has an arrow for just the shops that each formula names.
-- An experiment is exactly three such rounds from the opening, with the pinned shop at its pin in each. A pin moves only shops that are within three true arrows of it. ▲ and ▼ mean that a price is higher or lower than the one it's compared with.
+- In each round, a steady shop charges its price, and a bot charges its percentage of one rival's price in the previous round: its only rival, the cheaper of two, or the dearer. A tripwire is a bot that switches to a second rival while that one's price is past a threshold, and not when it's exactly on it.
+- A formula depends only on its rivals' prices. The true map has an arrow from each shop to each of its rivals, and no others.
+- An experiment is exactly three rounds from the opening, with the pinned shop at its pin in each. A pin moves only shops that are within three true arrows of it. In an experiment, ▲ and ▼ mean that a price is higher or lower than the one it's compared with. When the map follows the chart, ▲ means above $20, and that's only tested.
 - A trial changes one shop's formula, from round 61, and nothing else. A fix is said to hold exactly when every price in rounds 71 to 100 is $20 or less. Its peak is the highest price in those rounds, so the two never disagree.
-- The form for a fix is ready exactly when it has a percentage from 50 to 200 and one rival, or two different ones, other than the shop itself. The fix that it gives is the one that was filled in.
-- Trying a fix solves an open case exactly when it holds, and otherwise counts as a failure. A repeated pin isn't counted again. No move changes a closed case, or takes back a pin or a failed fix, apart from starting over. That empties the file and marks it as a replay if it's the one that the player saw, and otherwise leaves it alone.
-- No pin, arrow, fix or giving up adds or removes that mark, and starting over never removes it. The rules here for moves and stars hold for a replay just as for a first try. Saving the mark and showing it are only tested.
-- A solved case earns the first star, and no other case earns any. It earns the map's star exactly when the arrows are the true ones, and the star for thrift exactly when it's within its allowance with no failed fix. Each arrow is marked right, wrong or missed as it should be.
-- An arrow *shows* at a pin exactly when it's a true arrow, its watcher lands on its own percentage of the pinned price, and it would have landed elsewhere without that arrow. The allowance is nine pins at $1,000,000, one at 1¢ for each shop with an arrow that those don't show, and four more. Those pins show every arrow.
+- The form for a fix is ready exactly when it has a percentage from 50 to 200 and one rival, or two different ones, other than the shop itself. The fix that it gives is the one that was filled in. The page also refuses a fix that has already failed, and that's only tested.
+- Trying a fix solves an open case exactly when it holds, and otherwise counts as a failure. A repeated pin isn't counted again. Apart from starting over, no move changes a closed case, or takes back a pin or a failed fix.
+- Starting over wipes a case and marks it as a replay, unless the case has changed since the player was asked. No other move adds that mark, and none removes it. The rules here hold for a replay just as for a first try.
+- A solved case earns the first star, and no other case earns any. It earns the map's star exactly when the arrows are the true ones, and the star for thrift exactly when it's within its allowance with no failed fix. An arrow is marked right if it's drawn and true, wrong if it's only drawn, and missed if it's only true.
+- A true arrow *shows* when its rival is pinned, its watcher lands on its own percentage of that price, and it would have landed elsewhere without the arrow. The allowance is nine pins at $1,000,000, one at 1¢ for each rival with an arrow that those don't show, and four more. So it's enough to show every arrow. It isn't proved to be enough to work out the map, since at 1¢ a shop that follows at second hand can land on the same price as a watcher.
 - No typed price can make the code that reads it panic.
 
 These hold for every theory too.
 
 - The form for a guess is ready exactly when it has all that its kind of bot needs, within the limits above, and it gives the guess that was filled in. Which price a typed text means is only tested.
-- In an open case, writing a guess sets that shop's guess and arrows, and rubbing it out removes just the guess. Neither changes anything else in the file, so not its pins, its failed fixes or whether it's open. Neither changes a closed case, and starting over leaves no guesses.
-- A prediction starts from the opening prices and the pin, and in each round a price is known, and has its value, just as the rules above say. Each price is marked as it should be, and the totals count those marks.
-- A working has just the prices that were needed in each round, and none of them is unknown.
-- A real price that's given to a working is the one that the market had in that round of that experiment. A closed case gives them all. An open one gives just the opening, the pin and round 3, so two markets that agree on those give the same prices.
-- A line differs exactly when its real price is given and isn't the predicted one. A working finds no fault exactly when every line's real price is given and agrees. Otherwise it goes by the earliest round where that isn't so. If that has a hidden price it names nobody, and if not it names just the shops that differ there, from Acme to Inky. The sentence that says so is only tested.
+- In an open case, writing a guess sets that shop's guess and arrows, and rubbing it out removes just the guess. Neither changes anything else, such as the pins or the failed fixes. Neither changes a closed case, and starting over leaves no guesses.
+- A prediction starts from the opening prices and the pin, and each round's prices are worked out, or are unknown, as the rules above say.
+- A price that isn't pinned fits if it equals the prediction in its row of the notebook, is missed if it doesn't, and is unknown if there's none. The totals count those marks. That a row has the theory's own prediction is only tested, so no proof says that a wrong guess is ever missed.
+- The working of a fit or a miss has just the prices that were needed in each round, and none of them is unknown.
+- A working's real prices are the ones that the market had in that round of that experiment. A closed case shows them all. An open one shows just the opening, the pin and round 3, which are already in the notebook.
+- A line differs exactly when its real price is shown and isn't the predicted one. A working finds no fault exactly when every real price is shown and agrees.
+- Any other working goes by the first round with a price that's hidden or differs. If any price there is hidden, it names nobody. If none is, it names just the shops that differ there, from Acme to Inky.
 - A shop that a working names has a guess that isn't exact, and isn't pinned, whatever the other guesses are.
 - If every guess that's written is exact, no price is missed at any pin. With all nine exact, every price that isn't pinned fits, and a rehearsal of any fix has the real trial's peak and result.
 - There's a rehearsal exactly when all nine shops have guesses, and it's the trial of the market that has those for its formulas.
 - A guess is called exact, right but for its threshold, or wrong just as described, and an exact one always charges what the secret formula does.
 
-Four things are checked each time that a case is dealt. What's proved is that each check means what's said here, that no puzzle can be made without passing them, and that `keep` refuses no market that does pass.
+Four things are checked each time that a case is dealt. It's proved that each check means what's said here, and that no puzzle can be made without passing all four.
 
 - It has a fix that holds, in which one shop matches one rival.
 - It opens at $20 or less, and its highest price in round 60 is at least $1,000,000 and under $100,000,000.
 - Each arrow shows at a pin of $1,000,000 or 1¢.
-- No bot could drop one of its true rivals and give the same prices at every such pin. That tries one bot at a time, with its own percentage and one threshold for each kind of tripwire, so it doesn't show that the whole map is unique.
+- No bot could drop one of its true rivals and give the same prices at every such pin. That tries one bot at a time, with its own percentage and one threshold for each kind of tripwire, so another map might still fit.
 
-**The proofs stop at the page.** No claim says which market, pin or file the page passes to these rules, or what it draws. Five claims in site/src/app.stet do cover all of its code, and they rely on Stet's experimental model of a page. A case is given up or started over only after a yes in a dialog, only `archive.change` saves, and only dealing, a trial and the allowance call `with_formula`. A sixth, in workshop.stet, says that rehearsing never saves. The page could still build a changed market by hand, or put an empty file in a case's place, with the wrong mark too, and only tests would catch that.
+A few things are proved of the page itself, in site/src/app.stet and workshop.stet. They rely on Stet's experimental model of a page.
+
+- A case is given up or started over only after a yes in a dialog. For giving up, that yes may have been to a question about an earlier game, which another tab has since started over.
+- All saving goes through one function, and rehearsing never calls it.
+- The function that swaps a shop's formula is called only to deal a case, run a trial or work out the allowance.
+
+The page could still build a changed market by hand, or put an empty or wrongly marked case in the save, and only tests would catch that.
 
 ## What's only tested
 
