@@ -35,3 +35,36 @@ I saw each of these happen. All but the first are gaps that README.md already na
 - **The star for thrift can take luck.** In 50 cases, a 1¢ pin that the case needs also sends a shop to 1¢ that doesn't watch the pinned one. In 2B-2, Cedar's sends both Inky, which watches it, and Blotto, which doesn't. So the player has to find the right low pins, and then tell those shops apart, within the allowance.
 
 README.md also says that the map isn't proved to be unique. I changed one bot at a time, trying every percentage of one or two rivals, and tripwires with the bot's own percentage at 23 thresholds. None could drop a true rival and still fit the 18 extreme pins and the row with nobody pinned.
+
+## 2027-01-09, a second look, at 48494bb
+
+The code is as the review above found it, so its three bugs are still open. I drove the built page in Chromium, and looked at other things.
+
+- With a separate model, I checked the loops in all sixty verdicts, the tip about zeros at five high pins of every shop, and the loops counted and colored on sixty random maps.
+- I tried double clicks, taps that slip, the keyboard alone, the copied result, and about 1,500 random moves in two tabs with the animations on.
+- I tried forced colors, large type, a phone on its side, full storage, a page restored by Back after another tab had played, 300 pins, and a shelf of sixty solved cases.
+
+I saw no wrong price or star, no lost save and no panic. Touch was emulated, and I tried no other browser or screen reader.
+
+### Bugs, worst first
+
+Both are small.
+
+1. **On a phone, a tap at the edge of Acme's price draws an arrow, or chooses another shop.**
+   - Input: in 2B-1, with nothing saved and a screen 390 pixels wide, pin Acme at $1,000,000, and choose Cedar. Touch Acme's yellow price on the map, halfway up and just inside its left end, at x = 150. Let the finger slip one pixel to the right, and lift it.
+   - Right answer: Acme is chosen and the map is unchanged, as for a tap on the middle of that price. The finger never left Acme, and it takes a drag to a rival to draw an arrow.
+   - Seen: Cedar stays chosen, and the false arrow Acme → Inky is drawn and saved. At x = 152 it's Inky → Acme. The map's star depends on those.
+   - With no slip, a tap at x = 152 chooses Inky, and one at x = 238 or 240, on the price's right end, chooses Blotto.
+   - It takes a tap within about four pixels of an end. At 1,280 pixels I found no such spot.
+2. **Opening a link changes its fragment.**
+   - Input: open `/?case=HB-7#notes/2`, or `/?case=HB-7#_=_`.
+   - Right answer: the address stays as it is. The case is spelled correctly, and README.md says that even a correction "leaves the rest of the address alone".
+   - Seen: the fragments become `#notes%2F2` and `#_%3D_`. The right case opens, and the page itself makes no use of them.
+
+### For the owner to decide
+
+- **The tip about zeros can point at the wrong shop.** In HB-4, pin Etch at $1,000,000. The page says "1 shop moved. Who watches Etch directly?", and that a direct watcher "lands on the roundest number". The one that moved is Acme, at $2.32, which doesn't watch Etch. Folio does, and has no mark. A player has to notice that $2.32 is no whole percentage of the pin. Only shops that aren't watchers move for Etch in 2B-4 and HB-20 too, and for Blotto in HB-9.
+- **The notebook gives a trial's result away.** In 2B-1, pin a price and try Acme at 100% of Doodle. In round 61, under "Will it hold?", the notebook's links have already turned to plain text. For a fix that will fail, such as Doodle at 100% of Acme, they stay links. The guesses and the hidden prices take care not to tell.
+- **"Two loops are driving the price" says too much in 11 of the twenty 4H cases.** One loop never has all three of its arrows in use in any round of the climb, though the fix does have to stop it. In 4H-1, the verdict says that Acme → Gumbo → Folio → Acme "multiplies a price by 1.78 every 3 rounds". Acme's price grows by the other loop's 1.99.
+- **A failed fix loses a keyboard player's place.** After Enter on "Try this fix", nothing has the focus. The next Tab goes to the map, and it takes twelve to get back to the form.
+- **"Rows per page" can remove itself.** With 30 pins, choose 50. The control goes, so that choice can't be taken back there.
