@@ -17,10 +17,6 @@ There are sixty cases, graded 2B, HB and 4H. Each has an address to share, such 
 
 It's written in Stet, whose pages are experimental. It has only been tried in Chromium.
 
-## A question for the owner
-
-Should a working show the real prices of rounds 1 and 2 while its case is open? The ticket for workings asks for a real price on every line. But "a theory gives nothing away" must always hold, the ticket doesn't lift it, and those prices aren't in the notebook. With them, a player could read a secret percentage off two lines without spending a pin. So they're hidden until the case closes, and until then a working that needs one can't say where it first goes wrong.
-
 ## The rules
 
 - A price is a whole number of cents, from $0.01 to $999,999,999.99. A percentage of a price is rounded to the nearest cent, half a cent goes up, and the result stops at that limit.
@@ -41,7 +37,7 @@ The brief left these open, and this is how the page settles them.
 
 The address says which case is showing.
 
-- It names the case on the screen, spelled as the page spells it, from the moment that the page opens. Correcting it adds no step to the history, and leaves the rest of the address alone.
+- It names the case on the screen, spelled as the page spells it, from the moment that the page opens. Correcting it adds no step to the history, and leaves the rest of the address alone, except that the part after "#" may be respelled with escapes.
 - So a reload, Back or Forward shows the case that was on the screen at that step, whatever any tab has played since, and a bookmark stays on its case.
 - `/` opens the case last played, or 2B-1 for a newcomer, and so does an empty name. A name that's no case does too, with a notice that the link's case doesn't exist. In a tab that opens in the background, that notice stays until it's dismissed.
 
@@ -68,7 +64,7 @@ The ticket for theories left these open.
 
 - A fix that has failed for real can still be rehearsed. A rehearsal's answer isn't saved, and changing back to its fix doesn't bring it back.
 - Guesses can't be changed while a trial plays, whether or not it will hold, so they don't give its result away.
-- A half-written guess is kept for each shop, until a reload or until that shop's guess changes. The marks and their workings are still there once a case has closed.
+- A half-written guess is kept for each shop, until a reload, until the player leaves its case, or until that shop's guess changes. The marks and their workings are still there once a case has closed.
 - "Right but for its threshold" means the same kind of tripwire, with the same percentage and the same rivals in the same places.
 - A version of the page from before theories, in a tab that's still open or after a rollback, drops every guess when it saves.
 
@@ -76,7 +72,7 @@ A working shows where a theory goes wrong.
 
 - Each line has its predicted price and, beside it, the price that the shop really had in that round of that experiment. A line whose prices differ is marked with a cross and the word "differs".
 - For a fit as for a miss, it names the earliest round with a line that differs, and each of that round's shops that do, from Acme to Inky. If no line differs, it says "Every step agrees." It never names a shop whose guess is exact.
-- While the case is open, the only real prices are the notebook's: the opening, the pin and round 3. Any other says "hidden", and its line isn't marked. A working with such a line names no shop and doesn't say that every step agrees, but says why it can't tell yet.
+- While the case is open, the only real prices are the notebook's: the opening, the pin and round 3. Any other, in round 1 or 2, would give a secret percentage away, so it says "hidden" and its line isn't marked. A working with such a line names no shop and doesn't say that every step agrees, but says why it can't tell yet.
 - The hidden prices show when the verdict does, so not while a winning fix's trial is still playing. Starting over hides them again.
 - Looking at a working is free, and changes nothing in the case. An open one keeps up with other tabs.
 
