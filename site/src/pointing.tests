@@ -1,9 +1,10 @@
 // What a tap or a click on the map acts on.
 import json
-import test_tabs { BrowserTab, css, open_blank_tab, open_tab }
+import random
+import test_tabs { BoundingBox, BrowserTab, css, open_blank_tab, open_tab }
 import ./ring { Curve, Point, Ring, tall, wide }
 import ./rules/casefile { Casefile }
-import ./rules/shop { Link }
+import ./rules/shop { Link, all_links }
 
 with test_tabs
 
@@ -22,9 +23,12 @@ fn draw(tab: BrowserTab, link: Link) {
   tab.press_in(css(".shop.shop-{link.watcher.name}"), link.rival.name[..1])
 }
 
+fn has_arrow(tab: BrowserTab, link: Link) -> Bool {
+  tab.count(css(".arrow[aria-label='{link.in_words()}']")) == 1
+}
+
 fn has_only(tab: BrowserTab, links: [Link]) -> Bool {
-  tab.count(css(".arrow")) == links.size
-    and links.all(link => tab.count(css(".arrow[aria-label='{link.in_words()}']")) == 1)
+  tab.count(css(".arrow")) == links.size and links.all(link => has_arrow(tab, link))
 }
 
 fn along(curve: Curve, share: F64) -> Point {
@@ -81,4 +85,87 @@ test "the mouse highlights the arrow that it's on, and a click rubs out that one
   expect tab.attribute(css(".erasable:hover .arrow"), "aria-label") == "Acme watches Gumbo"
   click(tab, at)
   expect has_only(tab, [crossing])
+}
+
+// Gives the boxes of the elements that match, in pixels from the map's corner.
+fn boxes(tab: BrowserTab, selector: Str) -> List<BoundingBox> {
+  map = tab.bounding_box(css(".map"))
+  tab.bounding_boxes(css(selector))
+    .map(box => BoundingBox { ..box, x: box.x - map.x, y: box.y - map.y })
+}
+
+fn is_in(box: BoundingBox, at: Point, slack: F64) -> Bool {
+  -slack < at.x - box.x < box.width + slack and -slack < at.y - box.y < box.height + slack
+}
+
+// A plain model of an arrow, as dots along its line and all over its head.
+fn dots(curve: Curve) -> List<Point> {
+  var found = List.filled_by(2001, i => along(curve, F64(i) / 2000.0))
+  (sin, cos) = (curve.degrees().to_radians().sin(), curve.degrees().to_radians().cos())
+  for side in -20..=20 {
+    back = Point { x: -8.0 - 3.0 * F64(side.abs()) / 20.0, y: 5.5 * F64(side) / 20.0 }
+    for step in 0..=40 {
+      dot = back.toward(Point { x: 2.0, y: 0.0 }, F64(step) / 40.0)
+      found.push(Point {
+        x: curve.end.x + dot.x * cos - dot.y * sin,
+        y: curve.end.y + dot.x * sin + dot.y * cos,
+      })
+    }
+  }
+
+  found
+}
+
+fn gap_to(curve: Curve, point: Point) -> F64 {
+  var least = 1000.0
+  for dot in dots(curve) { least = min(least, dot.distance(point)) }
+  least
+}
+
+test "on a made-up map, the nearest arrow in reach is rubbed out, and no other" {
+  set_time_limit(120s)
+  (width, layout) = each((390, tall), (1280, wide))
+  is_touch = each(true, false)
+  var rng = random.new(if is_touch { 1 } else { 2 })
+  var links = rng.sample(all_links(), 36)
+  tab = open_map(width, links)
+  (buttons, drawings) = (boxes(tab, ".shop"), boxes(tab, ".shop .storefront, .shop .tag"))
+  scale = in_pixels(tab, layout, Point { x: 1.0, y: 1.0 }).x
+
+  while links.size > 16 {
+    curves = layout.arrows(links)
+    near = along(curves[links[rng.below(links.size)]], rng.float())
+    point = Point { x: near.x + rng.float() * 24.0 - 12.0, y: near.y + rng.float() * 24.0 - 12.0 }
+    at = Point { x: point.x * scale, y: point.y * scale }
+    gaps = links.map(link => gap_to(curves[link], point))
+    least = gaps.min_by(gap => gap.sort_key()) else panic("there are arrows")
+
+    // A shop keeps its picture, its price, and the margin round them where no arrow is.
+    if drawings.any(box => is_in(box, at, 1.0)) or 7.8 < least < 8.2 { continue }
+    if buttons.any(box => is_in(box, at, 1.0)) and least > 2.0 { continue }
+
+    if is_touch { touch(tab, at) } else { click(tab, at) }
+    if least < 8.0 {
+      nearest = links.filter(link => gap_to(curves[link], point) < least + 0.3)
+      gone = nearest.first_where(link => not has_arrow(tab, link))
+      expect gone is not none
+      links.retain(link => link != gone)
+    }
+
+    expect tab.count(css(".arrow")) == links.size
+  }
+}
+
+test "on a crowded map, an arrow can be rubbed out where it crosses a shop's margin" {
+  tab = open_map(390, all_links())
+  (buttons, drawings) = (boxes(tab, ".shop"), boxes(tab, ".shop .storefront, .shop .tag"))
+  scale = in_pixels(tab, tall, Point { x: 1.0, y: 1.0 }).x
+  link = Link { watcher: :etch, rival: :doodle }
+  point = along(tall.arrows(all_links())[link], 0.86)
+  at = Point { x: point.x * scale, y: point.y * scale }
+  expect buttons.any(box => is_in(box, at, -3.0)) and not drawings.any(box => is_in(box, at, 1.0))
+
+  if each(true, false) { touch(tab, at) } else { click(tab, at) }
+  expect not has_arrow(tab, link) and tab.count(css(".arrow")) == 71
+  expect tab.value("Shop to pin") == "acme"
 }
