@@ -2,6 +2,7 @@
 import json
 import random
 import test_tabs { BoundingBox, BrowserTab, css, open_blank_tab, open_tab }
+import ./playing { pin }
 import ./ring { Curve, Point, Ring, tall, wide }
 import ./rules/casefile { Casefile }
 import ./rules/shop { Link, all_links }
@@ -168,4 +169,31 @@ test "on a crowded map, an arrow can be rubbed out where it crosses a shop's mar
   if each(true, false) { touch(tab, at) } else { click(tab, at) }
   expect not has_arrow(tab, link) and tab.count(css(".arrow")) == 71
   expect tab.value("Shop to pin") == "acme"
+}
+
+fn slide(tab: BrowserTab, from: Point, to: Point) {
+  tab.finger_down(css(".map"), from.x, from.y)
+  tab.finger_move(css(".map"), to.x, to.y)
+  tab.finger_up()
+}
+
+test "a tap at either end of Acme's price chooses Acme, even if the finger slips" {
+  set_time_limit(120s)
+  tab = open_map(390, [])
+  pin(tab, "Acme", "1,000,000")
+  price = boxes(tab, ".shop-acme .tag")[0]
+  (end, inward) = each((price.x, 1.0), (price.x + price.width, -1.0))
+  for inside in [1.0, 3.0] {
+    at = Point { x: end + inward * inside, y: price.y + price.height / 2.0 }
+    for slip in [0.0, 1.0] {
+      tab.tap(css(".shop.shop-cedar"))
+      if slip == 0.0 { touch(tab, at) } else { slide(tab, at, Point { ..at, x: at.x + inward }) }
+      expect tab.value("Shop to pin") == "acme" and has_only(tab, [])
+    }
+  }
+
+  tab.finger_down(css(".shop-acme .storefront"), 40.0, 30.0)
+  tab.finger_move(css(".shop-inky .storefront"), 40.0, 30.0)
+  tab.finger_up()
+  expect has_only(tab, [Link { watcher: :acme, rival: :inky }])
 }
