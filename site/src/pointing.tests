@@ -5,7 +5,7 @@ import test_tabs { BoundingBox, BrowserTab, css, open_blank_tab, open_tab }
 import ./playing { pin }
 import ./ring { Curve, Point, Ring, tall, wide }
 import ./rules/casefile { Casefile }
-import ./rules/shop { Link, all_links }
+import ./rules/shop { Link, Shop, all_links }
 
 with test_tabs
 
@@ -196,4 +196,69 @@ test "a tap at either end of Acme's price chooses Acme, even if the finger slips
   tab.finger_move(css(".shop-inky .storefront"), 40.0, 30.0)
   tab.finger_up()
   expect has_only(tab, [Link { watcher: :acme, rival: :inky }])
+}
+
+// Gives points just inside the corners of a shop's picture and price. Where two long prices
+// overlap, the later shop's is on top.
+fn corners_of(tab: BrowserTab, shop: Shop) -> List<Point> {
+  covers = boxes(tab, ".shop .tag")[Int(shop) + 1..].list()
+  var corners = List<Point>()
+  for box in boxes(tab, ".shop-{shop.name} .storefront, .shop-{shop.name} .tag") {
+    for x in [box.x + 1.0, box.x + box.width - 1.0] {
+      for y in [box.y + 1.0, box.y + box.height - 1.0] { corners.push(Point { x, y }) }
+    }
+  }
+
+  corners.filter(at => 0.0 < at.x and not covers.any(box => is_in(box, at, 0.5)))
+}
+
+test "a touch anywhere on a shop's picture or price chooses that shop, and draws nothing" {
+  set_time_limit(120s)
+  (width, price) = each((320, "999,999,999.99"), (390, "1,000,000"), (1280, "999,999,999.99"))
+  links = all_links().filter(link => (Int(link.rival) - Int(link.watcher) + 9) % 9 == 1)
+  tab = open_map(width, links)
+  pin(tab, "Acme", price)
+  var rng = random.new(width)
+  corners = Shop.all.map(shop => corners_of(tab, shop))
+
+  // Each touch is on another shop than the last, and taps, slips any way, or slides along.
+  for turn in 0..3 {
+    for shop in Shop.all {
+      own = corners[Int(shop)]
+      at = own[rng.below(own.size)]
+      match (turn + Int(shop)) % 3 {
+        0 => touch(tab, at)
+        1 => slide(tab, at, Point { x: at.x + rng.float() * 8.0 - 4.0, y: at.y + 2.0 })
+        else => slide(tab, at, own.first_where(it => it.y == at.y and it != at) else at)
+      }
+
+      expect tab.value("Shop to pin") == shop.name and tab.count(css(".arrow")) == links.size
+    }
+  }
+}
+
+test "a drag runs between the shops that are seen at its ends" {
+  set_time_limit(120s)
+  tab = open_map(390, [])
+  pin(tab, "Acme", "999,999,999.99")
+  shop = each(Shop.acme, Shop.folio)
+  cedar = boxes(tab, ".shop-cedar .storefront")[0]
+  far = Point { x: cedar.x + 30.0, y: cedar.y + 20.0 }
+  (out, back) = (Link { watcher: shop, rival: :cedar }, Link { watcher: :cedar, rival: shop })
+  for at in corners_of(tab, shop)[4..] {
+    slide(tab, at, far)
+    slide(tab, far, at)
+    expect has_only(tab, [out, back])
+    for link in [out, back] { draw(tab, link) }
+  }
+}
+
+test "a click on a shop's price leaves the keyboard on that shop too" {
+  tab = open_map(390, [])
+  pin(tab, "Acme", "1,000,000")
+  for at in corners_of(tab, :acme)[4..] {
+    tab.click(css(".shop.shop-cedar"))
+    click(tab, at)
+    expect tab.value("Shop to pin") == "acme" and tab.is_focused(css(".shop.shop-acme"))
+  }
 }
