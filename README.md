@@ -35,6 +35,12 @@ The brief left these open, and this is how the page settles them.
 - A save is trusted, even an edited one. If it says that a case is solved, that's believed even when its fix doesn't hold. The answers are in the page's code too, so nothing stops a player who wants to cheat.
 - A case that can't be read from the save starts afresh, with no notice, and the others are kept. If it was a replay it stays one, so long as that mark can be read. The next save leaves a copy of the damaged text in the browser's storage.
 
+A tap or a click on the map acts on the arrow or shop that it's on, and on no other.
+
+- A touch that stays on a shop's picture or price chooses the shop that's seen there, and draws nothing. So does a tap that slips off its edge by up to about 10 pixels. A drag runs between the shops that are seen at its ends.
+- Elsewhere, the arrow whose line or head is nearest is rubbed out, if it's within about 8 pixels, whichever was drawn first. In a tie it may be either. The mouse highlights that arrow.
+- The margin round a shop's picture and price is the shop's, except right on an arrow that crosses it.
+
 The address says which case is showing.
 
 - It names the case on the screen, spelled as the page spells it, from the moment that the page opens. Correcting it adds no step to the history, and leaves the rest of the address alone, except that the part after "#" may be respelled with escapes.
@@ -132,6 +138,7 @@ The page could still build a changed market by hand, or put an empty or wrongly 
 - That a theory gives nothing away. The rules for predictions, workings and rehearsals take no market, but what the page passes them is only tested, and so is when it treats a case as closed. Three made-up theories have their marks and totals compared with a plain model after each guess, and then a rehearsal and two rows' workings. That model reads its prices off the screen, and has no secret formulas.
 - What a working draws, and that looking at one changes nothing. Those same workings are compared with a plain market once the case is given up, and others with known figures: in two tabs, during a trial, in a replay, with all fifteen lines, and with the longest prices on screens 320 and 390 pixels wide.
 - That arrowheads don't overlap, in both layouts. That's tried on all sixty answers, on random maps and with all 72 arrows drawn. At a crowded shop a head may stop a little short, and a tail may still touch one.
+- What a tap or a click on the map acts on. Taps and clicks on made-up maps are compared with a plain model of the arrows, in both layouts. Touches are tried at the corners of every shop's picture and price, on screens 320, 390 and 1,280 pixels wide. Touch is only emulated.
 - The address and its notice. Ten kinds of link are tried, and two tabs that play, reload and move through their histories at random are compared with a plain model after each step.
 - That a replay says so with its goals, on the shelf and in its copied result, and that a first try doesn't. That's tried with reloads, two tabs, a refused wipe, a save from before replays, and damaged or full storage.
 - All else that the page draws and saves, and that starting over wipes just one case. Page tests play whole games, and compare the prices, arrows, chart and notebook with known figures. They also try every case as the page deals it, half-filled forms, abandoned drags, every arrow by keyboard, two tabs, each move from a tab that's behind, reloads, damaged or full storage, a phone and random steps.
@@ -148,7 +155,7 @@ The page could still build a changed market by hand, or put an empty or wrongly 
 | rules/prediction, working, rehearsal, exact_theory | What a theory predicts, and the proofs that an exact one is right |
 | rules/observation, fault | Which real prices a working may show, and where it first goes wrong |
 | investigation, archive | The state of the case on the screen, and what's saved |
-| ring, chart | The geometry of the map and the chart |
+| ring, aim, chart | The geometry of the map, what a pointer is on, and the chart |
 | The rest | The views, each with its own styles, starting from app and workbench |
 
 Saves and links name a case only by its number, so a change to the dealer changes what they mean. A test in rules/dealer.tests fails if any case differs from its line in rules/first_dealt.txt. If it does, mend the code and leave the record alone.

@@ -3,11 +3,11 @@
 .tail { fill: var(--paper); stroke: currentColor; stroke-width: 1.5 }
 .head { fill: currentColor; stroke: currentColor; stroke-linejoin: round }
 
-/* A thin line is hard to hit, so a wide, invisible one takes the click. */
-.grip { fill: none; stroke: transparent; stroke-width: 16 }
+/* This wide, invisible line is as far as an arrow reaches in aim.stet. */
+.grip { fill: none; stroke: transparent; stroke-width: 16; stroke-linecap: round }
 
 .erasable { cursor: pointer }
-.erasable:hover .grip { stroke: #f4899a44; stroke-linecap: round }
+.erasable.hovered .grip { stroke: #f4899a44 }
 
 .ink-looped, .ink-missed_loop { color: var(--hot) }
 .ink-looped .shaft, .ink-missed_loop .shaft { stroke-width: 3 }

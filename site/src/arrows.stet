@@ -1,4 +1,5 @@
 // The arrows on the map.
+import ./aim { Target }
 import ./investigation { investigation }
 import ./ring { Curve, Ring }
 import ./rules/loops { Loop }
@@ -7,15 +8,12 @@ import ./rules/shop { Link }
 
 pub type Ink = pencil | looped | loose | missed | missed_loop | wrong
 
-pub view DrawnArrows(game: investigation, layout: Ring) {
-  live curves = layout.arrows(game.file.arrows)
-
+// `hovered` has the arrow that a click would rub out.
+pub view DrawnArrows(game: investigation, curves: Map<Link, Curve>, hovered: Target?) {
   for link in game.file.arrows key link.in_words() {
     ink = if is_on_any(game.drawn_loops, link) { Ink.looped } else { Ink.pencil }
-
-    // From the keyboard, typing the rival's initial on the watcher does the same.
-    <g class="erasable" role="presentation" on.click={game.toggle_arrow(link)}>
-      <Arrow curve={@curves[link]} ink={ink} label={link.in_words()}/>
+    <g class="erasable" class.hovered={hovered == Target.arrow(link)} role="presentation">
+      <Arrow curve={curves[link]} ink={ink} label={link.in_words()}/>
     </g>
   }
 }
@@ -67,7 +65,7 @@ pub view Arrow(curve: Curve, ink: Ink, label: Str) {
     <circle class="tail" cx={curve.start.x} cy={curve.start.y} r="3"/>
     <path
       class="head"
-      d="M2 0L-11 -5.5L-8 0L-11 5.5z"
+      d={ring.head_path()}
       transform="translate({curve.end.text()}) rotate({curve.degrees().to_fixed(0)})"
     />
   </g>

@@ -83,7 +83,7 @@ test "the mouse highlights the arrow that it's on, and a click rubs out that one
   ) else panic("they cross")
   at = in_pixels(tab, wide, point)
   tab.point_at(css(".map"), at.x, at.y)
-  expect tab.attribute(css(".erasable:hover .arrow"), "aria-label") == "Acme watches Gumbo"
+  expect tab.attribute(css(".erasable.hovered .arrow"), "aria-label") == "Acme watches Gumbo"
   click(tab, at)
   expect has_only(tab, [crossing])
 }
@@ -261,4 +261,19 @@ test "a click on a shop's price leaves the keyboard on that shop too" {
     click(tab, at)
     expect tab.value("Shop to pin") == "acme" and tab.is_focused(css(".shop.shop-acme"))
   }
+}
+
+test "a scroll or a drag that begins on an arrow leaves it" {
+  link = Link { watcher: :hexa, rival: :cedar }
+  tab = open_map(390, [link])
+  at = in_pixels(tab, tall, along(tall.arrows([link])[link], 0.5))
+  tab.point_at(css(".map"), at.x, at.y)
+  expect tab.count(css(".erasable.hovered")) == 1
+  tab.pointer_down()
+  tab.point_at(css(".map"), at.x, at.y + 40.0)
+  tab.pointer_up()
+  tab.hover("How to play")
+  expect tab.count(css(".hovered")) == 0
+  slide(tab, at, Point { ..at, y: at.y - 60.0 })
+  expect has_only(tab, [link])
 }

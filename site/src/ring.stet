@@ -15,6 +15,12 @@ fn Point.turned(self, pivot: Point, degrees: F64) -> Point {
   Point { x: pivot.x + angle.cos() * @distance(pivot), y: pivot.y + angle.sin() * @distance(pivot) }
 }
 
+fn Point.distance_to_line(self, from: Point, to: Point) -> F64 {
+  (across, down) = (to.x - from.x, to.y - from.y)
+  share = ((@x - from.x) * across + (@y - from.y) * down) / (across * across + down * down)
+  @distance(from.toward(to, share.clamp(0.0, 1.0)))
+}
+
 pub fn Point.text(self) -> Text { "{@x.to_fixed(1)} {@y.to_fixed(1)}" }
 
 // `shop_size` is the width of a shop, in the same units as the map.
@@ -156,6 +162,38 @@ pub fn Curve.degrees(self) -> F64 { (@end.y - @bend.y).atan2(@end.x - @bend.x).t
 
 fn Curve.point_at(self, share: F64) -> Point {
   @start.toward(@bend, share).toward(@bend.toward(@end, share), share)
+}
+
+// Gives how far a point is from an arrow's line or its head, whichever is nearer.
+pub fn Curve.distance(self, point: Point) -> F64 {
+  var least = @distance_to_head(point)
+  for step in 0..32 {
+    (from, to) = (@point_at(F64(step) / 32.0), @point_at(F64(step + 1) / 32.0))
+    least = min(least, point.distance_to_line(from, to))
+  }
+
+  least
+}
+
+// These are half of a head that points right, measured from its curve's end.
+const head_tip = Point { x: 2.0, y: 0.0 }
+const head_barb = Point { x: -11.0, y: 5.5 }
+const head_notch = Point { x: -8.0, y: 0.0 }
+
+pub fn head_path() -> Text {
+  other_barb = Point { ..head_barb, y: -head_barb.y }
+  "M{head_tip.text()}L{other_barb.text()}L{head_notch.text()}L{head_barb.text()}z"
+}
+
+fn Curve.distance_to_head(self, point: Point) -> F64 {
+  level = point.turned(@end, -@degrees())
+  folded = Point { x: level.x - @end.x, y: (level.y - @end.y).abs() }
+  share = folded.y / head_barb.y
+  if head_notch.toward(head_barb, share).x <= folded.x <= head_tip.toward(head_barb, share).x {
+    return 0.0
+  }
+
+  min(folded.distance_to_line(head_tip, head_barb), folded.distance_to_line(head_notch, head_barb))
 }
 
 fn Curve.reversed(self) -> Curve { Curve { start: @end, bend: @bend, end: @start } }

@@ -18,7 +18,7 @@
 }
 
 .shop:disabled { opacity: 1; cursor: default; touch-action: auto }
-.shop:enabled:hover { background: color-mix(in srgb, var(--shop) 12%, transparent) }
+.shop.hovered { background: color-mix(in srgb, var(--shop) 12%, transparent) }
 .shop[aria-pressed="true"] {
   background: color-mix(in srgb, var(--shop) 18%, transparent);
   box-shadow: 0 0 0 2px var(--shop);

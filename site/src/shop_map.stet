@@ -1,4 +1,5 @@
-// The ring of shops, and the dragging that draws arrows between them.
+// The ring of shops, and the taps and drags that choose them and draw arrows between them.
+import ./aim { Aim, Target }
 import ./arrows { Arrow, DrawnArrows, MarkedArrows }
 import ./investigation { investigation }
 import ./reading { PriceTag }
@@ -8,15 +9,23 @@ import ./rules/movement { Reading }
 import ./rules/shop { Link, Shop }
 import ./storefront { Storefront }
 
-// An arrow that's being dragged out of a shop. `pointer` tells two fingers apart.
-data Drag { from: Shop, pointer: Int, to: Point }
+// A finger or a mouse button that's down. `pointer` tells two fingers apart. It's a tap until it
+// has left its target, and then one that began on a shop is dragging out an arrow.
+data Press { target: Target, pointer: Int, start: Point, now: Aim, has_left: Bool = false }
+
+// A tap on the edge of its target may slip off by this much.
+const slip = 10.0
 
 pub view ShopMap(game: investigation) {
   var layout = fitting_ring()
-  var drag: Drag? = none
+  live curves = @layout.arrows(game.file.arrows)
 
-  // The browser ends a drag with a click on the shop where it began, which shouldn't select that.
-  var has_left_shop = false
+  var press: Press? = none
+  var mouse: Aim? = none
+  live hovered = if game.shows_verdict { none } else { @mouse?.target(@curves) }
+
+  // What the click that follows a tap is for. A touch that only stops a scroll has no click.
+  var tapped: Target? = none
 
   task follow_window {
     loop {
@@ -25,34 +34,43 @@ pub view ShopMap(game: investigation) {
     }
   }
 
-  fn point_of(event: PointerEvent) -> Point {
-    scale = @layout.width / event.width
-    Point { x: event.x * scale, y: event.y * scale }
+  // `nearby` is the shop that the browser chose, which allows for a finger that just misses.
+  fn start_press(event: PointerEvent, nearby: Shop?) {
+    @tapped = none
+    if event.button != 0 or game.shows_verdict { return }
+    now = aim.measure(@layout, event)
+    target = now.target(@curves) else Target.shop(nearby else return)
+    @press = Press { target, pointer: event.id, start: now.point, now }
   }
 
-  fn start_drag(shop: Shop, event: PointerEvent) {
-    if event.button != 0 or not game.file.is_open() { return }
-    @drag = Drag { from: shop, pointer: event.id, to: @layout.place(shop) }
-    @has_left_shop = false
-  }
-
-  fn move_drag(event: PointerEvent) {
-    held = @drag else return
+  fn move(event: PointerEvent) {
+    now = aim.measure(@layout, event)
+    if @press is none and not event.touch { @mouse = now }
+    held = @press else return
     if held.pointer != event.id { return }
-    if @layout.shop_at(point_of(event)) != held.from { @has_left_shop = true }
-    @drag = Drag { ..held, to: point_of(event) }
+    is_off = now.target(@curves) != held.target and now.point.distance(held.start) > slip
+    @press = Press { ..held, now, has_left: held.has_left or is_off }
   }
 
-  fn end_drag(event: PointerEvent) {
-    held = @drag else return
+  fn end_press(event: PointerEvent) {
+    held = @press else return
     if held.pointer != event.id { return }
-    if dragged_link(@layout, held) is some(link) { game.toggle_arrow(link) }
-    @drag = none
+    @press = none
+    if held.has_left {
+      if dragged_link(@layout, held) is some(link) { game.toggle_arrow(link) }
+    } else {
+      // A finger that slides along a price has no click either, so a shop is chosen now.
+      if held.target is :shop(shop) { game.select(shop) }
+      @tapped = held.target
+    }
   }
 
-  fn click(shop: Shop, event: PointerEvent) {
-    is_by_key = event.click_count == 0
-    if is_by_key or not @has_left_shop { game.select(shop) }
+  fn click(event: PointerEvent) {
+    if is_by_key(event) { return }
+    match @tapped.take() else return {
+      :arrow(link) => if game.file.arrows.has(link) { game.toggle_arrow(link) }
+      :shop(shop) => Window.focus(aim.button_id(shop))
+    }
   }
 
   // Typing a rival's initial on a shop does what a drag to that rival does.
@@ -65,26 +83,35 @@ pub view ShopMap(game: investigation) {
 
   <div
     class="map"
+    role="presentation"
     style.aspect-ratio="{@layout.width} / {@layout.height}"
-    on.pointermove={move_drag(event)}
-    on.pointerup={end_drag(event)}
-    on.pointercancel={@drag = none}
-    on.keydown.escape={@drag = none}
+    on.pointerover={move(event)}
+    on.pointermove={move(event)}
+    on.pointerup={end_press(event)}
+    on.click={click(event)}
+    on.pointerleave={@mouse = none}
+    on.pointercancel={@press = none}
+    on.keydown.escape={@press = none}
   >
     <svg
       class="arrows"
       viewBox="0 0 {@layout.width} {@layout.height}"
       role="group"
       aria-label="Arrows"
+      on.pointerdown={start_press(event, none)}
+      on.pointermove={}
     >
       if game.shows_verdict {
         <MarkedArrows game={game} layout={@layout}/>
       } else {
-        <DrawnArrows game={game} layout={@layout}/>
+        <DrawnArrows game={game} curves={@curves} hovered={@hovered}/>
       }
-      if @drag is some(held) and @has_left_shop {
+      if @press is some(held)
+          and held.has_left
+          and held.target is :shop(from)
+          and game.file.is_open() {
         <Arrow
-          curve={dragged_curve(@layout, held, game.file.arrows)}
+          curve={dragged_curve(@layout, from, held, game.file.arrows)}
           ink={:loose}
           label="A new arrow"
         />
@@ -99,22 +126,26 @@ pub view ShopMap(game: investigation) {
         pin={game.shown_pin}
         aria-pressed={game.selected == shop and not game.shows_verdict}
         disabled={game.shows_verdict}
-        on.pointerdown={start_drag(shop, event)}
+        class.hovered={@hovered == Target.shop(shop)}
+        on.pointerdown={start_press(event, shop)}
         on.pointermove={}
-        on.click={click(shop, event)}
+        on.click={if is_by_key(event) { game.select(shop) }}
         on.keydown={type_initial(shop, event)}
       />
     }
   </div>
 }
 
-fn dragged_link(layout: Ring, drag: Drag) -> Link? {
-  rival = try layout.shop_at(drag.to)
-  if rival == drag.from { none } else { Link { watcher: drag.from, rival } }
+fn is_by_key(click: PointerEvent) -> Bool { click.click_count == 0 }
+
+fn dragged_link(layout: Ring, press: Press) -> Link? {
+  :shop(watcher) = press.target else return none
+  rival = try press.now.landing(layout)
+  if rival == watcher { none } else { Link { watcher, rival } }
 }
 
-fn dragged_curve(layout: Ring, drag: Drag, drawn: [Link]) -> Curve {
-  link = dragged_link(layout, drag) else return layout.loose_arrow(drag.from, drag.to)
+fn dragged_curve(layout: Ring, from: Shop, press: Press, drawn: [Link]) -> Curve {
+  link = dragged_link(layout, press) else return layout.loose_arrow(from, press.now.point)
   layout.arrows(drawn + [link])[link]
 }
 
@@ -125,6 +156,7 @@ fn fitting_ring() -> Ring {
 view ShopButton(shop: Shop, layout: Ring, shown: Reading, gaze: Point, pin: Pin?, ...button) {
   place = layout.place(shop)
   <button
+    id={aim.button_id(shop)}
     class="plain shop shop-{shop.name}"
     style.left="{place.x * 100.0 / layout.width}%"
     style.top="{place.y * 100.0 / layout.height}%"
