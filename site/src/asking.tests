@@ -1,6 +1,7 @@
 // Questions that are left open while another tab plays.
 import test_tabs { BrowserTab, css, open_tab, wait }
-import ./playing { pin, try_fix }
+import ./guessing { guess }
+import ./playing { give_up, pin, tick, try_fix }
 
 with test_tabs
 
@@ -32,4 +33,70 @@ test "a question that was left open doesn't give up the game that another tab ha
   ask_to_give_up(one)
   one.click("Show me")
   expect one.is_visible("Here's what happened") and another.is_visible("The secret formulas")
+}
+
+type Question = giving_up | starting_over
+
+// What another tab does while the question is open. `same_again` starts the case over, and plays it
+// to just where it was.
+type Detour = nothing | other_case | pin | draw | guess | failed_fix | solve | give_up | same_again
+
+fn play_up_to(tab: BrowserTab, question: Question) {
+  pin(tab, "Acme", "100")
+  if question == :starting_over { try_fix(tab, "Acme", "Doodle") }
+}
+
+fn take_detour(tab: BrowserTab, question: Question, detour: Detour) {
+  if detour == :nothing { return }
+  if detour == :other_case {
+    tab.visit("/?case=HB-3")
+    pin(tab, "Etch", "5")
+    return
+  }
+
+  if question == :starting_over or detour == :same_again {
+    if question == :giving_up { try_fix(tab, "Acme", "Doodle") }
+    start_over(tab)
+  }
+
+  match detour {
+    :nothing | :other_case => {}
+    :pin => pin(tab, "Cedar", "100")
+    :draw => {
+      pin(tab, "Acme", "100")
+      tick(tab, "Acme", ["Folio"])
+    }
+    :guess => guess(tab, :doodle, :steady(209))
+    :failed_fix => try_fix(tab, "Hexa", "Doodle")
+    :solve => try_fix(tab, "Folio", "Doodle")
+    :give_up => give_up(tab)
+    :same_again => play_up_to(tab, question)
+  }
+}
+
+test "a yes acts on the game that it was asked about, and on no other" {
+  set_time_limit(120s)
+  (question, detour, is_heard) = (each(Question.all), each(Detour.all), each(true, false))
+  key = "million-dollar-pencil"
+
+  // In a replay, a game that's started over can come to look just like the last.
+  (tab, another) = (open_tab("/"), open_tab("/", browser: "other"))
+  give_up(tab)
+  start_over(tab)
+  play_up_to(tab, question)
+  if question == :giving_up { ask_to_give_up(tab) } else { tab.click("Start this case over") }
+
+  another.store(:local, key, tab.stored(:local, key))
+  take_detour(another, question, detour)
+  newer = another.stored(:local, key)
+  tab.store(:local, key, newer, is_heard: is_heard)
+  tab.click(if question == :giving_up { "Show me" } else { "Wipe it" })
+
+  is_same_game = detour is :nothing | :other_case
+  expect tab.has_text(css("body"), "This case has changed in another tab") != is_same_game
+  if is_same_game {
+    expect tab.is_visible(if question == :giving_up { "Here's what happened" } else { "0 pins" })
+  } else {
+    expect tab.stored(:local, key) == newer
+  }
 }
