@@ -30,7 +30,8 @@ The brief left these open, and this is how the page settles them.
 - A fix is made at the top of the climb, so it has to bring prices down and not just stop them from rising. A price that falls to a cent still counts as down.
 - A new formula has to watch a rival. It's 50% to 200% of one rival, or of the cheaper or dearer of two.
 - The star for thrift can take some luck. The allowance covers the 1¢ pins that a case needs, but doesn't say which they are. Trying every shop at both extremes takes 18 pins, which is too many in 54 of the sixty cases.
-- A fix that holds closes the case and shows the answers. Starting over asks first, and then wipes that case's notes and stars, unless another tab has changed them meanwhile.
+- A fix that holds closes the case and shows the answers. Starting over wipes that case's notes and stars.
+- Giving up and starting over both ask first, and a yes acts only on the game that it was asked about. If another tab has changed the case meanwhile, nothing is given up or wiped, and the page says why. Each game of a case has a number in the save, so that holds even for a replay that has been started over and played to just where it was. A version of the page from before those numbers drops them when it saves.
 - Saves are in the browser's local storage, so a browser that's killed may lose the last minute.
 - A save is trusted, even an edited one. If it says that a case is solved, that's believed even when its fix doesn't hold. The answers are in the page's code too, so nothing stops a player who wants to cheat.
 - A case that can't be read from the save starts afresh, with no notice, and the others are kept. If it was a replay it stays one, so long as that mark can be read. The next save leaves a copy of the damaged text in the browser's storage.
@@ -96,6 +97,7 @@ These hold for every market, pin and fix.
 - The form for a fix is ready exactly when it has a percentage from 50 to 200 and one rival, or two different ones, other than the shop itself. The fix that it gives is the one that was filled in. The page also refuses a fix that has already failed, and that's only tested.
 - Trying a fix solves an open case exactly when it holds, and otherwise counts as a failure. A repeated pin isn't counted again. Apart from starting over, no move changes a closed case, or takes back a pin or a failed fix.
 - Starting over wipes a case and marks it as a replay, unless the case has changed since the player was asked. No other move adds that mark, and none removes it. The rules here hold for a replay just as for a first try.
+- Giving up closes an open case exactly when it's as it was when the player was asked, and otherwise changes nothing. Starting over gives the game a higher number, and no other move changes that, so a yes about an earlier game neither gives up nor wipes a later one.
 - A solved case earns the first star, and no other case earns any. It earns the map's star exactly when the arrows are the true ones, and the star for thrift exactly when it's within its allowance with no failed fix. An arrow is marked right if it's drawn and true, wrong if it's only drawn, and missed if it's only true.
 - A true arrow *shows* when its rival is pinned, its watcher lands on its own percentage of that price, and it would have landed elsewhere without the arrow. The allowance is nine pins at $1,000,000, one at 1¢ for each rival with an arrow that those don't show, and four more. So it's enough to show every arrow. It isn't proved to be enough to work out the map, since at 1¢ a shop that follows at second hand can land on the same price as a watcher.
 - No typed price can make the code that reads it panic.
@@ -124,7 +126,7 @@ Four things are checked each time that a case is dealt. It's proved that each ch
 
 A few things are proved of the page itself, in site/src/app.stet and workshop.stet. They rely on Stet's experimental model of a page.
 
-- A case is given up or started over only after a yes in a dialog. For giving up, that yes may have been to a question about an earlier game, which another tab has since started over.
+- A case is given up or started over only after a yes in a dialog. That the page passes on the game as it was when it asked is only tested.
 - All saving goes through one function, and rehearsing never calls it.
 - The function that swaps a shop's formula is called only to deal a case, run a trial or work out the allowance.
 
@@ -139,6 +141,7 @@ The page could still build a changed market by hand, or put an empty or wrongly 
 - What a working draws, and that looking at one changes nothing. Those same workings are compared with a plain market once the case is given up, and others with known figures: in two tabs, during a trial, in a replay, with all fifteen lines, and with the longest prices on screens 320 and 390 pixels wide.
 - That arrowheads don't overlap, in both layouts. That's tried on all sixty answers, on random maps and with all 72 arrows drawn. At a crowded shop a head may stop a little short, and a tail may still touch one.
 - What a tap or a click on the map acts on. Taps and clicks on made-up maps are compared with a plain model of the arrows, in both layouts. Touches are tried at the corners of every shop's picture and price, on screens 320, 390 and 1,280 pixels wide. Touch is only emulated.
+- That a question that's left open acts only on its own game. Both questions are tried against nine things that another tab may do, whether or not this one has heard.
 - The address and its notice. Ten kinds of link are tried, and two tabs that play, reload and move through their histories at random are compared with a plain model after each step.
 - That a replay says so with its goals, on the shelf and in its copied result, and that a first try doesn't. That's tried with reloads, two tabs, a refused wipe, a save from before replays, and damaged or full storage.
 - All else that the page draws and saves, and that starting over wipes just one case. Page tests play whole games, and compare the prices, arrows, chart and notebook with known figures. They also try every case as the page deals it, half-filled forms, abandoned drags, every arrow by keyboard, two tabs, each move from a tab that's behind, reloads, damaged or full storage, a phone and random steps.

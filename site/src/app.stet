@@ -15,7 +15,7 @@ import ./shelf { Shelf }
 import ./workbench { Workbench }
 
 // These cover every handler on the page, including any that's added later.
-claim before casefile.Casefile.give_up(_) { dialog.confirm returned true }
+claim before casefile.Casefile.give_up(_, _) { dialog.confirm returned true }
 claim before archive.wipe(_, _) { dialog.confirm returned true }
 claim never uses Storage.set except [archive.change]
 claim never uses casefile.start_over except [archive.wipe]

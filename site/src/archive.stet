@@ -41,10 +41,10 @@ pub fn latest_case() -> Case { @saved.value.latest }
 pub fn file_of(case: Case) -> Casefile { @saved.value.files.get(case.name()) else Casefile() }
 
 // The change is made to the newest saved file, so it doesn't undo what another tab has done.
-pub fn change(case: Case, make_change: pure fn(edit Casefile)) {
+pub fn change<R: Owned>(case: Case, make_change: pure fn(edit Casefile) -> R) -> R {
   @saved.change(archive => {
-    make_change(edit archive.files.get_or_insert(case.name(), Casefile()))
     archive.latest = case
+    make_change(edit archive.files.get_or_insert(case.name(), Casefile()))
   })
 }
 

@@ -146,7 +146,7 @@ fn game_at(stage: Stage, watcher: Shop) -> Casefile {
   file.set_arrow(Link { watcher, rival: :acme }, true)
   file.try_fix(puzzle.market, Fix { shop: :hexa, percent: 100, watch: :one(watcher) })
   if stage == :solved { file.try_fix(puzzle.market, puzzle.fix) }
-  if stage == :given_up { file.give_up() }
+  if stage == :given_up { _ = file.give_up(copy file) }
   file
 }
 

@@ -119,14 +119,18 @@ pub helper investigation(case: Case) {
     play_trial()
   }
 
-  pub fn give_up() {
-    archive.change(case, it => it.give_up())
+  pub fn give_up(seen: Casefile) {
+    if not archive.change(case, it => it.give_up(seen)) {
+      toasts.show("This case has changed in another tab, so nothing was given up.")
+      return
+    }
+
     play_trial()
   }
 
   pub fn start_over(seen: Casefile) {
     archive.wipe(case, seen)
-    if @file != Casefile(is_replay: true) {
+    if not (@file.is_replay and @file.is_untouched()) {
       toasts.show("This case has changed in another tab, so nothing was wiped.")
       return
     }

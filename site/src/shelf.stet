@@ -2,7 +2,6 @@
 import widgets/dialog
 import ./archive
 import ./goals { StarIcon }
-import ./rules/casefile { Casefile }
 import ./rules/cases { Case, Grade }
 import ./rules/dealer
 import ./rules/score
@@ -43,7 +42,7 @@ view CaseLink(case: Case, ...a) {
   live state = match @file.outcome {
     :solved(_) => "{@stars} of 3 stars"
     :revealed => "given up"
-    :open => if @file == Casefile(is_replay: @file.is_replay) { "new" } else { "started" }
+    :open => if @file.is_untouched() { "new" } else { "started" }
   }
 
   live mark = if @file.is_replay { ", replay" } else { "" }

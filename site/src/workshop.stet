@@ -12,6 +12,11 @@ import ./rules/shop { Shop, shop_count }
 import ./rules/theory { Theory }
 
 pub view Workshop(game: investigation) {
+  fn ask_to_give_up() {
+    seen = copy game.file
+    if await is_sure() { game.give_up(seen) }
+  }
+
   <p class="terms">
     "Replace one shop's formula today, at round {today}. It holds if no price is above "
     "{briefly(ceiling)} from round {first_scored_round} to round {last_round}. That closes the case, "
@@ -25,7 +30,7 @@ pub view Workshop(game: investigation) {
       <Failures game={game}/>
     }
   </div>
-  <button class="link" disabled={game.is_trying} on.click={if await is_sure() { game.give_up() }}>
+  <button class="link" disabled={game.is_trying} on.click={await ask_to_give_up()}>
     "Give up and see the answer"
   </button>
 }

@@ -16,6 +16,9 @@ pub type Casefile {
   pub readonly outcome: Outcome = :open,
   pub readonly is_replay: Bool = false,
   pub readonly theory: Theory = Theory(),
+
+  // This tells a game from an earlier one of the same case that was played in just the same way.
+  pub readonly game_number: Int = 1,
 }
   claim every method { old @outcome == :open or self == old self }
 
@@ -26,6 +29,7 @@ pub type Casefile {
 
   // No move passes a replay off as a first try, or makes a first try look like a replay.
   claim every method { @is_replay == old @is_replay }
+  claim every method { @game_number == old @game_number }
 
 pub Casefile is Json
 
@@ -40,6 +44,10 @@ pub fn Casefile.is_open(self) -> Bool {
   claim result == (@outcome is not :solved(_) and @outcome != :revealed)
 
   @outcome == :open
+}
+
+pub fn Casefile.is_untouched(self) -> Bool {
+  self == Casefile { is_replay: @is_replay, game_number: @game_number }
 }
 
 // Repeating an experiment shows nothing new, so it's free.
@@ -108,18 +116,33 @@ pub fn Casefile.try_fix(edit self, market: Market, fix: Fix) {
   if holds(market, fix) { @outcome = :solved(fix) } else { @failed_fixes.push(fix) }
 }
 
-pub fn Casefile.give_up(edit self) {
-  claim self == if old @is_open() { Casefile { ..old self, outcome: :revealed } } else { old self }
+// `seen` is the file that the player chose to give up. Returns false if that's no longer this one.
+pub fn Casefile.give_up(edit self, seen: Casefile) -> Bool {
+  claim result == (old @is_open() and old self == seen)
+  claim self == if result { Casefile { ..old self, outcome: :revealed } } else { old self }
 
-  if @is_open() { @outcome = :revealed }
+  // An old question never costs a newer game.
+  claim if old @game_number != seen.game_number { self == old self }
+
+  if not @is_open() or self != seen { return false }
+  @outcome = :revealed
+  true
 }
 
 // `seen` is the file that the player chose to wipe. Another tab may have replaced it since.
 pub fn start_over(edit file: Casefile, seen: Casefile) {
-  claim file == if old file == seen { Casefile(is_replay: true) } else { old file }
+  claim if old file != seen { file == old file }
+  claim if old file == seen {
+    file == Casefile { ..Casefile(is_replay: true), game_number: file.game_number }
+  }
+
+  // Each fresh start has a higher number, so no earlier question is about it.
+  claim if old file == seen { file.game_number > old file.game_number }
 
   // Nobody who has seen the answers gets another first try.
   claim if old file.is_replay or not old file.is_open() { file.is_replay or not file.is_open() }
 
-  if file == seen { file = Casefile(is_replay: true) }
+  if file == seen {
+    file = Casefile { is_replay: true, game_number: seen.game_number + 1 }
+  }
 }

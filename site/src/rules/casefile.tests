@@ -13,7 +13,7 @@ test "a fix that fails leaves the case open, and one that holds closes it" {
   file.try_fix(sample, bad_fix)
   expect file.is_open() and file.failed_fixes == [bad_fix]
   file.try_fix(sample, good_fix)
-  file.give_up()
+  _ = file.give_up(copy file)
   expect file.outcome == :solved(good_fix)
 }
 
@@ -23,7 +23,7 @@ test "a casefile reads back as it was saved" (file: Casefile) {
 
 test "starting over makes a replay for good, unless the wipe is refused" {
   var file = Casefile()
-  if each(true, false) { file.try_fix(sample, good_fix) } else { file.give_up() }
+  if each(true, false) { file.try_fix(sample, good_fix) } else { _ = file.give_up(copy file) }
   first_try = copy file
   start_over(edit file, Casefile())
   expect file == first_try and not file.is_replay
@@ -52,11 +52,24 @@ test "a guess replaces its shop's last guess and arrows, and rubbing it out leav
 test "a closed case's guesses are frozen until it's started over" (first: Guess, late: Guess) {
   var file = Casefile()
   file.write_guess(first)
-  file.give_up()
+  _ = file.give_up(copy file)
   closed = copy file
   file.write_guess(late)
   file.rub_out_guess(first.shop)
   expect file == closed
   start_over(edit file, closed)
   expect file.theory == Theory()
+}
+
+test "a yes about one replay does nothing to the next, though the two look alike" {
+  var file = Casefile(is_replay: true)
+  asked = copy file
+  _ = file.give_up(asked)
+  given_up = copy file
+  start_over(edit file, given_up)
+  expect file.is_untouched() and not file.give_up(asked) and file.is_open()
+
+  expect file.give_up(copy file)
+  start_over(edit file, given_up)
+  expect file.outcome == :revealed
 }
