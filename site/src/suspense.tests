@@ -1,6 +1,8 @@
 // What a tab shows and does while a trial plays.
+import random
 import test_tabs { BrowserTab, css, open_tab, role, wait }
-import ./playing { has_arrow, pin, tags }
+import ./guessing { guess_truly }
+import ./playing { give_up, has_arrow, pin, tags, tick, try_fix }
 
 with test_tabs
 
@@ -62,4 +64,81 @@ test "a fix that fails counts from the moment that it's tried" {
   expect open_tab("/").is_visible("1 pin, 1 failed")
   tab.reload()
   expect tab.is_visible("1 pin, 1 failed")
+}
+
+// Gives all that a tab shows, but for the rival in its fix and the prices of its trial. Those are
+// in the ticker, and on the map while that follows the chart.
+fn all_but_prices(tab: BrowserTab, rival: Str) -> List<Text> {
+  shows_experiment = tab.has_text(css(".caption"), "Round 3,")
+  prices = tab.texts(css(".ticker p"))
+  tab.screen()
+    .lines()
+    .filter(line => not prices.has(line) and (shows_experiment or not line.contains("[Hexa ")))
+    .map(line => line.replace("<Rival: \"{rival.lower_ascii()}\">", ""))
+}
+
+type Move = lab | workshop | study | shelf | working | link | choose | draw | pin | fix | elsewhere
+
+fn make(tab: BrowserTab, move: Move, browser: Str) {
+  if tab.count(css("dialog")) > 0 { tab.press("escape") }
+  match move {
+    :lab => tab.click("Pin a price")
+    :workshop => tab.click("Fix a formula")
+    :study => tab.click("Test a theory")
+    :shelf => tab.click("Case 2B-1")
+    :working => tab.click("Folio, with Acme pinned at $100: fits")
+    :link => if tab.count(css("tbody .link")) > 0 { tab.click("Nobody") }
+    :choose => tab.press_in(css(".shop.shop-cedar"), "enter")
+    :draw => tab.press_in(css(".shop.shop-etch"), "i")
+    :pin => {
+      tab.click("Pin a price")
+      tab.press_in("Price to pin", "enter")
+    }
+    :fix => {
+      tab.click("Fix a formula")
+      tab.press_in("Percentage", "enter")
+    }
+
+    // The other tab knows the result, and does what that allows.
+    :elsewhere => {
+      another = open_tab("/", browser: browser)
+      if another.is_visible("Start this case over") {
+        another.click("Start this case over")
+        another.click("Wipe it")
+      } else {
+        give_up(another)
+      }
+
+      another.close()
+    }
+  }
+}
+
+test "whatever is done while a trial plays, its tab is the same whether or not it will hold" {
+  set_time_limit(120s)
+  seed = each(1, 2, 3)
+  rivals = ["Doodle", "Gumbo"]
+  tabs = rivals.map(rival => open_tab("/", browser: rival))
+  for tab in tabs {
+    if seed == 2 { try_fix(tab, "Hexa", "Doodle") }
+    pin(tab, "Acme", "100")
+    tick(tab, "Acme", ["Hexa"])
+    guess_truly(tab, [:folio])
+    tab.click("Pin a price")
+    tab.type("Price to pin", "7")
+  }
+
+  for i, tab in tabs { begin_trial(tab, "Acme", rivals[i]) }
+  var rng = random.new(seed)
+  for move in rng.sample(Move.all, Move.all.size) {
+    for i, tab in tabs { make(tab, move, rivals[i]) }
+    expect all_but_prices(tabs[0], rivals[0]) == all_but_prices(tabs[1], rivals[1])
+    expect tabs[0].has_text(css(".brief"), "Will it hold?")
+    expect tabs[0].texts(css(".goals .progress")) == ["", "2 drawn", "1 pin"]
+    wait(250ms)
+  }
+
+  // The first held and has been started over since, and the second failed and has been given up.
+  wait(1s)
+  expect tabs[0].has_text(css(".goals"), "replay") and tabs[1].has_text(css(".goals"), "failed")
 }
