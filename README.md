@@ -42,6 +42,12 @@ A tap or a click on the map acts on the arrow or shop that it's on, and on no ot
 - Elsewhere, the arrow whose line or head is nearest is rubbed out, if it's within about 8 pixels, whichever was drawn first. In a tie it may be either. The mouse highlights that arrow.
 - The margin round a shop's picture and price is the shop's, except right on an arrow that crosses it.
 
+Until a trial has played, nothing in its tab but its prices tells whether it holds.
+
+- That tab shows the case as it was when the fix was tried, on the shelf too. It catches up with other tabs when the trial ends.
+- Pins, arrows and guesses wait for the end, whether or not the fix will hold. "Pin a price" and the notebook's links still put an experiment on the map.
+- A fix counts from the moment that it's tried. So a reload or another tab may show its result at once, and so does leaving the case, which ends its trial.
+
 The address says which case is showing.
 
 - It names the case on the screen, spelled as the page spells it, from the moment that the page opens. Correcting it adds no step to the history, and leaves the rest of the address alone, except that the part after "#" may be respelled with escapes.
@@ -70,7 +76,6 @@ A theory is the player's guesses at the formulas.
 The ticket for theories left these open.
 
 - A fix that has failed for real can still be rehearsed. A rehearsal's answer isn't saved, and changing back to its fix doesn't bring it back.
-- Guesses can't be changed while a trial plays, whether or not it will hold, so they don't give its result away.
 - A half-written guess is kept for each shop, until a reload, until the player leaves its case, or until that shop's guess changes. The marks and their workings are still there once a case has closed.
 - "Right but for its threshold" means the same kind of tripwire, with the same percentage and the same rivals in the same places.
 - A version of the page from before theories, in a tab that's still open or after a rollback, drops every guess when it saves.
@@ -142,6 +147,7 @@ The page could still build a changed market by hand, or put an empty or wrongly 
 - That arrowheads don't overlap, in both layouts. That's tried on all sixty answers, on random maps and with all 72 arrows drawn. At a crowded shop a head may stop a little short, and a tail may still touch one.
 - What a tap or a click on the map acts on. Taps and clicks on made-up maps are compared with a plain model of the arrows, in both layouts. Touches are tried at the corners of every shop's picture and price, on screens 320, 390 and 1,280 pixels wide. Touch is only emulated.
 - That a question that's left open acts only on its own game. Both questions are tried against nine things that another tab may do, whether or not this one has heard.
+- That a trial gives nothing away. Two browsers, with a fix that holds and one that fails, make the same moves in random order, and all that they show but the trials' prices is compared after each.
 - The address and its notice. Ten kinds of link are tried, and two tabs that play, reload and move through their histories at random are compared with a plain model after each step.
 - That a replay says so with its goals, on the shelf and in its copied result, and that a first try doesn't. That's tried with reloads, two tabs, a refused wipe, a save from before replays, and damaged or full storage.
 - All else that the page draws and saves, and that starting over wipes just one case. Page tests play whole games, and compare the prices, arrows, chart and notebook with known figures. They also try every case as the page deals it, half-filled forms, abandoned drags, every arrow by keyboard, two tabs, each move from a tab that's behind, reloads, damaged or full storage, a phone and random steps.

@@ -59,8 +59,13 @@ view Page() {
       "How to play"
     </button>
   </header>
-  <main><Workbench key={@case.name()} case={@case}/></main>
-  if @is_browsing { <Shelf current={@case} on.close={@is_browsing = false}/> }
+  <main>
+    <Workbench key={@case.name()} case={@case}>
+      view shelf(file) {
+        if @is_browsing { <Shelf current={@case} current_file={file} on.close={@is_browsing = false}/> }
+      }
+    </Workbench>
+  </main>
   if @is_reading_guide { <Guide on.close={@is_reading_guide = false}/> }
   <dialog.ConfirmDialog/>
   <toasts.ToastList/>

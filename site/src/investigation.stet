@@ -19,10 +19,17 @@ pub table Tool | title: Str {
   study        | "Test a theory"
 }
 
+// A fix whose trial is playing, and the file as it was until that was tried.
+data Trial { fix: Fix, earlier_file: Casefile }
+
 pub helper investigation(case: Case) {
   pub live puzzle = dealer.deal(case)
   pub live opening = @puzzle.market.opening
-  pub live file = archive.file_of(case)
+
+  // A fix is saved at once, but this tab keeps the earlier file until the trial has played. So
+  // nothing that's drawn from the file can tell whether it holds.
+  var trial: Trial? = none
+  pub live file = @trial?.earlier_file else archive.file_of(case)
   pub live drawn_loops = loops.find_loops(@file.arrows)
   pub live guilty_loops = loops.runaway_loops(@puzzle.market)
 
@@ -47,7 +54,7 @@ pub helper investigation(case: Case) {
   // The chart has the latest fix's trial. While it's playing, `playhead` is the round that it has
   // reached.
   pub live charted_fix = match @file.outcome {
-    :open => @file.failed_fixes.last()
+    :open => @trial?.fix else @file.failed_fixes.last()
     :solved(fix) => some(fix)
     :revealed => some(@puzzle.fix)
   }
@@ -63,6 +70,8 @@ pub helper investigation(case: Case) {
 
   // A trial's verdict is held back until the chart has played it.
   pub live is_trying = @playhead is not none and @charted_fix is not none
+
+  pub live takes_moves = @file.is_open() and not @is_trying
 
   pub live shows_verdict = match @file.outcome {
     :open => false
@@ -93,6 +102,7 @@ pub helper investigation(case: Case) {
   pub fn select(shop: Shop) { @selected = shop }
 
   pub fn run_experiment(pin: Pin) {
+    if not @takes_moves { return }
     archive.change(case, it => it.add_pin(pin))
     @chosen_pin = pin
   }
@@ -105,6 +115,7 @@ pub helper investigation(case: Case) {
 
   // This goes by the arrow on the screen, since the saved file may be newer.
   pub fn toggle_arrow(arrow: Link) {
+    if not @takes_moves { return }
     is_drawn = not @file.arrows.has(arrow)
     archive.change(case, it => it.set_arrow(arrow, is_drawn))
   }
@@ -115,7 +126,14 @@ pub helper investigation(case: Case) {
 
   pub fn try_fix(fix: Fix) {
     market = @puzzle.market
-    archive.change(case, it => it.try_fix(market, fix))
+    earlier_file = archive.change(case, it => {
+      newest = copy it
+      it.try_fix(market, fix)
+      newest
+    })
+
+    // If another tab had closed the case, it's that tab's fix that plays.
+    if earlier_file.is_open() { @trial = Trial { fix, earlier_file } }
     play_trial()
   }
 
@@ -155,6 +173,7 @@ pub helper investigation(case: Case) {
     }
 
     @playhead = none
+    @trial = none
   }
 
   // Someone who comes back to a case has already seen its trial.

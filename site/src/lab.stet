@@ -46,6 +46,7 @@ view Findings(game: investigation, pin: Pin) {
           type="checkbox"
           aria-label={arrow.in_words()}
           checked={game.file.arrows.has(arrow)}
+          disabled={game.is_trying}
           on.change={game.toggle_arrow(arrow)}
         />
         <ShopName shop={watcher}/>
@@ -110,7 +111,7 @@ view PinForm(game: investigation) {
           </button>
         }
       </div>
-      <button class="primary" disabled={@price is none}><Icon name={icons.pin}/>"Pin it"</button>
+      <button class="primary" disabled={@price is none or game.is_trying}><Icon name={icons.pin}/>"Pin it"</button>
     </div>
     if @price is none {
       <p class="problem" role="alert">

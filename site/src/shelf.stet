@@ -2,11 +2,12 @@
 import widgets/dialog
 import ./archive
 import ./goals { StarIcon }
+import ./rules/casefile { Casefile }
 import ./rules/cases { Case, Grade }
 import ./rules/dealer
 import ./rules/score
 
-pub view Shelf(current: Case, on.close) {
+pub view Shelf(current: Case, current_file: Casefile, on.close) {
   <dialog.Dialog class="shelf" aria-label="Cases" on.close={on.close()}>
     <header>
       <h2>"Cases"</h2>
@@ -20,6 +21,7 @@ pub view Shelf(current: Case, on.close) {
           for case in grade.cases() key case.number {
             <CaseLink
               case={case}
+              file={if case == current { current_file } else { archive.file_of(case) }}
               aria-current={if case == current { "page" }}
               on.click={on.close()}
             />
@@ -30,22 +32,20 @@ pub view Shelf(current: Case, on.close) {
   </dialog.Dialog>
 }
 
-view CaseLink(case: Case, ...a) {
-  live file = archive.file_of(case)
-
+view CaseLink(case: Case, file: Casefile, ...a) {
   // Dealing takes a moment, so only a solved case is dealt.
-  live stars = if @file.outcome is :solved(_) {
-    score.count_stars(dealer.deal(case), @file)
+  live stars = if file.outcome is :solved(_) {
+    score.count_stars(dealer.deal(case), file)
   } else {
     0
   }
-  live state = match @file.outcome {
+  live state = match file.outcome {
     :solved(_) => "{@stars} of 3 stars"
     :revealed => "given up"
-    :open => if @file.is_untouched() { "new" } else { "started" }
+    :open => if file.is_untouched() { "new" } else { "started" }
   }
 
-  live mark = if @file.is_replay { ", replay" } else { "" }
+  live mark = if file.is_replay { ", replay" } else { "" }
 
   <a href="?case={case.name()}" aria-label="{case.name()}, {@state}{@mark}" ...>
     <b>{case.number}</b>
@@ -56,6 +56,6 @@ view CaseLink(case: Case, ...a) {
         {@state}
       }
     </small>
-    if @file.is_replay { <small>"replay"</small> }
+    if file.is_replay { <small>"replay"</small> }
   </a>
 }

@@ -75,7 +75,7 @@ pub view ShopMap(game: investigation) {
 
   // Typing a rival's initial on a shop does what a drag to that rival does.
   fn type_initial(watcher: Shop, event: KeyEvent) {
-    if event.ctrl or event.alt or event.meta or event.repeat or not game.file.is_open() { return }
+    if event.ctrl or event.alt or event.meta or event.repeat { return }
     rival =
       Shop.all.first_where(shop => shop.title[..1].equals_no_case_ascii(event.key)) else return
     if rival != watcher { game.toggle_arrow(Link { watcher, rival }) }
@@ -109,7 +109,7 @@ pub view ShopMap(game: investigation) {
       if @press is some(held)
           and held.has_left
           and held.target is :shop(from)
-          and game.file.is_open() {
+          and game.takes_moves {
         <Arrow
           curve={dragged_curve(@layout, from, held, game.file.arrows)}
           ink={:loose}

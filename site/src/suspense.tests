@@ -74,7 +74,7 @@ fn all_but_prices(tab: BrowserTab, rival: Str) -> List<Text> {
   tab.screen()
     .lines()
     .filter(line => not prices.has(line) and (shows_experiment or not line.contains("[Hexa ")))
-    .map(line => line.replace("<Rival: \"{rival.lower_ascii()}\">", ""))
+    .map(line => line.replace("<Rival: \"{rival.lower_ascii()}\"", ""))
 }
 
 type Move = lab | workshop | study | shelf | working | link | choose | draw | pin | fix | elsewhere
@@ -141,4 +141,20 @@ test "whatever is done while a trial plays, its tab is the same whether or not i
   // The first held and has been started over since, and the second failed and has been given up.
   wait(1s)
   expect tabs[0].has_text(css(".goals"), "replay") and tabs[1].has_text(css(".goals"), "failed")
+}
+
+test "the mouse neither draws nor rubs out an arrow until a trial has played" {
+  tab = open_tab("/")
+  tab.press_in(css(".shop.shop-hexa"), "c")
+  begin_trial(tab, "Acme", each("Doodle", "Gumbo"))
+  tab.point_at(css(".shop.shop-folio"), 40.0, 30.0)
+  tab.pointer_down()
+  tab.point_at(css(".shop.shop-acme"), 40.0, 30.0)
+  expect not has_arrow(tab, "A new arrow", "loose")
+  tab.pointer_up()
+  tab.click(css(".arrow .head"))
+  expect tab.count(css(".erasable")) == 0 and tab.count(css(".arrow")) == 1
+  expect has_arrow(tab, "Hexa watches Cedar", "pencil")
+  wait(4s)
+  expect tab.is_visible("1 of 10 arrows drawn")
 }

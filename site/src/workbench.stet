@@ -5,13 +5,15 @@ import ./goals { Goals }
 import ./investigation { Tool, investigation }
 import ./lab { Lab }
 import ./notebook { Notebook }
+import ./rules/casefile { Casefile }
 import ./rules/cases { Case }
 import ./sky { Sky }
 import ./study { Study }
 import ./verdict { Formulas, Verdict }
 import ./workshop { Workshop }
 
-pub view Workbench(case: Case) {
+// `shelf` is given the case's file as this tab has it, which may be held back by a trial.
+pub view Workbench(case: Case, shelf: view(Casefile)) {
   live game = investigation(case)
 
   <Sky rounds={@game.played}><News game={@game} case={case}/></Sky>
@@ -27,6 +29,7 @@ pub view Workbench(case: Case) {
     if @game.shows_verdict { <Formulas game={@game}/> }
     <Notebook game={@game}/>
   </div>
+  shelf(@game.file)
 }
 
 // On a phone the tools are out of sight while a trial plays, so its result is given here too.
