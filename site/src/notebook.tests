@@ -97,3 +97,26 @@ test "a tripwire needs its usual rival only while it isn't tripped" {
     == ["▲ $1,330,000.00 fits", "$7.00", "$7.00 missed, predicted $1,330.01"]
   expect totals(tab) == "1 fit, 1 missed, 31 unknown"
 }
+
+test "sorting goes by shop and then by price, then backward, and then as the pins were made" {
+  set_time_limit(120s)
+  tab = open_tab("/")
+  made = [
+    ("Inky", "$5"), ("Acme", "$1,000,000"), ("Acme", "1¢"), ("Cedar", "$1,000"), ("Acme", "$100"),
+    ("Cedar", "$999"), ("Acme", "$2.50"),
+  ]
+  for (shop, price) in made { pin(tab, shop, price) }
+  ascending: List<Text> = [
+    "Acme at 1¢", "Acme at $2.50", "Acme at $100", "Acme at $1,000,000", "Cedar at $999",
+    "Cedar at $1,000", "Inky at $5", "Nobody",
+  ]
+  tab.click("Pinned")
+  expect tab.texts(css("tbody button")) == ascending
+  expect [0, 1, 2, 3].map(row => cell(tab, row, :folio))
+    == ["▼ $0.02", "▼ $3.98", "▲ $159.00", "▲ $1,590,000.00"]
+  tab.click("Pinned")
+  expect tab.texts(css("tbody button")) == ascending.reversed()
+  tab.click("Pinned")
+  expect tab.texts(css("tbody button"))
+    == ["Nobody"] + made.map(((shop, price)) => "{shop} at {price}")
+}
