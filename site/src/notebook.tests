@@ -1,6 +1,9 @@
+import json
+import random
 import test_tabs { css, open_tab }
 import ./guessing { cell, guess, guess_truly, totals }
 import ./playing { pin, tags }
+import ./rules/money { Cents }
 
 with test_tabs
 
@@ -119,4 +122,33 @@ test "sorting goes by shop and then by price, then backward, and then as the pin
   tab.click("Pinned")
   expect tab.texts(css("tbody button"))
     == ["Nobody"] + made.map(((shop, price)) => "{shop} at {price}")
+}
+
+test "made-up pins of every size are in order on every page, in either direction" {
+  set_time_limit(120s)
+  var rng = random.new(each(1, 2, 3)), pins = List<Pin>()
+  while pins.size < 60 {
+    price = Cents.of(rng.below(10.pow(1 + rng.below(11)))) else continue
+    made = Pin { shop: Shop.all[rng.below(9)], price }
+    if not pins.has(made) { pins.push(made) }
+  }
+
+  tab = open_tab("/")
+  tab.store(
+    :local,
+    "million-dollar-pencil",
+    `{"files":{"2B-1":{"pins":` + json.encode(pins) + "}}}",
+  )
+  sorted = pins.sorted_by(it => (Int(it.shop), it.price))
+  ascending = sorted.map(it => "{it.shop.title} at {briefly(it.price)}") + ["Nobody"]
+  for expected in [ascending, ascending.reversed()] {
+    tab.click("Pinned")
+    var rows = tab.texts(css("tbody button"))
+    while not tab.is_disabled("Next page") {
+      tab.click("Next page")
+      rows.append(tab.texts(css("tbody button")))
+    }
+
+    expect rows == expected
+  }
 }
