@@ -32,6 +32,7 @@ The brief left these open, and this is how the page settles them.
 - The star for thrift can take some luck. The allowance covers the 1¢ pins that a case needs, but doesn't say which they are. Trying every shop at both extremes takes 18 pins, which is too many in 54 of the sixty cases.
 - A fix that holds closes the case and shows the answers. Starting over wipes that case's notes and stars.
 - Giving up and starting over both ask first, and a yes acts only on the game that it was asked about. If another tab has changed the case meanwhile, nothing is given up or wiped, and the page says why. Each game of a case has a number in the save, so that holds even for a replay that has been started over and played to just where it was. A version of the page from before those numbers drops them when it saves.
+- A click on "Pinned" sorts the notebook by shop from Acme to Inky, then from the cheapest pin to the dearest, with "Nobody" last. A second click reverses that, and a third restores the order of pinning.
 - Saves are in the browser's local storage, so a browser that's killed may lose the last minute.
 - A save is trusted, even an edited one. If it says that a case is solved, that's believed even when its fix doesn't hold. The answers are in the page's code too, so nothing stops a player who wants to cheat.
 - A case that can't be read from the save starts afresh, with no notice, and the others are kept. If it was a replay it stays one, so long as that mark can be read. The next save leaves a copy of the damaged text in the browser's storage.
@@ -140,7 +141,7 @@ The page could still build a changed market by hand, or put an empty or wrongly 
 ## What's only tested
 
 - For all sixty cases: dealing ends, and gives the opening prices, formulas, fix and allowance that are recorded in rules/first_dealt.txt. Each has an arrow that makes no difference at pins of $1, $2.50, $5 and $20, and none calms down if left alone. The shops where matching a rival works are those on every runaway loop. Counting zeros never suggests a false arrow, a pin of 1¢ shows the arrows that it misses, and each true arrow's watcher moves at one of the extreme pins.
-- Finding and counting loops, which price a typed text means, and how prices and formulas are written.
+- Finding and counting loops, sorting the notebook, which price a typed text means, and how prices and formulas are written.
 - That the page starts every experiment and trial from the case's own market, whatever was pinned or tried before, and shows no answers while a case is open. Six made-up games of twenty moves compare its prices, arrows, notebook, peaks, stars and replay mark with a plain model after each move.
 - That a theory gives nothing away. The rules for predictions, workings and rehearsals take no market, but what the page passes them is only tested, and so is when it treats a case as closed. Three made-up theories have their marks and totals compared with a plain model after each guess, and then a rehearsal and two rows' workings. That model reads its prices off the screen, and has no secret formulas.
 - What a working draws, and that looking at one changes nothing. Those same workings are compared with a plain market once the case is given up, and others with known figures: in two tabs, during a trial, in a replay, with all fifteen lines, and with the longest prices on screens 320 and 390 pixels wide.

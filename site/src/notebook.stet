@@ -8,21 +8,29 @@ import ./rules/market { Pin }
 import ./rules/money { briefly, dollars }
 import ./rules/movement { compare }
 import ./rules/prediction { Mark }
-import ./rules/shop { Shop }
+import ./rules/shop { Shop, shop_count }
 import ./storefront { ShopName }
 import ./workings { Working, price_name }
 
 // Row 0 is the market with no pin, which the others are compared with.
-data Entry { number: Int, pinned: Text }
+data Entry { number: Int, pinned: Text, order: Text }
 Entry is fields.Fields
 
 fn entries(pins: [Pin]) -> List<Entry> {
-  var rows: List<Entry> = [Entry { number: 0, pinned: "Nobody" }]
+  var rows: List<Entry> = [Entry { number: 0, pinned: "Nobody", order: order_of(none) }]
   for i, pin in pins {
-    rows.push(Entry { number: i + 1, pinned: "{pin.shop.title} at {briefly(pin.price)}" })
+    pinned = "{pin.shop.title} at {briefly(pin.price)}"
+    rows.push(Entry { number: i + 1, pinned, order: order_of(pin) })
   }
 
   rows
+}
+
+// Rows sort by shop and then by price, with nobody last. This is twelve digits and not a number,
+// since the table would align a number's column to the right.
+fn order_of(pin: Pin?) -> Text {
+  held = pin else return "{shop_count}{0.zero_pad(11)}"
+  "{Int(held.shop)}{held.price.zero_pad(11)}"
 }
 
 fn columns() -> List<data_table.Column> {
@@ -30,7 +38,7 @@ fn columns() -> List<data_table.Column> {
     data_table.column(shop.name, shop.title, sortable: false, numeric: true, has_data: false)
   })
 
-  [data_table.column("pinned", "Pinned")] + prices
+  [data_table.column("order", "Pinned")] + prices
 }
 
 pub view Notebook(game: investigation) {
