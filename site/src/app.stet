@@ -62,7 +62,9 @@ view Page() {
   <main>
     <Workbench key={@case.name()} case={@case}>
       view shelf(file) {
-        if @is_browsing { <Shelf current={@case} current_file={file} on.close={@is_browsing = false}/> }
+        if @is_browsing {
+          <Shelf current={@case} current_file={file} on.close={@is_browsing = false}/>
+        }
       }
     </Workbench>
   </main>

@@ -12,7 +12,11 @@ pub type Ink = pencil | looped | loose | missed | missed_loop | wrong
 pub view DrawnArrows(game: investigation, curves: Map<Link, Curve>, hovered: Target?) {
   for link in game.file.arrows key link.in_words() {
     ink = if is_on_any(game.drawn_loops, link) { Ink.looped } else { Ink.pencil }
-    <g class.erasable={game.takes_moves} class.hovered={hovered == Target.arrow(link)} role="presentation">
+    <g
+      class.erasable={game.takes_moves}
+      class.hovered={hovered == Target.arrow(link)}
+      role="presentation"
+    >
       <Arrow curve={curves[link]} ink={ink} label={link.in_words()}/>
     </g>
   }

@@ -111,7 +111,9 @@ view PinForm(game: investigation) {
           </button>
         }
       </div>
-      <button class="primary" disabled={@price is none or game.is_trying}><Icon name={icons.pin}/>"Pin it"</button>
+      <button class="primary" disabled={@price is none or game.is_trying}>
+        <Icon name={icons.pin}/>"Pin it"
+      </button>
     </div>
     if @price is none {
       <p class="problem" role="alert">
