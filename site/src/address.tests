@@ -1,7 +1,7 @@
 // The address, and which case a link, a reload, Back or Forward shows.
 import random
 import test_tabs { BrowserTab, css, open_blank_tab, open_tab, wait }
-import ./playing { pin, try_fix }
+import ./steps/playing { open_from_shelf, pin, try_fix }
 
 with test_tabs
 
@@ -126,8 +126,7 @@ test "every step in a tab's history keeps the case that it showed, whatever is p
       2 => {
         chosen = "2B-{5 + rng.below(16)}"
         if chosen != current { history.go_to(chosen) }
-        tab.click("Case {current}")
-        tab.click(css(".cases a[href='?case={chosen}']"))
+        open_from_shelf(tab, chosen)
       }
       3..=4 => {
         pin(tab, "Acme", "{step}")

@@ -1,11 +1,11 @@
 import json
 import test_tabs { css, open_tab, wait }
 import ./chart
-import ./guessing { guess, open_with_guesses, true_theory }
-import ./playing { pin, try_fix }
 import ./rules/casefile { Casefile }
 import ./rules/dealer
 import ./rules/shop { Shop }
+import ./steps/guessing { guess, open_with_guesses, true_theory }
+import ./steps/playing { pin, try_fix }
 
 with test_tabs
 

@@ -1,11 +1,14 @@
 import json
 import test_tabs { css, open_tab, wait }
-import ./guessing { guess, guesses }
-import ./playing { has_arrow, pin, tick, try_fix }
 import ./rules/dealer
 import ./rules/market { Pin }
 import ./rules/repair { Fix }
 import ./rules/shop { Link, Shop }
+import ./steps/guessing { guess, guesses }
+import ./steps/playing {
+  ask_to_start_over, begin_trial, give_up, has_arrow, pin, progress, says_replay, start_over, tick,
+  try_fix,
+}
 
 with test_tabs
 
@@ -15,16 +18,14 @@ test "pins, arrows and failed fixes outlast a reload" {
   tick(tab, "Acme", ["Folio"])
   try_fix(tab, "Hexa", "Doodle")
   tab.reload()
-  expect tab.texts(css(".goals .progress")) == ["", "1 drawn", "1 pin, 1 failed"]
+  expect progress(tab) == ["", "1 drawn", "1 pin, 1 failed"]
   expect tab.is_visible("Round 3, with Acme pinned at $100")
   expect has_arrow(tab, "Folio watches Acme", "pencil")
 }
 
 test "a reload in the middle of a trial keeps its result" {
   tab = open_tab("/")
-  tab.click("Fix a formula")
-  tab.type("Rival", "Doodle")
-  tab.click("Try this fix")
+  begin_trial(tab, "Acme", "Doodle")
   wait(500ms)
   tab.reload()
   expect tab.is_visible("Back to earth!")
@@ -44,12 +45,11 @@ test "two tabs add to one file, and both see it close" {
   pin(another, "Folio", "100")
   tick(one, "Acme", ["Folio"])
   tick(another, "Folio", ["Inky"])
-  expect one.texts(css(".goals .progress")) == ["", "2 drawn", "2 pins"]
+  expect progress(one) == ["", "2 drawn", "2 pins"]
   try_fix(one, "Acme", "Doodle")
   expect another.is_visible("Back to earth!")
 
-  one.click("Start this case over")
-  one.click("Wipe it")
+  start_over(one)
   expect another.is_visible("0 pins") and another.is_visible("Round 3, with nobody pinned")
 }
 
@@ -58,8 +58,7 @@ test "starting over wipes no other case" {
   pin(tab, "Etch", "5")
   tab.visit("/?case=2B-1")
   try_fix(tab, "Acme", "Doodle")
-  tab.click("Start this case over")
-  tab.click("Wipe it")
+  start_over(tab)
   tab.reload()
   expect tab.is_visible("0 pins")
   tab.visit("/?case=HB-3")
@@ -80,11 +79,7 @@ test "a tab that hasn't heard of a win can't change the closed case" {
     "draw" => tick(tab, "Acme", ["Folio"])
     "guess" => guess(tab, :folio, :bot(159, :one(:acme)))
     "fix" => try_fix(tab, "Hexa", "Doodle")
-    else => {
-      tab.click("Fix a formula")
-      tab.click("Give up and see the answer")
-      tab.click("Show me")
-    }
+    else => give_up(tab)
   }
 
   wait(4s)
@@ -95,9 +90,8 @@ test "a tab that hasn't heard of a win can't change the closed case" {
 test "a question that was left open doesn't wipe the game that another tab has begun since" {
   (one, another) = (open_tab("/"), open_tab("/"))
   try_fix(one, "Acme", "Doodle")
-  one.click("Start this case over")
-  another.click("Start this case over")
-  another.click("Wipe it")
+  ask_to_start_over(one)
+  start_over(another)
   pin(another, "Acme", "100")
   one.click("Wipe it")
   expect another.is_visible("1 pin")
@@ -168,15 +162,8 @@ test "no move in a tab that's behind loses work that it hasn't shown, or does it
     :draw => tick(tab, "Acme", ["Folio"])
     :rub_out => tick(tab, "Acme", ["Etch"])
     :fix => try_fix(tab, "Hexa", "Doodle")
-    :give_up => {
-      tab.click("Fix a formula")
-      tab.click("Give up and see the answer")
-      tab.click("Show me")
-    }
-    :start_over => {
-      tab.click("Start this case over")
-      tab.click("Wipe it")
-    }
+    :give_up => give_up(tab)
+    :start_over => start_over(tab)
   }
 
   kept = json.decode<Archive>(tab.stored(:local, key) else "").files["2B-1"]
@@ -251,16 +238,15 @@ test "damage to any part of a save costs only that part" (
 test "damage to a replay's work leaves it a replay" {
   tab = open_tab("/")
   try_fix(tab, "Acme", "Doodle")
-  tab.click("Start this case over")
-  tab.click("Wipe it")
+  start_over(tab)
   pin(tab, "Etch", "5")
   whole = tab.stored(:local, "million-dollar-pencil") else panic("it has saved")
   tab.store(:local, "million-dollar-pencil", whole.replace(`"price":500`, `"price":0`))
   tab.reload()
-  expect tab.is_visible("0 pins") and tab.has_text(css(".goals"), "replay")
+  expect tab.is_visible("0 pins") and says_replay(tab)
   pin(tab, "Acme", "100")
   tab.reload()
-  expect tab.is_visible("1 pin") and tab.has_text(css(".goals"), "replay")
+  expect tab.is_visible("1 pin") and says_replay(tab)
 }
 
 test "the game can be played when nothing can be saved" {
@@ -268,7 +254,7 @@ test "the game can be played when nothing can be saved" {
   tab.set_storage_full(true)
   pin(tab, "Acme", "100")
   tick(tab, "Acme", ["Folio"])
-  expect tab.texts(css(".goals .progress")) == ["", "1 drawn", "1 pin"]
+  expect progress(tab) == ["", "1 drawn", "1 pin"]
   try_fix(tab, "Acme", "Doodle")
   expect tab.is_visible("Back to earth!")
 }

@@ -1,19 +1,11 @@
 // Questions that are left open while another tab plays.
 import test_tabs { BrowserTab, css, open_tab, wait }
-import ./guessing { guess }
-import ./playing { give_up, pin, tick, try_fix }
+import ./steps/guessing { guess }
+import ./steps/playing {
+  ask_to_give_up, ask_to_start_over, give_up, pin, says_replay, start_over, tick, try_fix,
+}
 
 with test_tabs
-
-fn ask_to_give_up(tab: BrowserTab) {
-  tab.click("Fix a formula")
-  tab.click("Give up and see the answer")
-}
-
-fn start_over(tab: BrowserTab) {
-  tab.click("Start this case over")
-  tab.click("Wipe it")
-}
 
 test "a question that was left open doesn't give up the game that another tab has begun since" {
   (one, another) = (open_tab("/"), open_tab("/"))
@@ -26,7 +18,7 @@ test "a question that was left open doesn't give up the game that another tab ha
   expect one.is_visible("This case has changed in another tab, so nothing was given up.")
   wait(4s)
   for tab in [one, another] {
-    expect tab.is_visible("1 pin") and tab.has_text(css(".goals"), "replay")
+    expect tab.is_visible("1 pin") and says_replay(tab)
     expect not tab.is_visible("The secret formulas") and tab.is_visible("Fix a formula")
   }
 
@@ -84,7 +76,7 @@ test "a yes acts on the game that it was asked about, and on no other" {
   give_up(tab)
   start_over(tab)
   play_up_to(tab, question)
-  if question == :giving_up { ask_to_give_up(tab) } else { tab.click("Start this case over") }
+  if question == :giving_up { ask_to_give_up(tab) } else { ask_to_start_over(tab) }
 
   another.store(:local, key, tab.stored(:local, key))
   take_detour(another, question, detour)

@@ -1,7 +1,7 @@
 import test_tabs { BrowserTab, css, open_tab, role }
-import ./guessing { open_with_guesses, true_theory }
-import ./playing { has_arrow, pin, tick, try_fix }
 import ./rules/shop { Shop }
+import ./steps/guessing { open_with_guesses, true_theory }
+import ./steps/playing { has_arrow, pin, tick, try_fix }
 
 with test_tabs
 

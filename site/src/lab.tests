@@ -1,7 +1,7 @@
 import test_tabs { css, open_tab, role }
-import ./playing { pin, tags, try_fix }
 import ./rules/cases
 import ./rules/dealer
+import ./steps/playing { pin, tags, try_fix }
 
 with test_tabs
 

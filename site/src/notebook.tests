@@ -1,9 +1,9 @@
 import json
 import random
 import test_tabs { css, open_tab }
-import ./guessing { cell, guess, guess_truly, totals }
-import ./playing { pin, tags }
 import ./rules/money { Cents }
+import ./steps/guessing { cell, guess, guess_truly, totals }
+import ./steps/playing { pin, tags }
 
 with test_tabs
 

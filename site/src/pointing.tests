@@ -2,10 +2,10 @@
 import json
 import random
 import test_tabs { BoundingBox, BrowserTab, css, open_blank_tab, open_tab }
-import ./playing { pin }
 import ./ring { Curve, Point, Ring, tall, wide }
 import ./rules/casefile { Casefile }
 import ./rules/shop { Link, Shop, all_links }
+import ./steps/playing { pin }
 
 with test_tabs
 

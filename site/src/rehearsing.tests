@@ -1,16 +1,14 @@
 // Rehearsing a fix on the player's theory.
 import test_tabs { BrowserTab, css, open_tab, wait }
-import ./guessing { guess, guess_truly, open_with_guesses, true_theory }
-import ./playing { try_fix }
 import ./rules/shop { Shop }
+import ./steps/guessing { guess, guess_truly, open_with_guesses, true_theory }
+import ./steps/playing { fill_in_fix, progress, try_fix }
 
 with test_tabs
 
 fn rehearse(tab: BrowserTab, shop: Str, percent: Str, rival: Str) {
-  tab.click("Fix a formula")
-  tab.type("Shop to fix", shop)
+  fill_in_fix(tab, shop, rival)
   tab.type("Percentage", percent)
-  tab.type("Rival", rival)
   tab.click("Rehearse on my theory")
 }
 
@@ -42,7 +40,7 @@ test "a rehearsal predicts the peak, and changes nothing that's real" {
   rehearse(tab, "Acme", "100", "Doodle")
   wait(4s)
   expect answer(tab) == ["Prediction: on your theory, this fix would hold, with a peak of $5.35."]
-  expect tab.texts(css(".goals .progress")) == ["", "10 drawn", "0 pins"]
+  expect progress(tab) == ["", "10 drawn", "0 pins"]
   expect tab.texts(css(".headline")) == ["$8,748,892.36"]
   expect tab.attribute(css("polyline.shop-acme"), "points") == line
   expect tab.stored(:local, "million-dollar-pencil") == saved

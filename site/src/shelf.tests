@@ -1,5 +1,5 @@
 import test_tabs { css, open_tab, role, wait }
-import ./playing { pin, try_fix }
+import ./steps/playing { ask_to_give_up, begin_trial, give_up, pin, try_fix }
 
 with test_tabs
 
@@ -19,9 +19,7 @@ test "the shelf says how each case stands" {
 
 test "a case that was given up says so, and has no stars" {
   tab = open_tab("/")
-  tab.click("Fix a formula")
-  tab.click("Give up and see the answer")
-  tab.click("Show me")
+  give_up(tab)
   tab.click("Case 2B-1")
   expect tab.is_visible(role(:link, "2B-1, given up")) and tab.count(css(".cases .lit")) == 0
 }
@@ -41,8 +39,7 @@ test "going back with a question open gives up neither case" {
   tab = open_tab("/")
   tab.click("Case 2B-1")
   tab.click(role(:link, "2B-2, new"))
-  tab.click("Fix a formula")
-  tab.click("Give up and see the answer")
+  ask_to_give_up(tab)
   expect tab.is_visible("Show me")
   tab.back()
   expect not tab.is_visible("Show me")
@@ -52,9 +49,7 @@ test "going back with a question open gives up neither case" {
 
 test "leaving in the middle of a trial doesn't carry it into the next case" {
   tab = open_tab("/")
-  tab.click("Fix a formula")
-  tab.type("Rival", "Doodle")
-  tab.click("Try this fix")
+  begin_trial(tab, "Acme", "Doodle")
   tab.click("Case 2B-1")
   tab.click(role(:link, "2B-2, new"))
   wait(4s)

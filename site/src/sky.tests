@@ -1,4 +1,5 @@
 import test_tabs { BrowserTab, css, open_blank_tab, open_tab, wait }
+import ./steps/playing { begin_trial }
 
 with test_tabs
 
@@ -47,8 +48,6 @@ test "with reduced motion, the chart goes straight to its end, and so does a tri
   tab.set_reduced_motion(true)
   tab.visit("/")
   expect tab.texts(css(".headline")) == ["$8,748,892.36"]
-  tab.click("Fix a formula")
-  tab.type("Rival", "Doodle")
-  tab.click("Try this fix")
+  begin_trial(tab, "Acme", "Doodle")
   expect tab.texts(css(".headline")) == ["$5.35"] and tab.is_visible("Back to earth!")
 }

@@ -1,7 +1,7 @@
 import test_tabs { BrowserTab, css, open_blank_tab, open_tab }
-import ./guessing { fill_in, guess, guess_truly, guesses, totals }
-import ./playing { has_arrow, pin }
 import ./rules/formula { Formula }
+import ./steps/guessing { fill_in, guess, guess_truly, guesses, totals }
+import ./steps/playing { has_arrow, pin, progress, says_replay }
 
 with test_tabs
 
@@ -22,7 +22,7 @@ test "each kind of bot can be guessed, for free" {
     "Etch 200% of the dearer of Inky and Acme",
     "Inky 50% of Hexa, or of Folio while that's under 1¢",
   ]
-  expect tab.texts(css(".goals .progress")) == ["", "9 drawn", "0 pins"]
+  expect progress(tab) == ["", "9 drawn", "0 pins"]
 }
 
 test "a guess sets its shop's arrows, and says when they've been changed by hand" {
@@ -118,7 +118,7 @@ test "a save from before theories opens with all its work, and no guesses" {
   tab.store(:local, "million-dollar-pencil", old_save)
   tab.visit("/")
   expect tab.is_visible("Round 3, with Acme pinned at $100")
-  expect tab.has_text(css(".goals"), "replay") and guesses(tab).is_empty()
+  expect says_replay(tab) and guesses(tab).is_empty()
 }
 
 test "the keyboard writes a guess, opens its working and rubs it out, and never loses its place" {

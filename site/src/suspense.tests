@@ -1,26 +1,13 @@
 // What a tab shows and does while a trial plays.
 import random
 import test_tabs { BrowserTab, css, open_tab, role, wait }
-import ./guessing { guess_truly }
-import ./playing { give_up, has_arrow, pin, tags, tick, try_fix }
+import ./steps/guessing { guess_truly }
+import ./steps/playing {
+  begin_trial, give_up, has_arrow, pin, progress, says_replay, start_over, tags, tick, tile,
+  try_fix,
+}
 
 with test_tabs
-
-fn begin_trial(tab: BrowserTab, shop: Str, rival: Str) {
-  tab.click("Fix a formula")
-  tab.type("Shop to fix", shop)
-  tab.type("Rival", rival)
-  tab.click("Try this fix")
-}
-
-// Gives what the tile of 2B-1 shows, what a screen reader calls it, and how many stars are lit.
-fn tile(tab: BrowserTab) -> (List<Text>, Text, Int) {
-  tab.click("Case 2B-1")
-  link = css(".cases a[href='?case=2B-1']")
-  found = (tab.texts(link), tab.name_of(link), tab.count(css(".cases .lit")))
-  tab.click("Close")
-  found
-}
 
 fn reach_round_62(shop: Str, rival: Str) -> BrowserTab {
   tab = open_tab("/")
@@ -35,7 +22,7 @@ test "at round 62, a fix that will hold looks like one that won't, and moves wai
   (shop, rival) = each(("Acme", "Doodle"), ("Doodle", "Acme"))
   tab = reach_round_62(shop, rival)
   expect tab.texts(css("tbody button")) == ["Nobody", "Acme at $100"]
-  expect tile(tab) == (["1 started"], "2B-1, started", 0)
+  expect tile(tab, "2B-1") == ("1 started", "2B-1, started", 0)
 
   tab.click("Pin a price")
   expect tab.is_visible("Round 3, with Acme pinned at $100") and tags(tab).starts_with("$100.00 ")
@@ -43,16 +30,16 @@ test "at round 62, a fix that will hold looks like one that won't, and moves wai
   tab.type("Shop to pin", "Cedar")
   tab.press_in("Price to pin", "enter")
   tab.press_in(css(".shop.shop-folio"), "a")
-  expect tab.texts(css(".goals .progress")) == ["", "0 drawn", "1 pin"]
+  expect progress(tab) == ["", "0 drawn", "1 pin"]
 
   wait(4s)
   if shop == "Acme" {
     expect tab.has_text(css(".remedy"), "is then $5.35.")
       and tab.is_visible(role(:img, "2 of 3 stars"))
-    expect tab.texts(css(".goals .progress")) == ["", "0 right, 0 wrong", "1 pin"]
-    expect tile(tab) == (["1"], "2B-1, 2 of 3 stars", 2)
+    expect progress(tab) == ["", "0 right, 0 wrong", "1 pin"]
+    expect tile(tab, "2B-1") == ("1", "2B-1, 2 of 3 stars", 2)
   } else {
-    expect tab.texts(css(".goals .progress")) == ["", "0 drawn", "1 pin, 1 failed"]
+    expect progress(tab) == ["", "0 drawn", "1 pin, 1 failed"]
     tab.press_in(css(".shop.shop-folio"), "a")
     pin(tab, "Cedar", "100")
     expect has_arrow(tab, "Folio watches Acme", "pencil") and tab.is_visible("2 pins, 1 failed")
@@ -103,8 +90,7 @@ fn make(tab: BrowserTab, move: Move, browser: Str) {
     :elsewhere => {
       another = open_tab("/", browser: browser)
       if another.is_visible("Start this case over") {
-        another.click("Start this case over")
-        another.click("Wipe it")
+        start_over(another)
       } else {
         give_up(another)
       }
@@ -134,13 +120,13 @@ test "whatever is done while a trial plays, its tab is the same whether or not i
     for i, tab in tabs { make(tab, move, rivals[i]) }
     expect all_but_prices(tabs[0], rivals[0]) == all_but_prices(tabs[1], rivals[1])
     expect tabs[0].has_text(css(".brief"), "Will it hold?")
-    expect tabs[0].texts(css(".goals .progress")) == ["", "2 drawn", "1 pin"]
+    expect progress(tabs[0]) == ["", "2 drawn", "1 pin"]
     wait(250ms)
   }
 
   // The first held and has been started over since, and the second failed and has been given up.
   wait(1s)
-  expect tabs[0].has_text(css(".goals"), "replay") and tabs[1].has_text(css(".goals"), "failed")
+  expect says_replay(tabs[0]) and tabs[1].has_text(css(".goals"), "failed")
 }
 
 test "the mouse neither draws nor rubs out an arrow until a trial has played" {

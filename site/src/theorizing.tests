@@ -3,10 +3,8 @@
 // formulas, so if the page used one, they would differ.
 import random { Rng }
 import test_tabs { BrowserTab, css, open_tab }
-import ./guessing { guess, no_telling, totals, working_of }
 import ./plain_market { peak, prices_in, third_round }
 import ./plain_theory { Paper }
-import ./playing { give_up, pin }
 import ./rules/cases
 import ./rules/dealer
 import ./rules/formula { Formula, Prices, Watch }
@@ -15,13 +13,13 @@ import ./rules/money { Cents, dollars, read_price }
 import ./rules/repair { Fix }
 import ./rules/shop { Shop }
 import ./workings { price_name }
+import ./steps/guessing { guess, no_telling, totals, working_of }
+import ./steps/playing { fill_in_fix, give_up, pick, pin, progress }
 
 with test_tabs
 
 // Pins and thresholds share these, so that a tripwire is often just on its threshold.
 const prices: List<Cents> = [1, 25, 300, 50_000, 100_000_000, 99_999_999_999]
-
-fn pick<T: Copy>(choices: [T], edit rng: Rng) -> T { choices[rng.below(choices.size)] }
 
 fn wild_guess(shop: Shop, edit rng: Rng) -> Formula {
   [a, b] = rng.sample(shop.others(), 2) else panic("a shop has eight rivals")
@@ -126,9 +124,7 @@ fn expect_rehearsal(tab: BrowserTab, guesses: [Formula?], fix: Fix) {
     imagined.formulas[i] = guesses[i] else panic("every shop has a guess")
   }
 
-  tab.click("Fix a formula")
-  tab.type("Shop to fix", fix.shop.title)
-  tab.type("Rival", fix.watch.rivals()[0].title)
+  fill_in_fix(tab, fix.shop.title, fix.watch.rivals()[0].title)
   tab.click("Rehearse on my theory")
   highest = peak(imagined, fix)
   outcome = if highest <= 2000 { "hold" } else { "fail" }
@@ -169,7 +165,7 @@ test "all that a theory shows follows from the guesses and the notebook" {
   // None of that has changed anything real.
   expect read_prices(tab.texts(css("tbody .tag")))
     == pins.flat_map(held => third_round(puzzle.market, held))
-  expect tab.texts(css(".goals .progress"))[2] == (pins.size - 1).with_noun("pin", "pins")
+  expect progress(tab)[2] == (pins.size - 1).with_noun("pin", "pins")
 
   give_up(tab)
   for row in rows { expect_workings(tab, guesses, row, pins[row], puzzle.market) }

@@ -1,6 +1,9 @@
 import test_tabs { css, open_tab, role, wait }
-import ./guessing { guess, guess_truly, guesses, totals }
-import ./playing { draw_true_map, has_arrow, pin, tick, try_fix }
+import ./steps/guessing { guess, guess_truly, guesses, totals }
+import ./steps/playing {
+  ask_to_give_up, ask_to_start_over, begin_trial, draw_true_map, give_up, has_arrow, pin, progress,
+  says_replay, start_over, tick, try_fix,
+}
 
 with test_tabs
 
@@ -15,7 +18,7 @@ test "a perfect game earns three stars, and explains the loop" {
     "Acme → Gumbo → Folio → Acme",
     "133% × 99% × 159% multiplies a price by 2.09 every 3 rounds.",
   ]
-  expect tab.texts(css(".goals .progress")) == ["", "10 right, 0 wrong", "7 pins"]
+  expect progress(tab) == ["", "10 right, 0 wrong", "7 pins"]
   expect tab.texts(css(".formulas .guilty > *"))
     == ["Acme", "133% of Gumbo", "Folio", "159% of Acme", "Gumbo", "99% of Folio"]
 }
@@ -28,7 +31,7 @@ test "a sloppy game earns one star, and its map is marked" {
   try_fix(tab, "Folio", "Doodle")
   expect tab.is_visible(role(:img, "1 of 3 stars"))
   expect tab.texts(css(".goals .earned .aim")) == ["Bring the pencil back to earth"]
-  expect tab.texts(css(".goals .progress")) == ["", "1 right, 1 wrong", "1 pin, 1 failed"]
+  expect progress(tab) == ["", "1 right, 1 wrong", "1 pin, 1 failed"]
   expect has_arrow(tab, "Folio watches Acme", "looped")
   expect has_arrow(tab, "Wrong: Hexa watches Acme", "wrong")
   expect has_arrow(tab, "Missed: Acme watches Gumbo", "missed_loop")
@@ -58,7 +61,7 @@ test "the goals give the case's arrows and par, and a repeated pin is free" {
   // Par is nine high pins, a low one each for Doodle and Gumbo, and four to spare.
   expect tab.texts(css(".goals .aim"))[1..]
     == ["Draw all 10 arrows, and no others", "At most 15 pins, and no failed fix"]
-  expect tab.texts(css(".goals .progress")) == ["", "0 drawn", "2 pins"]
+  expect progress(tab) == ["", "0 drawn", "2 pins"]
 }
 
 test "the star for thrift is earned at par, and lost one pin later" {
@@ -73,9 +76,7 @@ test "the star for thrift is earned at par, and lost one pin later" {
 
 test "no secret shows until the winning trial has played" {
   tab = open_tab("/")
-  tab.click("Fix a formula")
-  tab.type("Rival", "Doodle")
-  tab.click("Try this fix")
+  begin_trial(tab, "Acme", "Doodle")
   wait(2s)
   expect not tab.screen().contains("159%") and tab.count(css(".arrow")) == 0
   expect tab.count(css(".goals .lit")) == 0
@@ -87,13 +88,11 @@ test "no secret shows until the winning trial has played" {
 test "giving up asks first, and then shows a fix and earns nothing" {
   tab = open_tab("/")
   draw_true_map(tab)
-  tab.click("Fix a formula")
-  tab.click("Give up and see the answer")
+  ask_to_give_up(tab)
   tab.click("Keep trying")
   expect not tab.is_visible("The secret formulas")
 
-  tab.click("Give up and see the answer")
-  tab.click("Show me")
+  give_up(tab)
   wait(4s)
   expect tab.is_visible("The secret formulas") and tab.is_visible(role(:img, "0 of 3 stars"))
   expect tab.has_text(css(".remedy"), "One fix is to set Acme to 100% of Cedar.")
@@ -103,14 +102,11 @@ test "giving up asks first, and then shows a fix and earns nothing" {
 test "starting over wipes the case, even while the chart is playing" {
   tab = open_tab("/")
   draw_true_map(tab)
-  tab.click("Fix a formula")
-  tab.click("Give up and see the answer")
-  tab.click("Show me")
+  give_up(tab)
   wait(1s)
-  tab.click("Start this case over")
-  tab.click("Wipe it")
+  start_over(tab)
   wait(4s)
-  expect tab.texts(css(".goals .progress")) == ["", "0 drawn", "0 pins"]
+  expect progress(tab) == ["", "0 drawn", "0 pins"]
   expect tab.is_visible("Round 3, with nobody pinned") and tab.is_visible("$8,748,892.36")
 }
 
@@ -128,7 +124,7 @@ test "a result is copied with a link to its case" {
 test "a stray click on Start over doesn't lose a case's stars" {
   tab = open_tab("/")
   try_fix(tab, "Acme", "Doodle")
-  tab.click("Start this case over")
+  ask_to_start_over(tab)
   tab.press("escape")
   expect tab.is_visible(role(:img, "2 of 3 stars"))
 }
@@ -137,12 +133,10 @@ test "a stray click on Start over doesn't lose the map of a case that was given 
   tab = open_tab("/")
   pin(tab, "Acme", "100")
   tick(tab, "Acme", ["Folio"])
-  tab.click("Fix a formula")
-  tab.click("Give up and see the answer")
-  tab.click("Show me")
-  tab.click("Start this case over")
+  give_up(tab)
+  ask_to_start_over(tab)
   tab.press("escape")
-  expect tab.texts(css(".goals .progress")) == ["", "1 right, 0 wrong", "1 pin"]
+  expect progress(tab) == ["", "1 right, 0 wrong", "1 pin"]
 }
 
 test "each guess is judged beside its secret formula, and then frozen until a fresh start" {
@@ -169,9 +163,8 @@ test "each guess is judged beside its secret formula, and then frozen until a fr
     == "Hexa 121% of Blotto Your guess was wrong: 200% of Blotto"
   expect not tab.is_visible("Test a theory") and tab.count(css("form, .guesses")) == 0
 
-  tab.click("Start this case over")
-  tab.click("Wipe it")
-  expect tab.has_text(css(".goals"), "replay") and guesses(tab).is_empty()
+  start_over(tab)
+  expect says_replay(tab) and guesses(tab).is_empty()
   expect totals(tab) == "0 fit, 0 missed, 9 unknown"
 }
 
@@ -179,10 +172,7 @@ test "guesses wait for any trial to play, so they don't give its result away" {
   tab = open_tab("/")
   guess_truly(tab, [:acme, :hexa])
   (shop, is_winning) = each(("Acme", true), ("Hexa", false))
-  tab.click("Fix a formula")
-  tab.type("Shop to fix", shop)
-  tab.type("Rival", "Doodle")
-  tab.click("Try this fix")
+  begin_trial(tab, shop, "Doodle")
   tab.click("Test a theory")
   expect tab.is_disabled("Write this guess") and tab.is_disabled("Rub out Acme's guess")
   expect tab.count(css(".guess")) == 0

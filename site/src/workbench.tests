@@ -2,7 +2,6 @@
 import random { Rng }
 import test_tabs { BrowserTab, css, open_tab, role, wait }
 import ./plain_market { peak, rounds_with, third_round }
-import ./playing { pin, tags, tick }
 import ./rules/cases
 import ./rules/dealer
 import ./rules/formula { Watch }
@@ -11,6 +10,7 @@ import ./rules/money { Cents, briefly, dollars }
 import ./rules/puzzle { Puzzle }
 import ./rules/repair { Fix }
 import ./rules/shop { Link, Shop }
+import ./steps/playing { give_up, pick, pin, progress, says_replay, start_over, tags, tick }
 
 with test_tabs
 
@@ -26,8 +26,6 @@ data Notes {
 
 // These are on and beside the tripwires' thresholds, and at the limits of a price.
 const pin_prices: List<Cents> = [1, 10, 24, 50, 777, 50_001, 500_000, 100_000_000, 99_999_999_999]
-
-fn pick<T: Copy>(choices: [T], edit rng: Rng) -> T { choices[rng.below(choices.size)] }
 
 // Makes a pin, which may be an old one, and ticks or unticks one watcher.
 fn experiment(tab: BrowserTab, market: Market, edit notes: Notes, edit rng: Rng) {
@@ -58,7 +56,7 @@ fn random_fix(edit rng: Rng) -> Fix {
   Fix { shop, percent: pick([50, 99, 100, 137, 200], edit rng), watch }
 }
 
-fn try_fix(tab: BrowserTab, market: Market, edit notes: Notes, fix: Fix) {
+fn play_fix(tab: BrowserTab, market: Market, edit notes: Notes, fix: Fix) {
   tab.click("Fix a formula")
   tab.type("Shop to fix", fix.shop.title)
   tab.type("Percentage", "{fix.percent}")
@@ -77,20 +75,12 @@ fn try_fix(tab: BrowserTab, market: Market, edit notes: Notes, fix: Fix) {
   expect_trial(tab, market, fix)
 }
 
-fn give_up(tab: BrowserTab, puzzle: Puzzle, edit notes: Notes) {
-  tab.click("Fix a formula")
-  tab.click("Give up and see the answer")
-  tab.click("Show me")
+fn play_giving_up(tab: BrowserTab, puzzle: Puzzle, edit notes: Notes) {
+  give_up(tab)
   notes.last_fix = puzzle.fix
   notes.has_given_up = true
   expect peak(puzzle.market, puzzle.fix) <= 2000
   expect_trial(tab, puzzle.market, puzzle.fix)
-}
-
-fn start_over(tab: BrowserTab, edit notes: Notes) {
-  tab.click("Start this case over")
-  tab.click("Wipe it")
-  notes = Notes { has_started_over: true }
 }
 
 fn price_tags(market: Market, held: Pin?) -> List<Text> {
@@ -119,8 +109,8 @@ fn expect_notes(tab: BrowserTab, market: Market, notes: Notes) {
   expect tab.texts(css("tbody tr")) == [unpinned] + rows
 
   failed = if notes.failed.is_empty() { "" } else { ", {notes.failed.size} failed" }
-  expect tab.texts(css(".goals .progress"))[2] == notes.pins.size.with_noun("pin", "pins") + failed
-  expect tab.has_text(css(".goals"), "replay") == notes.has_started_over
+  expect progress(tab)[2] == notes.pins.size.with_noun("pin", "pins") + failed
+  expect says_replay(tab) == notes.has_started_over
 }
 
 // An open case gives nothing away: its arrows are the player's own, with no marks.
@@ -128,7 +118,7 @@ fn expect_open(tab: BrowserTab, market: Market, notes: Notes) {
   expect tab.count(css(".formulas, .verdict, .lit, .ink-wrong, .ink-missed, .ink-missed_loop")) == 0
   expect tab.count(css(".arrow")) == notes.arrows.size
   expect notes.arrows.all(arrow => tab.count(css(".arrow[aria-label='{arrow.in_words()}']")) == 1)
-  expect tab.texts(css(".goals .progress"))[1] == "{notes.arrows.size} drawn"
+  expect progress(tab)[1] == "{notes.arrows.size} drawn"
 
   tab.click("Fix a formula")
   expect tab.texts(css(".failures li")) == notes.failed.reversed().map(fix => {
@@ -144,7 +134,7 @@ fn expect_closed(tab: BrowserTab, puzzle: Puzzle, notes: Notes, fix: Fix) {
 
   right = notes.arrows.count(arrow => market.links().has(arrow))
   wrong = notes.arrows.size - right
-  expect tab.texts(css(".goals .progress"))[1] == "{right} right, {wrong} wrong"
+  expect progress(tab)[1] == "{right} right, {wrong} wrong"
   expect tab.count(css(".arrow.ink-wrong")) == wrong
   expect tab.count(css(".arrow.ink-missed, .arrow.ink-missed_loop")) == market.links().size - right
 
@@ -170,13 +160,16 @@ test "the page agrees with a plain model, move after move" {
   for _ in 0..20 {
     match (notes.last_fix, rng.below(12)) {
       (_, 0..=1) => tab.reload()
-      (some(_), _) => start_over(tab, edit notes)
-      (_, 2) => give_up(tab, puzzle, edit notes)
-      (_, 3) => try_fix(tab, puzzle.market, edit notes, puzzle.fix)
+      (some(_), _) => {
+        start_over(tab)
+        notes = Notes { has_started_over: true }
+      }
+      (_, 2) => play_giving_up(tab, puzzle, edit notes)
+      (_, 3) => play_fix(tab, puzzle.market, edit notes, puzzle.fix)
       (_, 4..=6) => {
         fresh = random_fix(edit rng)
         fix = pick(notes.failed + [fresh, fresh, fresh], edit rng)
-        try_fix(tab, puzzle.market, edit notes, fix)
+        play_fix(tab, puzzle.market, edit notes, fix)
       }
       else => experiment(tab, puzzle.market, edit notes, edit rng)
     }

@@ -1,9 +1,9 @@
 import test_tabs { css, open_tab, wait }
-import ./guessing {
+import ./rules/formula { Formula }
+import ./steps/guessing {
   guess, guess_truly, no_telling, open_with_guesses, shown, totals, true_theory, working_of,
 }
-import ./playing { give_up, pin, try_fix }
-import ./rules/formula { Formula }
+import ./steps/playing { give_up, pin, start_over, try_fix }
 
 with test_tabs
 
@@ -153,8 +153,7 @@ test "an open working follows another tab, and never shows an experiment that ha
     another.click("Rub out Folio's guess")
   } else {
     try_fix(another, "Acme", "Doodle")
-    another.click("Start this case over")
-    another.click("Wipe it")
+    start_over(another)
     guess(another, :folio, :steady(500))
   }
 
@@ -180,8 +179,7 @@ test "hidden prices wait for the verdict, and are hidden again in a replay" {
     == ["Every step agrees.", "Opening Acme $2.19 $2.19", "Round 1 Folio 159% of Acme $3.48 $3.48"]
 
   another = open_tab("/")
-  another.click("Start this case over")
-  another.click("Wipe it")
+  start_over(another)
   guess_truly(another, [:cedar, :doodle, :folio, :gumbo])
   expect shown(tab) == while_open
 }

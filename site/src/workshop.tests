@@ -1,6 +1,6 @@
 import test_tabs { css, open_tab, wait }
-import ./playing { pin, tags, try_fix }
 import ./rules/money { read_price }
+import ./steps/playing { begin_trial, pin, tags, try_fix }
 
 with test_tabs
 
@@ -53,10 +53,7 @@ test "neither a pin nor a failed fix is in the next fix's trial" {
 
 test "a fix off the loop fails, and its verdict waits for the chart" {
   tab = open_tab("/")
-  tab.click("Fix a formula")
-  tab.type("Shop to fix", "Blotto")
-  tab.type("Rival", "Doodle")
-  tab.click("Try this fix")
+  begin_trial(tab, "Blotto", "Doodle")
   wait(1s)
   expect tab.is_disabled("Try this fix") and tab.count(css(".failures li")) == 0
   expect tab.texts(css(".brief")) == ["Blotto has a new formula. Will it hold?"]

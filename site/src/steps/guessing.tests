@@ -1,11 +1,11 @@
 // Steps that the page tests of theories share.
 import json
 import test_tabs { BrowserTab, css, open_blank_tab }
-import ./rules/casefile { Casefile }
-import ./rules/formula { Formula }
-import ./rules/money { dollars }
-import ./rules/shop { Shop }
-import ./rules/theory { Guess }
+import ../rules/casefile { Casefile }
+import ../rules/formula { Formula }
+import ../rules/money { dollars }
+import ../rules/shop { Shop }
+import ../rules/theory { Guess }
 
 // The first case's formulas, from Acme to Inky.
 pub const true_theory: List<Formula> = [
