@@ -6,6 +6,7 @@ import ./rules/dealer
 import ./rules/shop { Shop }
 import ./steps/guessing { guess, open_with_guesses, true_theory }
 import ./steps/playing { pin, try_fix }
+import ./steps/saving { open_with_save, write_save }
 
 with test_tabs
 
@@ -32,22 +33,17 @@ test "the guide opens and closes, and leaves the game as it was" {
 
 // This save has every case solved, which is the most that the shelf ever has to work out.
 fn everything_solved() -> Text {
-  var files = Map<Text, Casefile>()
-  for case in cases.all_cases() {
+  write_save(cases.all_cases().map(case => {
     puzzle = dealer.deal(case)
     var file = Casefile()
     for link in puzzle.market.links() { file.set_arrow(link, true) }
     file.try_fix(puzzle.market, puzzle.fix)
-    files[case.name()] = file
-  }
-
-  "\{\"files\":{json.encode(files)}}"
+    (case.name(), json.encode(file))
+  }))
 }
 
 test "a player who has solved everything has 180 stars, and no next case" {
-  tab = open_tab("/?case=4H-20")
-  tab.store(:local, "million-dollar-pencil", everything_solved())
-  tab.reload()
+  tab = open_with_save(everything_solved(), address: "/?case=4H-20")
   expect tab.count(css(".culprit")) == 2 and not tab.is_visible("Next case")
   tab.click("Case 4H-20")
   expect tab.count(css(".cases .lit")) == 180
@@ -56,9 +52,7 @@ test "a player who has solved everything has 180 stars, and no next case" {
 // The record in rules/dealer.tests is checked on native code, and the page deals in JavaScript.
 test "the page deals every case as it's recorded" {
   set_time_limit(120s)
-  tab = open_tab("/?case=2B-1")
-  tab.store(:local, "million-dollar-pencil", everything_solved())
-  tab.reload()
+  tab = open_with_save(everything_solved(), address: "/?case=2B-1")
   for case in cases.all_cases() {
     puzzle = dealer.deal(case)
     expect tab.texts(css(".formulas dd")) == puzzle.market.formulas.map(it => it.in_words())

@@ -9,6 +9,7 @@ import ./steps/playing {
   ask_to_start_over, begin_trial, give_up, has_arrow, pin, progress, says_replay, start_over, tick,
   try_fix,
 }
+import ./steps/saving { fall_behind, open_with_save, put_save, save_of, save_with, write_save }
 
 with test_tabs
 
@@ -72,8 +73,7 @@ test "a tab that hasn't heard of a win can't change the closed case" {
 
   tab = open_tab("/")
   pin(tab, "Acme", "100")
-  key = "million-dollar-pencil"
-  tab.store(:local, key, winner.stored(:local, key), is_heard: false)
+  fall_behind(tab, winner)
   match each("pin", "draw", "guess", "fix", "give up") {
     "pin" => pin(tab, "Folio", "1")
     "draw" => tick(tab, "Acme", ["Folio"])
@@ -83,7 +83,7 @@ test "a tab that hasn't heard of a win can't change the closed case" {
   }
 
   wait(4s)
-  expect tab.stored(:local, key) == winner.stored(:local, key)
+  expect save_of(tab) == save_of(winner)
   expect tab.is_visible("Back to earth!")
 }
 
@@ -105,8 +105,7 @@ test "ticking an arrow in a tab that's behind doesn't rub it out" {
 
   tab = open_tab("/")
   pin(tab, "Acme", "100")
-  key = "million-dollar-pencil"
-  tab.store(:local, key, ahead.stored(:local, key), is_heard: false)
+  fall_behind(tab, ahead)
   tick(tab, "Acme", ["Folio"])
   expect has_arrow(tab, "Folio watches Acme", "pencil")
 }
@@ -118,8 +117,7 @@ test "guessing in a tab that's behind keeps the guesses that it hasn't shown" {
 
   tab = open_tab("/")
   guess(tab, :etch, :steady(5))
-  key = "million-dollar-pencil"
-  tab.store(:local, key, ahead.stored(:local, key), is_heard: false)
+  fall_behind(tab, ahead)
   if each(true, false) {
     guess(tab, :etch, :steady(6))
     expect guesses(tab) == ["Doodle always $2.09", "Etch always 6¢"]
@@ -144,19 +142,14 @@ fn game_at(stage: Stage, watcher: Shop) -> Casefile {
   file
 }
 
-fn save_with(file: Casefile) -> Text { "\{\"files\":\{\"2B-1\":{json.encode(file)}}}" }
-
 test "no move in a tab that's behind loses work that it hasn't shown, or does its own opposite" {
   set_time_limit(120s)
   (move, stage) = (each(Move.all), each(Stage.all))
   if (move == :start_over) == (stage == :playing) { return }
   (shown, newer) = (game_at(stage, :etch), game_at(each(Stage.all), :folio))
 
-  key = "million-dollar-pencil"
-  tab = open_tab("/")
-  tab.store(:local, key, save_with(shown))
-  tab.reload()
-  tab.store(:local, key, save_with(newer), is_heard: false)
+  tab = open_with_save(save_with(shown))
+  put_save(tab, save_with(newer), is_heard: false)
   match move {
     :pin => pin(tab, "Inky", "1")
     :draw => tick(tab, "Acme", ["Folio"])
@@ -166,7 +159,7 @@ test "no move in a tab that's behind loses work that it hasn't shown, or does it
     :start_over => start_over(tab)
   }
 
-  kept = json.decode<Archive>(tab.stored(:local, key) else "").files["2B-1"]
+  kept = json.decode<Archive>(save_of(tab) else "").files["2B-1"]
   expect kept.arrows == newer.arrows
   expect kept.pins.starts_with(newer.pins) and kept.failed_fixes.starts_with(newer.failed_fixes)
   expect newer.is_open() or kept == newer
@@ -177,7 +170,7 @@ test "a damaged save is set aside" {
   tab = open_tab("/")
   damaged =
     each(`{"files":{"2B-1":{"pins":[{"shop":"acme","price":0}]}}}`, `{"files":7}`, `{"files":{"2B`)
-  tab.store(:local, "million-dollar-pencil", damaged)
+  put_save(tab, damaged)
   tab.reload()
   pin(tab, "Acme", "100")
   expect tab.is_visible("1 pin")
@@ -189,9 +182,9 @@ test "one damaged case loses no other, and its own text is kept" {
   try_fix(tab, "Acme", "Doodle")
   tab.click("Next case")
   pin(tab, "Etch", "5")
-  whole = tab.stored(:local, "million-dollar-pencil") else panic("it has saved")
+  whole = save_of(tab) else panic("it has saved")
   damaged = whole.replace(`"price":500`, `"price":0`)
-  tab.store(:local, "million-dollar-pencil", damaged)
+  put_save(tab, damaged)
   tab.reload()
   expect tab.is_visible("Case 2B-2") and tab.is_visible("0 pins")
 
@@ -224,15 +217,15 @@ test "damage to any part of a save costs only that part" (
   kind: u8,
 ) {
   broken = damage[Int(kind) % damage.size]
-  var written = List<Text>(), expected = Archive { latest: latest else cases.first_case }
+  var written = List<(Text, Text)>(), expected = Archive { latest: latest else cases.first_case }
   for i, case in cases.all_cases() {
     (file, is_whole) = parts.get(i) else break
-    written.push("\"{case.name()}\":{if is_whole { json.encode(file) } else { broken }}")
+    written.push((case.name(), if is_whole { json.encode(file) } else { broken }))
     if is_whole { expected.files[case.name()] = file }
   }
 
   latest_text = if latest is some(case) { json.encode(case) } else { broken }
-  expect read_archive("\{\"latest\":{latest_text},\"files\":\{{written.join(",")}}}") == expected
+  expect read_archive(write_save(written, latest: latest_text)) == expected
 }
 
 test "damage to a replay's work leaves it a replay" {
@@ -240,8 +233,8 @@ test "damage to a replay's work leaves it a replay" {
   try_fix(tab, "Acme", "Doodle")
   start_over(tab)
   pin(tab, "Etch", "5")
-  whole = tab.stored(:local, "million-dollar-pencil") else panic("it has saved")
-  tab.store(:local, "million-dollar-pencil", whole.replace(`"price":500`, `"price":0`))
+  whole = save_of(tab) else panic("it has saved")
+  put_save(tab, whole.replace(`"price":500`, `"price":0`))
   tab.reload()
   expect tab.is_visible("0 pins") and says_replay(tab)
   pin(tab, "Acme", "100")

@@ -4,6 +4,7 @@ import ./steps/guessing { guess }
 import ./steps/playing {
   ask_to_give_up, ask_to_start_over, give_up, pin, says_replay, start_over, tick, try_fix,
 }
+import ./steps/saving { put_save, save_of }
 
 with test_tabs
 
@@ -69,7 +70,6 @@ fn take_detour(tab: BrowserTab, question: Question, detour: Detour) {
 test "a yes acts on the game that it was asked about, and on no other" {
   set_time_limit(120s)
   (question, detour, is_heard) = (each(Question.all), each(Detour.all), each(true, false))
-  key = "million-dollar-pencil"
 
   // In a replay, a game that's started over can come to look just like the last.
   (tab, another) = (open_tab("/"), open_tab("/", browser: "other"))
@@ -78,10 +78,10 @@ test "a yes acts on the game that it was asked about, and on no other" {
   play_up_to(tab, question)
   if question == :giving_up { ask_to_give_up(tab) } else { ask_to_start_over(tab) }
 
-  another.store(:local, key, tab.stored(:local, key))
+  put_save(another, save_of(tab))
   take_detour(another, question, detour)
-  newer = another.stored(:local, key)
-  tab.store(:local, key, newer, is_heard: is_heard)
+  newer = save_of(another)
+  put_save(tab, newer, is_heard: is_heard)
   tab.click(if question == :giving_up { "Show me" } else { "Wipe it" })
 
   is_same_game = detour is :nothing | :other_case
@@ -89,6 +89,6 @@ test "a yes acts on the game that it was asked about, and on no other" {
   if is_same_game {
     expect tab.is_visible(if question == :giving_up { "Here's what happened" } else { "0 pins" })
   } else {
-    expect tab.stored(:local, key) == newer
+    expect save_of(tab) == newer
   }
 }

@@ -4,8 +4,14 @@ import test_tabs { css, open_tab }
 import ./rules/money { Cents }
 import ./steps/guessing { cell, guess, guess_truly, totals }
 import ./steps/playing { pin, tags }
+import ./steps/saving { open_with_save, put_save, write_save }
 
 with test_tabs
+
+// The file has no other fields, so those get their defaults.
+fn save_with_pins(pins: [Pin]) -> Text {
+  write_save([("2B-1", "\{\"pins\":{json.encode(pins.list())}}")])
+}
 
 test "the notebook has a row for each experiment, under the market with no pin" {
   tab = open_tab("/")
@@ -39,10 +45,8 @@ test "an old experiment goes back on the map for free, even once the rows are so
 }
 
 test "a long notebook's later pages have their own experiments' prices" {
-  pins = List.filled_by(60, i => "\{\"shop\":\"inky\",\"price\":{(i + 1) * 1000}}").join(",")
-  tab = open_tab("/")
-  tab.store(:local, "million-dollar-pencil", `{"files":{"2B-1":{"pins":[` + pins + "]}}}")
-  tab.reload()
+  pins = List.filled_by(60, i => Pin { shop: :inky, price: (i + 1) * 1000 })
+  tab = open_with_save(save_with_pins(pins))
   expect tab.count(css("tbody tr")) < 61
   while not tab.is_disabled("Next page") { tab.click("Next page") }
   expect tab.texts(css("tbody tr")).last()
@@ -134,11 +138,7 @@ test "made-up pins of every size are in order on every page, in either direction
   }
 
   tab = open_tab("/")
-  tab.store(
-    :local,
-    "million-dollar-pencil",
-    `{"files":{"2B-1":{"pins":` + json.encode(pins) + "}}}",
-  )
+  put_save(tab, save_with_pins(pins))
   sorted = pins.sorted_by(it => (Int(it.shop), it.price))
   ascending = sorted.map(it => "{it.shop.title} at {briefly(it.price)}") + ["Nobody"]
   for expected in [ascending, ascending.reversed()] {

@@ -6,6 +6,7 @@ import ./ring { Curve, Point, Ring, tall, wide }
 import ./rules/casefile { Casefile }
 import ./rules/shop { Link, Shop, all_links }
 import ./steps/playing { pin }
+import ./steps/saving { put_save, save_with }
 
 with test_tabs
 
@@ -15,7 +16,7 @@ fn open_map(width: Int, links: [Link]) -> BrowserTab {
   tab = open_blank_tab()
   tab.resize(width, 900)
   tab.set_reduced_motion(true)
-  tab.store(:local, "million-dollar-pencil", "\{\"files\":\{\"2B-1\":{json.encode(file)}}}")
+  put_save(tab, save_with(file))
   tab.visit("/")
   tab
 }

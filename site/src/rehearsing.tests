@@ -3,6 +3,7 @@ import test_tabs { BrowserTab, css, open_tab, wait }
 import ./rules/shop { Shop }
 import ./steps/guessing { guess, guess_truly, open_with_guesses, true_theory }
 import ./steps/playing { fill_in_fix, progress, try_fix }
+import ./steps/saving { save_of }
 
 with test_tabs
 
@@ -32,7 +33,7 @@ test "no fix can be rehearsed with any eight guesses, and the page says why" {
 test "a rehearsal predicts the peak, and changes nothing that's real" {
   tab = open_with_guesses(true_theory)
   wait(3s)
-  saved = tab.stored(:local, "million-dollar-pencil")
+  saved = save_of(tab)
   line = tab.attribute(css("polyline.shop-acme"), "points")
   rehearse(tab, "Acme", "50", "Gumbo")
   expect answer(tab)
@@ -43,7 +44,7 @@ test "a rehearsal predicts the peak, and changes nothing that's real" {
   expect progress(tab) == ["", "10 drawn", "0 pins"]
   expect tab.texts(css(".headline")) == ["$8,748,892.36"]
   expect tab.attribute(css("polyline.shop-acme"), "points") == line
-  expect tab.stored(:local, "million-dollar-pencil") == saved
+  expect save_of(tab) == saved
 }
 
 test "a wrong theory's rehearsal can hold where the real trial fails" {

@@ -1,10 +1,9 @@
 // How a case that has been started over is marked.
 import test_tabs { BrowserTab, css, open_blank_tab, open_tab, role, wait }
 import ./steps/playing { ask_to_start_over, give_up, pin, says_replay, start_over, tile, try_fix }
+import ./steps/saving { fall_behind, open_with_save, put_save, save_of }
 
 with test_tabs
-
-const key = "million-dollar-pencil"
 
 fn copied_lines(tab: BrowserTab) -> List<Text> {
   tab.click("Copy result")
@@ -57,7 +56,7 @@ test "a win in a tab that hasn't heard of the fresh start is a replay" {
   start_over(ahead)
 
   tab = open_tab("/")
-  tab.store(:local, key, ahead.stored(:local, key), is_heard: false)
+  fall_behind(tab, ahead)
   try_fix(tab, "Acme", "Doodle")
   expect copied_lines(tab)[0] == "The Million Dollar Pencil, case 2B-1 ★★☆ (replay)"
 }
@@ -84,10 +83,10 @@ test "saying yes in both tabs makes one replay, and neither complains" {
 test "a wipe that's refused marks nothing, even if the save has gone" {
   tab = open_tab("/")
   pin(tab, "Acme", "100")
-  earlier = tab.stored(:local, key)
+  earlier = save_of(tab)
   try_fix(tab, "Acme", "Doodle")
   ask_to_start_over(tab)
-  tab.store(:local, key, each(earlier, none))
+  put_save(tab, each(earlier, none))
   tab.click("Wipe it")
   expect tab.is_visible("This case has changed in another tab, so nothing was wiped.")
   expect not says_replay(tab)
@@ -106,9 +105,7 @@ test "a replay is marked when nothing can be saved" {
 const old_save = `{"files":{"2B-1":{"pins":[],"arrows":[],"failed_fixes":[],"outcome":{"solved":{"shop":"acme","percent":100,"watch":{"one":"doodle"}}}},"HB-3":{"pins":[{"shop":"etch","price":500}],"arrows":[],"failed_fixes":[],"outcome":"open"}},"latest":{"grade":"medium","number":3}}`
 
 test "an old save opens with all its work, and has no replay until a case is started over" {
-  tab = open_blank_tab()
-  tab.store(:local, key, old_save)
-  tab.visit("/")
+  tab = open_with_save(old_save)
   expect tab.is_visible("Case HB-3") and not says_replay(tab)
   tab.visit("/?case=2B-1")
   expect tab.is_visible(role(:img, "2 of 3 stars")) and not says_replay(tab)

@@ -2,6 +2,7 @@ import test_tabs { BrowserTab, css, open_blank_tab, open_tab }
 import ./rules/formula { Formula }
 import ./steps/guessing { fill_in, guess, guess_truly, guesses, totals }
 import ./steps/playing { has_arrow, pin, progress, says_replay }
+import ./steps/saving { open_with_save, save_of }
 
 with test_tabs
 
@@ -52,7 +53,7 @@ test "writing the same guess again puts back an arrow that was rubbed out" {
 test "a guess that breaks a rule is refused with a reason, and changes nothing" {
   tab = open_tab("/")
   guess(tab, :cedar, :bot(83, :one(:acme)))
-  before = tab.stored(:local, "million-dollar-pencil")
+  before = save_of(tab)
   copycat = Formula.bot(90, :one(:doodle))
   hunter = Formula.bot(90, :cheaper(:doodle, :gumbo))
   chaser = Formula.bot(90, :spike(:doodle, :gumbo, 500))
@@ -78,7 +79,7 @@ test "a guess that breaks a rule is refused with a reason, and changes nothing" 
     tab.type(field, typed)
     tab.press_in("Guessed percentage", "enter")
     expect tab.is_disabled("Write this guess") and tab.texts(css(".missing")) == [reason]
-    expect tab.stored(:local, "million-dollar-pencil") == before
+    expect save_of(tab) == before
   }
 }
 
@@ -114,9 +115,7 @@ test "two tabs add to one theory, which outlasts a reload" {
 const old_save = `{"files":{"2B-1":{"pins":[{"shop":"acme","price":10000}],"arrows":[],"failed_fixes":[],"outcome":"open","is_replay":true}},"latest":{"grade":"soft","number":1}}`
 
 test "a save from before theories opens with all its work, and no guesses" {
-  tab = open_blank_tab()
-  tab.store(:local, "million-dollar-pencil", old_save)
-  tab.visit("/")
+  tab = open_with_save(old_save)
   expect tab.is_visible("Round 3, with Acme pinned at $100")
   expect says_replay(tab) and guesses(tab).is_empty()
 }

@@ -4,6 +4,7 @@ import ./steps/guessing {
   guess, guess_truly, no_telling, open_with_guesses, shown, totals, true_theory, working_of,
 }
 import ./steps/playing { give_up, pin, start_over, try_fix }
+import ./steps/saving { save_of }
 
 with test_tabs
 
@@ -11,7 +12,7 @@ test "a working has the real prices beside the predicted ones, and looking chang
   tab = open_tab("/")
   pin(tab, "Acme", "1,000,000")
   guess(tab, :folio, :bot(160, :one(:acme)))
-  saved = tab.stored(:local, "million-dollar-pencil")
+  saved = save_of(tab)
   tab.click("Folio, with Acme pinned at $1,000,000: missed, predicted $1,600,000.00")
   expect tab.texts(css(".working thead th")) == ["Step", "Predicted", "Real"]
   expect shown(tab) == [
@@ -23,7 +24,7 @@ test "a working has the real prices beside the predicted ones, and looking chang
 
   tab.click("Close")
   expect tab.is_visible("1 pin") and totals(tab) == "0 fit, 1 missed, 16 unknown"
-  expect saved is not none and tab.stored(:local, "million-dollar-pencil") == saved
+  expect saved is not none and save_of(tab) == saved
 }
 
 test "a guess that's mended in another tab loses its mark" {

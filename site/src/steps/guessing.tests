@@ -1,11 +1,11 @@
-// Steps that the page tests of theories share.
-import json
+// Steps for writing a theory, and for reading what comes of it.
 import test_tabs { BrowserTab, css, open_blank_tab }
 import ../rules/casefile { Casefile }
 import ../rules/formula { Formula }
 import ../rules/money { dollars }
 import ../rules/shop { Shop }
 import ../rules/theory { Guess }
+import ./saving { open_with_save, save_with }
 
 // The first case's formulas, from Acme to Inky.
 pub const true_theory: List<Formula> = [
@@ -24,10 +24,7 @@ pub const true_theory: List<Formula> = [
 pub fn open_with_guesses(formulas: [Formula]) -> BrowserTab {
   var file = Casefile()
   for i, formula in formulas { file.write_guess(Guess { shop: Shop.all[i], formula }) }
-  tab = open_blank_tab()
-  tab.store(:local, "million-dollar-pencil", "\{\"files\":\{\"2B-1\":{json.encode(file)}}}")
-  tab.visit("/")
-  tab
+  open_with_save(save_with(file))
 }
 
 pub fn fill_in(tab: BrowserTab, shop: Shop, formula: Formula) {
