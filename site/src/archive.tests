@@ -4,10 +4,10 @@ import ./rules/dealer
 import ./rules/market { Pin }
 import ./rules/repair { Fix }
 import ./rules/shop { Link, Shop }
+import ./steps/drawing { has_arrow, tick }
 import ./steps/guessing { guess, guesses }
 import ./steps/playing {
-  ask_to_start_over, begin_trial, give_up, has_arrow, pin, progress, says_replay, start_over, tick,
-  try_fix,
+  ask_to_start_over, begin_trial, give_up, pin, progress, says_replay, start_over, try_fix,
 }
 import ./steps/saving { fall_behind, open_with_save, put_save, save_of, save_with, write_save }
 

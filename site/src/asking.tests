@@ -1,8 +1,9 @@
 // Questions that are left open while another tab plays.
 import test_tabs { BrowserTab, css, open_tab, wait }
+import ./steps/drawing { tick }
 import ./steps/guessing { guess }
 import ./steps/playing {
-  ask_to_give_up, ask_to_start_over, give_up, pin, says_replay, start_over, tick, try_fix,
+  ask_to_give_up, ask_to_start_over, give_up, pin, says_replay, start_over, try_fix,
 }
 import ./steps/saving { put_save, save_of }
 

@@ -1,7 +1,8 @@
 import test_tabs { BrowserTab, css, open_tab, role }
 import ./rules/shop { Shop }
+import ./steps/drawing { has_arrow, tick, type_arrow }
 import ./steps/guessing { open_with_guesses, true_theory }
-import ./steps/playing { has_arrow, pin, tick, try_fix }
+import ./steps/playing { pin, try_fix }
 
 with test_tabs
 
@@ -110,7 +111,7 @@ test "an arrow's head is at the rival, and its tail at the watcher" {
 
 test "the keyboard draws an arrow without spending a pin" {
   tab = open_tab("/")
-  tab.press_in(css(".shop.shop-folio"), "a")
+  type_arrow(tab, :folio, :acme)
   expect has_arrow(tab, "Folio watches Acme", "pencil") and tab.is_visible("0 pins")
 }
 
@@ -121,7 +122,7 @@ test "the keyboard draws and rubs out every arrow that a drag can, and spends no
   if Int(watcher) % 2 == 1 { tab.press_in("Pin a price", "right") }
   storefront = css(".shop.shop-{watcher.name}")
   for rival in watcher.others() {
-    tab.press_in(storefront, rival.name[..1])
+    type_arrow(tab, watcher, rival)
     expect tab.count(css(".arrow")) == 1
     expect has_arrow(tab, "{watcher.title} watches {rival.title}", "pencil")
     tab.press("shift+{rival.name[..1]}")

@@ -5,6 +5,7 @@ import test_tabs { BoundingBox, BrowserTab, css, open_blank_tab, open_tab }
 import ./ring { Curve, Point, Ring, tall, wide }
 import ./rules/casefile { Casefile }
 import ./rules/shop { Link, Shop, all_links }
+import ./steps/drawing { has_just_arrows, is_drawn, type_arrow }
 import ./steps/playing { pin }
 import ./steps/saving { put_save, save_with }
 
@@ -19,18 +20,6 @@ fn open_map(width: Int, links: [Link]) -> BrowserTab {
   put_save(tab, save_with(file))
   tab.visit("/")
   tab
-}
-
-fn draw(tab: BrowserTab, link: Link) {
-  tab.press_in(css(".shop.shop-{link.watcher.name}"), link.rival.name[..1])
-}
-
-fn has_arrow(tab: BrowserTab, link: Link) -> Bool {
-  tab.count(css(".arrow[aria-label='{link.in_words()}']")) == 1
-}
-
-fn has_only(tab: BrowserTab, links: [Link]) -> Bool {
-  tab.count(css(".arrow")) == links.size and links.all(link => has_arrow(tab, link))
 }
 
 fn along(curve: Curve, share: F64) -> Point {
@@ -61,11 +50,11 @@ test "a tap on an arrow rubs out that one, and not one that runs beside it" {
   links = each([tapped, beside], [beside, tapped])
   tab = open_tab("/")
   tab.resize(390, 900)
-  for link in links { draw(tab, link) }
+  for link in links { type_arrow(tab, link.watcher, link.rival) }
   touch(tab, in_pixels(tab, tall, along(tall.arrows(links)[tapped], each(0.25, 0.5, 0.75))))
-  expect has_only(tab, [beside])
+  expect has_just_arrows(tab, ["Etch watches Blotto"])
   tab.reload()
-  expect has_only(tab, [beside])
+  expect has_just_arrows(tab, ["Etch watches Blotto"])
 }
 
 test "the mouse highlights the arrow that it's on, and a click rubs out that one" {
@@ -86,7 +75,7 @@ test "the mouse highlights the arrow that it's on, and a click rubs out that one
   tab.point_at(css(".map"), at.x, at.y)
   expect tab.attribute(css(".erasable.hovered .arrow"), "aria-label") == "Acme watches Gumbo"
   click(tab, at)
-  expect has_only(tab, [crossing])
+  expect has_just_arrows(tab, ["Cedar watches Hexa"])
 }
 
 // Gives the boxes of the elements that match, in pixels from the map's corner.
@@ -149,7 +138,7 @@ test "on a made-up map, the nearest arrow in reach is rubbed out, and no other" 
     if is_touch { touch(tab, at) } else { click(tab, at) }
     if least < 8.0 {
       nearest = links.filter(link => gap_to(curves[link], point) < least + 0.3)
-      gone = nearest.first_where(link => not has_arrow(tab, link))
+      gone = nearest.first_where(link => not is_drawn(tab, link))
       expect gone is not none
       links.retain(link => link != gone)
     }
@@ -168,7 +157,7 @@ test "on a crowded map, an arrow can be rubbed out where it crosses a shop's mar
   expect buttons.any(box => is_in(box, at, -3.0)) and not drawings.any(box => is_in(box, at, 1.0))
 
   if each(true, false) { touch(tab, at) } else { click(tab, at) }
-  expect not has_arrow(tab, link) and tab.count(css(".arrow")) == 71
+  expect not is_drawn(tab, link) and tab.count(css(".arrow")) == 71
   expect tab.value("Shop to pin") == "acme"
 }
 
@@ -189,14 +178,14 @@ test "a tap at either end of Acme's price chooses Acme, even if the finger slips
     for slip in [0.0, 1.0] {
       tab.tap(css(".shop.shop-cedar"))
       if slip == 0.0 { touch(tab, at) } else { slide(tab, at, Point { ..at, x: at.x + inward }) }
-      expect tab.value("Shop to pin") == "acme" and has_only(tab, [])
+      expect tab.value("Shop to pin") == "acme" and has_just_arrows(tab, [])
     }
   }
 
   tab.finger_down(css(".shop-acme .storefront"), 40.0, 30.0)
   tab.finger_move(css(".shop-inky .storefront"), 40.0, 30.0)
   tab.finger_up()
-  expect has_only(tab, [Link { watcher: :acme, rival: :inky }])
+  expect has_just_arrows(tab, ["Acme watches Inky"])
 }
 
 // Gives points just inside the corners of a shop's picture and price. Where two long prices
@@ -249,8 +238,8 @@ test "a drag runs between the shops that are seen at its ends" {
   for at in corners_of(tab, shop)[4..] {
     slide(tab, at, far)
     slide(tab, far, at)
-    expect has_only(tab, [out, back])
-    for link in [out, back] { draw(tab, link) }
+    expect has_just_arrows(tab, [out.in_words(), back.in_words()], ink: "looped")
+    for link in [out, back] { type_arrow(tab, link.watcher, link.rival) }
   }
 }
 
@@ -276,5 +265,5 @@ test "a scroll or a drag that begins on an arrow leaves it" {
   tab.hover("How to play")
   expect tab.count(css(".hovered")) == 0
   slide(tab, at, Point { ..at, y: at.y - 60.0 })
-  expect has_only(tab, [link])
+  expect has_just_arrows(tab, ["Hexa watches Cedar"])
 }

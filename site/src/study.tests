@@ -1,14 +1,11 @@
 import test_tabs { BrowserTab, css, open_blank_tab, open_tab }
 import ./rules/formula { Formula }
+import ./steps/drawing { has_just_arrows, type_arrow }
 import ./steps/guessing { fill_in, guess, guess_truly, guesses, totals }
-import ./steps/playing { has_arrow, pin, progress, says_replay }
+import ./steps/playing { pin, progress, says_replay }
 import ./steps/saving { open_with_save, save_of }
 
 with test_tabs
-
-fn has_just_arrows(tab: BrowserTab, labels: [Str]) -> Bool {
-  tab.count(css(".arrow")) == labels.size and labels.all(label => has_arrow(tab, label, "pencil"))
-}
 
 test "each kind of bot can be guessed, for free" {
   tab = open_tab("/")
@@ -28,13 +25,13 @@ test "each kind of bot can be guessed, for free" {
 
 test "a guess sets its shop's arrows, and says when they've been changed by hand" {
   tab = open_tab("/")
-  tab.press_in(css(".shop.shop-cedar"), "a")
-  tab.press_in(css(".shop.shop-etch"), "i")
+  type_arrow(tab, :cedar, :acme)
+  type_arrow(tab, :etch, :inky)
   guess(tab, :cedar, :bot(83, :one(:doodle)))
   expect has_just_arrows(tab, ["Cedar watches Doodle", "Etch watches Inky"])
   expect guesses(tab) == ["Cedar 83% of Doodle"]
 
-  tab.press_in(css(".shop.shop-cedar"), "g")
+  type_arrow(tab, :cedar, :gumbo)
   expect guesses(tab) == ["Cedar 83% of Doodle Differs from the map"]
   tab.click("Rub out Cedar's guess")
   expect guesses(tab).is_empty()
@@ -44,7 +41,7 @@ test "a guess sets its shop's arrows, and says when they've been changed by hand
 test "writing the same guess again puts back an arrow that was rubbed out" {
   tab = open_tab("/")
   guess(tab, :cedar, :bot(83, :one(:doodle)))
-  tab.press_in(css(".shop.shop-cedar"), "d")
+  type_arrow(tab, :cedar, :doodle)
   expect guesses(tab) == ["Cedar 83% of Doodle Differs from the map"]
   tab.click("Write this guess")
   expect guesses(tab) == ["Cedar 83% of Doodle"] and has_just_arrows(tab, ["Cedar watches Doodle"])

@@ -1,10 +1,10 @@
 // What a tab shows and does while a trial plays.
 import random
 import test_tabs { BrowserTab, css, open_tab, role, wait }
+import ./steps/drawing { has_arrow, tick, type_arrow }
 import ./steps/guessing { guess_truly }
 import ./steps/playing {
-  begin_trial, give_up, has_arrow, pin, progress, says_replay, start_over, tags, tick, tile,
-  try_fix,
+  begin_trial, give_up, pin, progress, says_replay, start_over, tags, tile, try_fix,
 }
 
 with test_tabs
@@ -29,7 +29,7 @@ test "at round 62, a fix that will hold looks like one that won't, and moves wai
   expect tab.is_disabled("Pin it") and tab.is_disabled(role(:checkbox, "Folio watches Acme"))
   tab.type("Shop to pin", "Cedar")
   tab.press_in("Price to pin", "enter")
-  tab.press_in(css(".shop.shop-folio"), "a")
+  type_arrow(tab, :folio, :acme)
   expect progress(tab) == ["", "0 drawn", "1 pin"]
 
   wait(4s)
@@ -40,7 +40,7 @@ test "at round 62, a fix that will hold looks like one that won't, and moves wai
     expect tile(tab, "2B-1") == ("1", "2B-1, 2 of 3 stars", 2)
   } else {
     expect progress(tab) == ["", "0 drawn", "1 pin, 1 failed"]
-    tab.press_in(css(".shop.shop-folio"), "a")
+    type_arrow(tab, :folio, :acme)
     pin(tab, "Cedar", "100")
     expect has_arrow(tab, "Folio watches Acme", "pencil") and tab.is_visible("2 pins, 1 failed")
   }
@@ -76,7 +76,7 @@ fn make(tab: BrowserTab, move: Move, browser: Str) {
     :working => tab.click("Folio, with Acme pinned at $100: fits")
     :link => if tab.count(css("tbody .link")) > 0 { tab.click("Nobody") }
     :choose => tab.press_in(css(".shop.shop-cedar"), "enter")
-    :draw => tab.press_in(css(".shop.shop-etch"), "i")
+    :draw => type_arrow(tab, :etch, :inky)
     :pin => {
       tab.click("Pin a price")
       tab.press_in("Price to pin", "enter")
@@ -131,7 +131,7 @@ test "whatever is done while a trial plays, its tab is the same whether or not i
 
 test "the mouse neither draws nor rubs out an arrow until a trial has played" {
   tab = open_tab("/")
-  tab.press_in(css(".shop.shop-hexa"), "c")
+  type_arrow(tab, :hexa, :cedar)
   begin_trial(tab, "Acme", each("Doodle", "Gumbo"))
   tab.point_at(css(".shop.shop-folio"), 40.0, 30.0)
   tab.pointer_down()

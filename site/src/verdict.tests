@@ -1,8 +1,9 @@
 import test_tabs { css, open_tab, role, wait }
+import ./steps/drawing { draw_true_map, has_arrow, tick }
 import ./steps/guessing { guess, guess_truly, guesses, totals }
 import ./steps/playing {
-  ask_to_give_up, ask_to_start_over, begin_trial, draw_true_map, give_up, has_arrow, pin, progress,
-  says_replay, start_over, tick, try_fix,
+  ask_to_give_up, ask_to_start_over, begin_trial, give_up, pin, progress, says_replay, start_over,
+  try_fix,
 }
 
 with test_tabs

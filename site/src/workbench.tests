@@ -10,7 +10,8 @@ import ./rules/money { Cents, briefly, dollars }
 import ./rules/puzzle { Puzzle }
 import ./rules/repair { Fix }
 import ./rules/shop { Link, Shop }
-import ./steps/playing { give_up, pick, pin, progress, says_replay, start_over, tags, tick }
+import ./steps/drawing { is_drawn, tick }
+import ./steps/playing { give_up, pick, pin, progress, says_replay, start_over, tags }
 
 with test_tabs
 
@@ -117,7 +118,7 @@ fn expect_notes(tab: BrowserTab, market: Market, notes: Notes) {
 fn expect_open(tab: BrowserTab, market: Market, notes: Notes) {
   expect tab.count(css(".formulas, .verdict, .lit, .ink-wrong, .ink-missed, .ink-missed_loop")) == 0
   expect tab.count(css(".arrow")) == notes.arrows.size
-  expect notes.arrows.all(arrow => tab.count(css(".arrow[aria-label='{arrow.in_words()}']")) == 1)
+  expect notes.arrows.all(arrow => is_drawn(tab, arrow))
   expect progress(tab)[1] == "{notes.arrows.size} drawn"
 
   tab.click("Fix a formula")

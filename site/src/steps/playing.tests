@@ -12,30 +12,6 @@ pub fn pin(tab: BrowserTab, shop: Str, price: Str) {
 // Gives the prices on the map, from Acme to Inky.
 pub fn tags(tab: BrowserTab) -> Text { tab.texts(css(".map .tag")).join(" ") }
 
-// Ticks the watchers of a shop, which has to be pinned first.
-pub fn tick(tab: BrowserTab, rival: Str, watchers: [Str]) {
-  for watcher in watchers { tab.click(role(:checkbox, "{watcher} watches {rival}")) }
-}
-
-pub fn has_arrow(tab: BrowserTab, label: Str, ink: Str) -> Bool {
-  tab.count(css(".ink-{ink}[aria-label='{label}']")) == 1
-}
-
-pub fn draw_true_map(tab: BrowserTab) {
-  for (rival, watchers) in [
-    ("Acme", "Folio"),
-    ("Blotto", "Hexa"),
-    ("Cedar", "Blotto"),
-    ("Doodle", "Cedar"),
-    ("Folio", "Blotto Gumbo Inky"),
-    ("Gumbo", "Acme Cedar"),
-    ("Inky", "Etch"),
-  ] {
-    pin(tab, rival, "1,000,000")
-    tick(tab, rival, watchers.words().list())
-  }
-}
-
 // Has a shop watch one rival, and leaves the rest of the form as it is.
 pub fn fill_in_fix(tab: BrowserTab, shop: Str, rival: Str) {
   tab.click("Fix a formula")
