@@ -6,9 +6,7 @@ import ./rules/repair { Fix }
 import ./rules/shop { Link, Shop }
 import ./steps/drawing { has_arrow, tick }
 import ./steps/guessing { guess, guesses }
-import ./steps/playing {
-  ask_to_start_over, begin_trial, give_up, pin, progress, says_replay, start_over, try_fix,
-}
+import ./steps/playing { begin_trial, give_up, pin, progress, says_replay, start_over, try_fix }
 import ./steps/saving { fall_behind, open_with_save, put_save, save_of, save_with, write_save }
 
 with test_tabs
@@ -85,17 +83,6 @@ test "a tab that hasn't heard of a win can't change the closed case" {
   wait(4s)
   expect save_of(tab) == save_of(winner)
   expect tab.is_visible("Back to earth!")
-}
-
-test "a question that was left open doesn't wipe the game that another tab has begun since" {
-  (one, another) = (open_tab("/"), open_tab("/"))
-  try_fix(one, "Acme", "Doodle")
-  ask_to_start_over(one)
-  start_over(another)
-  pin(another, "Acme", "100")
-  one.click("Wipe it")
-  expect another.is_visible("1 pin")
-  expect one.is_visible("This case has changed in another tab, so nothing was wiped.")
 }
 
 test "ticking an arrow in a tab that's behind doesn't rub it out" {

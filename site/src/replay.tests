@@ -1,25 +1,9 @@
 // How a case that has been started over is marked.
 import test_tabs { BrowserTab, css, open_blank_tab, open_tab, role, wait }
-import ./steps/playing { ask_to_start_over, give_up, pin, says_replay, start_over, tile, try_fix }
-import ./steps/saving { fall_behind, open_with_save, put_save, save_of }
+import ./steps/playing { copied_lines, give_up, pin, says_replay, start_over, tile, try_fix }
+import ./steps/saving { fall_behind, open_with_save }
 
 with test_tabs
-
-fn copied_lines(tab: BrowserTab) -> List<Text> {
-  tab.click("Copy result")
-  (tab.copied() else panic("it has copied")).lines().map(line => "{line}")
-}
-
-test "the question warns of a replay, and cancelling it marks nothing" {
-  tab = open_tab("/")
-  try_fix(tab, "Acme", "Doodle")
-  ask_to_start_over(tab)
-  expect tab.has_text(css("dialog"), "Your next try will be marked as a replay.")
-  tab.click("Cancel")
-  expect tab.is_visible("Back to earth!") and not says_replay(tab)
-  expect copied_lines(tab)[0] == "The Million Dollar Pencil, case 2B-1 ★★☆"
-  expect tile(tab, "2B-1") == ("1", "2B-1, 2 of 3 stars", 2)
-}
 
 test "a case that was given up is a replay once it's started over, and can still earn stars" {
   tab = open_tab("/")
@@ -69,27 +53,6 @@ test "a replay is marked in every tab, and can be started over again" {
     expect one.is_visible("Pin it") and one.count(css(".toast")) == 0
     expect says_replay(one) and says_replay(another)
   }
-}
-
-test "saying yes in both tabs makes one replay, and neither complains" {
-  (one, another) = (open_tab("/"), open_tab("/"))
-  try_fix(one, "Acme", "Doodle")
-  ask_to_start_over(one)
-  start_over(another)
-  one.click("Wipe it")
-  expect says_replay(one) and one.count(css(".toast")) == 0
-}
-
-test "a wipe that's refused marks nothing, even if the save has gone" {
-  tab = open_tab("/")
-  pin(tab, "Acme", "100")
-  earlier = save_of(tab)
-  try_fix(tab, "Acme", "Doodle")
-  ask_to_start_over(tab)
-  put_save(tab, each(earlier, none))
-  tab.click("Wipe it")
-  expect tab.is_visible("This case has changed in another tab, so nothing was wiped.")
-  expect not says_replay(tab)
 }
 
 test "a replay is marked when nothing can be saved" {

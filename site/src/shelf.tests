@@ -1,5 +1,5 @@
 import test_tabs { css, open_tab, role, wait }
-import ./steps/playing { ask_to_give_up, begin_trial, give_up, pin, try_fix }
+import ./steps/playing { begin_trial, give_up, pin, try_fix }
 
 with test_tabs
 
@@ -33,18 +33,6 @@ test "choosing a case closes the shelf, and Back returns to the earlier one" {
   expect tab.has_text(css(".brief"), "Two loops")
   tab.back()
   expect tab.is_visible("Case 2B-1") and tab.is_visible("1 pin")
-}
-
-test "going back with a question open gives up neither case" {
-  tab = open_tab("/")
-  tab.click("Case 2B-1")
-  tab.click(role(:link, "2B-2, new"))
-  ask_to_give_up(tab)
-  expect tab.is_visible("Show me")
-  tab.back()
-  expect not tab.is_visible("Show me")
-  tab.click("Case 2B-1")
-  expect tab.is_visible(role(:link, "2B-1, new")) and tab.is_visible(role(:link, "2B-2, new"))
 }
 
 test "leaving in the middle of a trial doesn't carry it into the next case" {

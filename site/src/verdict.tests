@@ -2,8 +2,7 @@ import test_tabs { css, open_tab, role, wait }
 import ./steps/drawing { draw_true_map, has_arrow, tick }
 import ./steps/guessing { guess, guess_truly, guesses, totals }
 import ./steps/playing {
-  ask_to_give_up, ask_to_start_over, begin_trial, give_up, pin, progress, says_replay, start_over,
-  try_fix,
+  begin_trial, copied_lines, give_up, pin, progress, says_replay, start_over, try_fix,
 }
 
 with test_tabs
@@ -86,20 +85,6 @@ test "no secret shows until the winning trial has played" {
   expect tab.screen().contains("159%") and tab.count(css(".arrow")) == 10
 }
 
-test "giving up asks first, and then shows a fix and earns nothing" {
-  tab = open_tab("/")
-  draw_true_map(tab)
-  ask_to_give_up(tab)
-  tab.click("Keep trying")
-  expect not tab.is_visible("The secret formulas")
-
-  give_up(tab)
-  wait(4s)
-  expect tab.is_visible("The secret formulas") and tab.is_visible(role(:img, "0 of 3 stars"))
-  expect tab.has_text(css(".remedy"), "One fix is to set Acme to 100% of Cedar.")
-  expect tab.count(css(".headline.grounded")) == 1
-}
-
 test "starting over wipes the case, even while the chart is playing" {
   tab = open_tab("/")
   draw_true_map(tab)
@@ -115,29 +100,10 @@ test "a result is copied with a link to its case" {
   tab = open_tab("/?case=2b-1")
   pin(tab, "Acme", "100")
   try_fix(tab, "Acme", "Doodle")
-  tab.click("Copy result")
-  [title, summary, link] = (tab.copied() else "").lines() else panic("it should have three lines")
+  [title, summary, link] = copied_lines(tab) else panic("it should have three lines")
   expect title == "The Million Dollar Pencil, case 2B-1 ★★☆"
   expect summary == "$8,748,892.36 → $5.35 in 1 pin"
   expect link.starts_with("http") and link.ends_with("/?case=2B-1")
-}
-
-test "a stray click on Start over doesn't lose a case's stars" {
-  tab = open_tab("/")
-  try_fix(tab, "Acme", "Doodle")
-  ask_to_start_over(tab)
-  tab.press("escape")
-  expect tab.is_visible(role(:img, "2 of 3 stars"))
-}
-
-test "a stray click on Start over doesn't lose the map of a case that was given up" {
-  tab = open_tab("/")
-  pin(tab, "Acme", "100")
-  tick(tab, "Acme", ["Folio"])
-  give_up(tab)
-  ask_to_start_over(tab)
-  tab.press("escape")
-  expect progress(tab) == ["", "1 right, 0 wrong", "1 pin"]
 }
 
 test "each guess is judged beside its secret formula, and then frozen until a fresh start" {

@@ -11,7 +11,7 @@ import ./rules/puzzle { Puzzle }
 import ./rules/repair { Fix }
 import ./rules/shop { Link, Shop }
 import ./steps/drawing { is_drawn, tick }
-import ./steps/playing { give_up, pick, pin, progress, says_replay, start_over, tags }
+import ./steps/playing { copied_lines, give_up, pick, pin, progress, says_replay, start_over, tags }
 
 with test_tabs
 
@@ -145,8 +145,7 @@ fn expect_closed(tab: BrowserTab, puzzle: Puzzle, notes: Notes, fix: Fix) {
   expect tab.is_visible(role(:img, "{stars} of 3 stars"))
   if notes.has_given_up { return }
 
-  tab.click("Copy result")
-  expect (tab.copied() else "").lines()[0].ends_with(" (replay)") == notes.has_started_over
+  expect copied_lines(tab)[0].ends_with(" (replay)") == notes.has_started_over
 }
 
 test "the page agrees with a plain model, move after move" {

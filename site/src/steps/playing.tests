@@ -71,4 +71,9 @@ pub fn tile(tab: BrowserTab, name: Str) -> (Text, Text, Int) {
   found
 }
 
+pub fn copied_lines(tab: BrowserTab) -> List<Text> {
+  tab.click("Copy result")
+  (tab.copied() else panic("it has copied")).lines().map(line => "{line}")
+}
+
 pub fn pick<T: Copy>(choices: [T], edit rng: Rng) -> T { choices[rng.below(choices.size)] }
