@@ -6,7 +6,7 @@ import ./rules/repair { Fix }
 import ./rules/shop { Link, Shop }
 import ./steps/drawing { has_arrow, tick }
 import ./steps/guessing { guess, guesses }
-import ./steps/playing { begin_trial, give_up, pin, progress, says_replay, start_over, try_fix }
+import ./steps/playing { give_up, pin, progress, says_replay, start_over, try_fix }
 import ./steps/saving { fall_behind, open_with_save, put_save, save_of, save_with, write_save }
 
 with test_tabs
@@ -20,14 +20,6 @@ test "pins, arrows and failed fixes outlast a reload" {
   expect progress(tab) == ["", "1 drawn", "1 pin, 1 failed"]
   expect tab.is_visible("Round 3, with Acme pinned at $100")
   expect has_arrow(tab, "Folio watches Acme", "pencil")
-}
-
-test "a reload in the middle of a trial keeps its result" {
-  tab = open_tab("/")
-  begin_trial(tab, "Acme", "Doodle")
-  wait(500ms)
-  tab.reload()
-  expect tab.is_visible("Back to earth!")
 }
 
 test "each case has its own file, and the page reopens at the one last played" {

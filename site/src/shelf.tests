@@ -1,5 +1,5 @@
 import test_tabs { css, open_tab, role, wait }
-import ./steps/playing { begin_trial, give_up, pin, try_fix }
+import ./steps/playing { give_up, pin, try_fix }
 
 with test_tabs
 
@@ -33,13 +33,4 @@ test "choosing a case closes the shelf, and Back returns to the earlier one" {
   expect tab.has_text(css(".brief"), "Two loops")
   tab.back()
   expect tab.is_visible("Case 2B-1") and tab.is_visible("1 pin")
-}
-
-test "leaving in the middle of a trial doesn't carry it into the next case" {
-  tab = open_tab("/")
-  begin_trial(tab, "Acme", "Doodle")
-  tab.click("Case 2B-1")
-  tab.click(role(:link, "2B-2, new"))
-  wait(4s)
-  expect tab.has_text(css(".listing"), "Round 60") and tab.is_visible("Pin it")
 }

@@ -2,7 +2,7 @@
 import random
 import test_tabs { BrowserTab, css, open_tab, role, wait }
 import ./steps/drawing { has_arrow, tick, type_arrow }
-import ./steps/guessing { guess_truly }
+import ./steps/guessing { guess_truly, no_telling, open_with_guesses, shown, true_theory }
 import ./steps/playing {
   begin_trial, give_up, pin, progress, says_replay, start_over, tags, tile, try_fix,
 }
@@ -46,11 +46,107 @@ test "at round 62, a fix that will hold looks like one that won't, and moves wai
   }
 }
 
+test "no secret shows until the winning trial has played" {
+  tab = open_tab("/")
+  begin_trial(tab, "Acme", "Doodle")
+  wait(2s)
+  expect not tab.screen().contains("159%") and tab.count(css(".arrow")) == 0
+  expect tab.count(css(".goals .lit")) == 0
+  wait(2s)
+  expect tab.count(css(".goals .lit")) == 2
+  expect tab.screen().contains("159%") and tab.count(css(".arrow")) == 10
+}
+
+test "a fix off the loop fails, and its verdict waits for the chart" {
+  tab = open_tab("/")
+  begin_trial(tab, "Blotto", "Doodle")
+  wait(1s)
+  expect tab.is_disabled("Try this fix") and tab.count(css(".failures li")) == 0
+  expect tab.texts(css(".brief")) == ["Blotto has a new formula. Will it hold?"]
+  wait(3s)
+  expect tab.texts(css(".failures li")) == ["Blotto at 100% of Doodle hit $999,999,999.99"]
+  expect tab.has_text(css(".brief"), "It didn't hold.")
+  expect tab.is_disabled("Try this fix") and tab.is_visible("You've tried this one.")
+}
+
+test "hidden prices wait for the verdict, and are hidden again in a replay" {
+  tab = open_with_guesses(true_theory)
+  try_fix(tab, "Hexa", "Doodle")
+  tab.type("Shop to fix", "Acme")
+  tab.type("Rival", "Doodle")
+  tab.click("Cedar, with nobody pinned: fits")
+  while_open = shown(tab)
+  expect while_open[1] == no_telling
+  tab.click("Close")
+
+  tab.click("Try this fix")
+  tab.click("Cedar, with nobody pinned: fits")
+  wait(1s)
+  expect shown(tab) == while_open
+  wait(3s)
+  expect shown(tab)[1..=3]
+    == ["Every step agrees.", "Opening Acme $2.19 $2.19", "Round 1 Folio 159% of Acme $3.48 $3.48"]
+
+  another = open_tab("/")
+  start_over(another)
+  guess_truly(another, [:cedar, :doodle, :folio, :gumbo])
+  expect shown(tab) == while_open
+}
+
+test "guesses wait for any trial to play, so they don't give its result away" {
+  tab = open_tab("/")
+  guess_truly(tab, [:acme, :hexa])
+  (shop, is_winning) = each(("Acme", true), ("Hexa", false))
+  begin_trial(tab, shop, "Doodle")
+  tab.click("Test a theory")
+  expect tab.is_disabled("Write this guess") and tab.is_disabled("Rub out Acme's guess")
+  expect tab.count(css(".guess")) == 0
+  wait(4s)
+  expect if is_winning {
+    tab.count(css(".guess")) == 2
+  } else {
+    not tab.is_disabled("Write this guess")
+  }
+}
+
+test "the mouse neither draws nor rubs out an arrow until a trial has played" {
+  tab = open_tab("/")
+  type_arrow(tab, :hexa, :cedar)
+  begin_trial(tab, "Acme", each("Doodle", "Gumbo"))
+  tab.point_at(css(".shop.shop-folio"), 40.0, 30.0)
+  tab.pointer_down()
+  tab.point_at(css(".shop.shop-acme"), 40.0, 30.0)
+  expect not has_arrow(tab, "A new arrow", "loose")
+  tab.pointer_up()
+  tab.click(css(".arrow .head"))
+  expect tab.count(css(".erasable")) == 0 and tab.count(css(".arrow")) == 1
+  expect has_arrow(tab, "Hexa watches Cedar", "pencil")
+  wait(4s)
+  expect tab.is_visible("1 of 10 arrows drawn")
+}
+
 test "a fix that fails counts from the moment that it's tried" {
   tab = reach_round_62("Doodle", "Acme")
   expect open_tab("/").is_visible("1 pin, 1 failed")
   tab.reload()
   expect tab.is_visible("1 pin, 1 failed")
+}
+
+test "a reload in the middle of a trial keeps its result" {
+  tab = open_tab("/")
+  begin_trial(tab, "Acme", "Doodle")
+  wait(500ms)
+  tab.reload()
+  expect tab.is_visible("Back to earth!")
+}
+
+test "leaving in the middle of a trial doesn't carry it into the next case" {
+  tab = open_tab("/")
+  begin_trial(tab, "Acme", "Doodle")
+  tab.click("Case 2B-1")
+  tab.click(role(:link, "2B-2, new"))
+  wait(4s)
+  expect tab.has_text(css(".listing"), "Round 60") and tab.is_visible("Pin it")
 }
 
 // Gives all that a tab shows, but for the rival in its fix and the prices of its trial. Those are
@@ -127,20 +223,4 @@ test "whatever is done while a trial plays, its tab is the same whether or not i
   // The first held and has been started over since, and the second failed and has been given up.
   wait(1s)
   expect says_replay(tabs[0]) and tabs[1].has_text(css(".goals"), "failed")
-}
-
-test "the mouse neither draws nor rubs out an arrow until a trial has played" {
-  tab = open_tab("/")
-  type_arrow(tab, :hexa, :cedar)
-  begin_trial(tab, "Acme", each("Doodle", "Gumbo"))
-  tab.point_at(css(".shop.shop-folio"), 40.0, 30.0)
-  tab.pointer_down()
-  tab.point_at(css(".shop.shop-acme"), 40.0, 30.0)
-  expect not has_arrow(tab, "A new arrow", "loose")
-  tab.pointer_up()
-  tab.click(css(".arrow .head"))
-  expect tab.count(css(".erasable")) == 0 and tab.count(css(".arrow")) == 1
-  expect has_arrow(tab, "Hexa watches Cedar", "pencil")
-  wait(4s)
-  expect tab.is_visible("1 of 10 arrows drawn")
 }

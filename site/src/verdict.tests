@@ -1,9 +1,7 @@
 import test_tabs { css, open_tab, role, wait }
 import ./steps/drawing { draw_true_map, has_arrow, tick }
 import ./steps/guessing { guess, guess_truly, guesses, totals }
-import ./steps/playing {
-  begin_trial, copied_lines, give_up, pin, progress, says_replay, start_over, try_fix,
-}
+import ./steps/playing { copied_lines, give_up, pin, progress, says_replay, start_over, try_fix }
 
 with test_tabs
 
@@ -74,17 +72,6 @@ test "the star for thrift is earned at par, and lost one pin later" {
   expect tab.is_visible(role(:img, stars))
 }
 
-test "no secret shows until the winning trial has played" {
-  tab = open_tab("/")
-  begin_trial(tab, "Acme", "Doodle")
-  wait(2s)
-  expect not tab.screen().contains("159%") and tab.count(css(".arrow")) == 0
-  expect tab.count(css(".goals .lit")) == 0
-  wait(2s)
-  expect tab.count(css(".goals .lit")) == 2
-  expect tab.screen().contains("159%") and tab.count(css(".arrow")) == 10
-}
-
 test "starting over wipes the case, even while the chart is playing" {
   tab = open_tab("/")
   draw_true_map(tab)
@@ -133,22 +120,6 @@ test "each guess is judged beside its secret formula, and then frozen until a fr
   start_over(tab)
   expect says_replay(tab) and guesses(tab).is_empty()
   expect totals(tab) == "0 fit, 0 missed, 9 unknown"
-}
-
-test "guesses wait for any trial to play, so they don't give its result away" {
-  tab = open_tab("/")
-  guess_truly(tab, [:acme, :hexa])
-  (shop, is_winning) = each(("Acme", true), ("Hexa", false))
-  begin_trial(tab, shop, "Doodle")
-  tab.click("Test a theory")
-  expect tab.is_disabled("Write this guess") and tab.is_disabled("Rub out Acme's guess")
-  expect tab.count(css(".guess")) == 0
-  wait(4s)
-  expect if is_winning {
-    tab.count(css(".guess")) == 2
-  } else {
-    not tab.is_disabled("Write this guess")
-  }
 }
 
 test "the notice that a result was copied neither covers nor moves Next case" {

@@ -1,7 +1,7 @@
 import test_tabs { css, open_tab, wait }
 import ./rules/formula { Formula }
 import ./steps/guessing {
-  guess, guess_truly, no_telling, open_with_guesses, shown, totals, true_theory, working_of,
+  guess, guess_truly, no_telling, open_with_guesses, shown, totals, working_of,
 }
 import ./steps/playing { give_up, pin, start_over, try_fix }
 import ./steps/saving { save_of }
@@ -159,30 +159,6 @@ test "an open working follows another tab, and never shows an experiment that ha
   }
 
   expect shown(one) == ["Your theory no longer predicts this price."]
-}
-
-test "hidden prices wait for the verdict, and are hidden again in a replay" {
-  tab = open_with_guesses(true_theory)
-  try_fix(tab, "Hexa", "Doodle")
-  tab.type("Shop to fix", "Acme")
-  tab.type("Rival", "Doodle")
-  tab.click("Cedar, with nobody pinned: fits")
-  while_open = shown(tab)
-  expect while_open[1] == no_telling
-  tab.click("Close")
-
-  tab.click("Try this fix")
-  tab.click("Cedar, with nobody pinned: fits")
-  wait(1s)
-  expect shown(tab) == while_open
-  wait(3s)
-  expect shown(tab)[1..=3]
-    == ["Every step agrees.", "Opening Acme $2.19 $2.19", "Round 1 Folio 159% of Acme $3.48 $3.48"]
-
-  another = open_tab("/")
-  start_over(another)
-  guess_truly(another, [:cedar, :doodle, :folio, :gumbo])
-  expect shown(tab) == while_open
 }
 
 test "the longest working has all fifteen of its lines" {

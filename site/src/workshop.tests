@@ -1,6 +1,6 @@
 import test_tabs { css, open_tab, wait }
 import ./rules/money { read_price }
-import ./steps/playing { begin_trial, pin, tags, try_fix }
+import ./steps/playing { pin, tags, try_fix }
 
 with test_tabs
 
@@ -49,18 +49,6 @@ test "neither a pin nor a failed fix is in the next fix's trial" {
   try_fix(tab, "Hexa", "Doodle")
   try_fix(tab, "Acme", "Doodle")
   expect tags(tab) == "$2.09 $4.42 $1.73 $2.09 $3.84 $3.32 $3.29 $5.35 $2.89"
-}
-
-test "a fix off the loop fails, and its verdict waits for the chart" {
-  tab = open_tab("/")
-  begin_trial(tab, "Blotto", "Doodle")
-  wait(1s)
-  expect tab.is_disabled("Try this fix") and tab.count(css(".failures li")) == 0
-  expect tab.texts(css(".brief")) == ["Blotto has a new formula. Will it hold?"]
-  wait(3s)
-  expect tab.texts(css(".failures li")) == ["Blotto at 100% of Doodle hit $999,999,999.99"]
-  expect tab.has_text(css(".brief"), "It didn't hold.")
-  expect tab.is_disabled("Try this fix") and tab.is_visible("You've tried this one.")
 }
 
 test "a failed fix's peak is taken from all the scored rounds" {
