@@ -1,5 +1,5 @@
 import json
-import test_tabs { css, open_tab, wait }
+import test_tabs { css, open_tab, role, wait }
 import ./rules/dealer
 import ./rules/market { Pin }
 import ./rules/repair { Fix }
@@ -143,6 +143,29 @@ test "no move in a tab that's behind loses work that it hasn't shown, or does it
   expect kept.pins.starts_with(newer.pins) and kept.failed_fixes.starts_with(newer.failed_fixes)
   expect newer.is_open() or kept == newer
   expect not kept.is_replay
+}
+
+// The page wrote this before it marked replays.
+const save_before_replays = `{"files":{"2B-1":{"pins":[],"arrows":[],"failed_fixes":[],"outcome":{"solved":{"shop":"acme","percent":100,"watch":{"one":"doodle"}}}},"HB-3":{"pins":[{"shop":"etch","price":500}],"arrows":[],"failed_fixes":[],"outcome":"open"}},"latest":{"grade":"medium","number":3}}`
+
+test "an old save opens with all its work, and has no replay until a case is started over" {
+  tab = open_with_save(save_before_replays)
+  expect tab.is_visible("Case HB-3") and not says_replay(tab)
+  tab.visit("/?case=2B-1")
+  expect tab.is_visible(role(:img, "2 of 3 stars")) and not says_replay(tab)
+  start_over(tab)
+  expect says_replay(tab)
+  tab.visit("/?case=HB-3")
+  expect tab.is_visible("Round 3, with Etch pinned at $5") and not says_replay(tab)
+}
+
+// The page wrote this before it had theories.
+const save_before_theories = `{"files":{"2B-1":{"pins":[{"shop":"acme","price":10000}],"arrows":[],"failed_fixes":[],"outcome":"open","is_replay":true}},"latest":{"grade":"soft","number":1}}`
+
+test "a save from before theories opens with all its work, and no guesses" {
+  tab = open_with_save(save_before_theories)
+  expect tab.is_visible("Round 3, with Acme pinned at $100")
+  expect says_replay(tab) and guesses(tab).is_empty()
 }
 
 test "a damaged save is set aside" {

@@ -1,7 +1,7 @@
 // How a case that has been started over is marked.
 import test_tabs { BrowserTab, css, open_blank_tab, open_tab, role, wait }
 import ./steps/playing { copied_lines, give_up, pin, says_replay, start_over, tile, try_fix }
-import ./steps/saving { fall_behind, open_with_save }
+import ./steps/saving { fall_behind }
 
 with test_tabs
 
@@ -62,18 +62,4 @@ test "a replay is marked when nothing can be saved" {
   start_over(tab)
   try_fix(tab, "Acme", "Doodle")
   expect tab.is_visible("Back to earth!") and says_replay(tab)
-}
-
-// The page wrote this before it marked replays.
-const old_save = `{"files":{"2B-1":{"pins":[],"arrows":[],"failed_fixes":[],"outcome":{"solved":{"shop":"acme","percent":100,"watch":{"one":"doodle"}}}},"HB-3":{"pins":[{"shop":"etch","price":500}],"arrows":[],"failed_fixes":[],"outcome":"open"}},"latest":{"grade":"medium","number":3}}`
-
-test "an old save opens with all its work, and has no replay until a case is started over" {
-  tab = open_with_save(old_save)
-  expect tab.is_visible("Case HB-3") and not says_replay(tab)
-  tab.visit("/?case=2B-1")
-  expect tab.is_visible(role(:img, "2 of 3 stars")) and not says_replay(tab)
-  start_over(tab)
-  expect says_replay(tab)
-  tab.visit("/?case=HB-3")
-  expect tab.is_visible("Round 3, with Etch pinned at $5") and not says_replay(tab)
 }

@@ -2,8 +2,8 @@ import test_tabs { BrowserTab, css, open_blank_tab, open_tab }
 import ./rules/formula { Formula }
 import ./steps/drawing { has_just_arrows, type_arrow }
 import ./steps/guessing { fill_in, guess, guess_truly, guesses, totals }
-import ./steps/playing { pin, progress, says_replay }
-import ./steps/saving { open_with_save, save_of }
+import ./steps/playing { pin, progress }
+import ./steps/saving { save_of }
 
 with test_tabs
 
@@ -106,15 +106,6 @@ test "two tabs add to one theory, which outlasts a reload" {
 
   one.visit("/?case=2B-2")
   expect guesses(one).is_empty()
-}
-
-// The page wrote this before it had theories.
-const old_save = `{"files":{"2B-1":{"pins":[{"shop":"acme","price":10000}],"arrows":[],"failed_fixes":[],"outcome":"open","is_replay":true}},"latest":{"grade":"soft","number":1}}`
-
-test "a save from before theories opens with all its work, and no guesses" {
-  tab = open_with_save(old_save)
-  expect tab.is_visible("Round 3, with Acme pinned at $100")
-  expect says_replay(tab) and guesses(tab).is_empty()
 }
 
 test "the keyboard writes a guess, opens its working and rubs it out, and never loses its place" {

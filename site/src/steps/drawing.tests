@@ -28,6 +28,10 @@ pub fn type_arrow(tab: BrowserTab, watcher: Shop, rival: Shop) {
   tab.press_in(css(".shop.shop-{watcher.name}"), rival.name[..1])
 }
 
+pub fn drag_arrow(tab: BrowserTab, watcher: Shop, rival: Shop) {
+  tab.drag(css(".shop.shop-{watcher.name}"), css(".shop.shop-{rival.name}"))
+}
+
 // Whether the player's map has this link, in any ink.
 pub fn is_drawn(tab: BrowserTab, link: Link) -> Bool {
   tab.count(css(".arrow[aria-label='{link.in_words()}']")) == 1

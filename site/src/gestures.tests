@@ -1,11 +1,11 @@
-// What a tap or a click on the map acts on.
+// What a tap, a click, a drag or a key on the map acts on.
 import json
 import random
-import test_tabs { BoundingBox, BrowserTab, css, open_blank_tab, open_tab }
+import test_tabs { BoundingBox, BrowserTab, css, open_blank_tab, open_tab, role }
 import ./ring { Curve, Point, Ring, tall, wide }
 import ./rules/casefile { Casefile }
 import ./rules/shop { Link, Shop, all_links }
-import ./steps/drawing { has_just_arrows, is_drawn, type_arrow }
+import ./steps/drawing { drag_arrow, has_arrow, has_just_arrows, is_drawn, type_arrow }
 import ./steps/playing { pin }
 import ./steps/saving { put_save, save_with }
 
@@ -41,6 +41,55 @@ fn click(tab: BrowserTab, at: Point) {
   tab.point_at(css(".map"), at.x, at.y)
   tab.pointer_down()
   tab.pointer_up()
+}
+
+test "dragging draws an arrow without selecting a shop, and dragging again rubs it out" {
+  tab = open_tab("/")
+  pin(tab, "Acme", "100")
+  drag_arrow(tab, :folio, :acme)
+  expect has_arrow(tab, "Folio watches Acme", "pencil")
+  expect tab.is_checked(role(:checkbox, "Folio watches Acme"))
+    and tab.value("Shop to pin") == "acme"
+  drag_arrow(tab, :folio, :acme)
+  expect tab.count(css(".arrow")) == 0
+
+  tab.press_in(css(".shop.shop-etch"), "enter")
+  expect tab.value("Shop to pin") == "etch"
+  tab.click(css(".shop.shop-hexa"))
+  expect tab.value("Shop to pin") == "hexa"
+}
+
+test "a drag that's dropped on nothing, or stopped by Escape, draws nothing" {
+  tab = open_tab("/")
+  tab.point_at(css(".shop.shop-acme"), 40.0, 30.0)
+  tab.pointer_down()
+  tab.point_at(css(".map"), 360.0, 250.0)
+  expect has_arrow(tab, "A new arrow", "loose")
+  tab.pointer_up()
+  expect tab.count(css(".arrow")) == 0
+
+  tab.point_at(css(".shop.shop-acme"), 40.0, 30.0)
+  tab.pointer_down()
+  tab.point_at(css(".shop.shop-cedar"), 40.0, 30.0)
+  tab.press("escape")
+  tab.pointer_up()
+  expect tab.count(css(".arrow")) == 0
+}
+
+test "a finger draws an arrow on a phone" {
+  tab = open_tab("/")
+  tab.resize(390, 900)
+  tab.finger_down(css(".shop.shop-acme"), 40.0, 30.0)
+  tab.finger_move(css(".shop.shop-cedar"), 40.0, 30.0)
+  tab.finger_up()
+  expect has_arrow(tab, "Acme watches Cedar", "pencil")
+}
+
+test "a click on an arrow rubs it out" {
+  tab = open_tab("/")
+  drag_arrow(tab, :hexa, :blotto)
+  tab.click(css(".arrow .head"))
+  expect tab.count(css(".arrow")) == 0
 }
 
 test "a tap on an arrow rubs out that one, and not one that runs beside it" {
@@ -266,4 +315,32 @@ test "a scroll or a drag that begins on an arrow leaves it" {
   expect tab.count(css(".hovered")) == 0
   slide(tab, at, Point { ..at, y: at.y - 60.0 })
   expect has_just_arrows(tab, ["Hexa watches Cedar"])
+}
+
+test "the keyboard draws an arrow without spending a pin" {
+  tab = open_tab("/")
+  type_arrow(tab, :folio, :acme)
+  expect has_arrow(tab, "Folio watches Acme", "pencil") and tab.is_visible("0 pins")
+}
+
+test "the keyboard draws and rubs out every arrow that a drag can, and spends nothing" {
+  set_time_limit(120s)
+  tab = open_tab("/")
+  watcher = each(Shop.all)
+  if Int(watcher) % 2 == 1 { tab.press_in("Pin a price", "right") }
+  storefront = css(".shop.shop-{watcher.name}")
+  for rival in watcher.others() {
+    type_arrow(tab, watcher, rival)
+    expect tab.count(css(".arrow")) == 1
+    expect has_arrow(tab, "{watcher.title} watches {rival.title}", "pencil")
+    tab.press("shift+{rival.name[..1]}")
+    expect tab.count(css(".arrow")) == 0
+  }
+
+  for other in [watcher.name[..1], "z", "ctrl+a", "alt+b", "meta+c", "delete", "end"] {
+    tab.press_in(storefront, other)
+    expect tab.count(css(".arrow")) == 0
+  }
+
+  expect tab.is_visible("0 pins")
 }
