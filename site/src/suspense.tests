@@ -4,17 +4,28 @@ import test_tabs { BrowserTab, css, open_tab, role, wait }
 import ./steps/drawing { has_arrow, tick, type_arrow }
 import ./steps/guessing { guess_truly, no_telling, open_with_guesses, shown, true_theory }
 import ./steps/playing {
-  begin_trial, give_up, pin, progress, says_replay, start_over, tags, tile, try_fix,
+  begin_trial, give_up, open_from_shelf, pin, progress, says_replay, start_over, tags, tile,
+  try_fix,
 }
+import ./steps/saving { fall_behind }
 
 with test_tabs
+
+fn is_at_round(tab: BrowserTab, round: Int) -> Bool {
+  tab.has_text(css(".listing"), "Round {round} ")
+}
+
+// Call this as a trial begins.
+fn wait_for_round_62(tab: BrowserTab) {
+  wait(170ms)
+  expect is_at_round(tab, 62)
+}
 
 fn reach_round_62(shop: Str, rival: Str) -> BrowserTab {
   tab = open_tab("/")
   pin(tab, "Acme", "100")
   begin_trial(tab, shop, rival)
-  wait(170ms)
-  expect tab.has_text(css(".listing"), "Round 62")
+  wait_for_round_62(tab)
   tab
 }
 
@@ -147,6 +158,91 @@ test "leaving in the middle of a trial doesn't carry it into the next case" {
   tab.click(role(:link, "2B-2, new"))
   wait(4s)
   expect tab.has_text(css(".listing"), "Round 60") and tab.is_visible("Pin it")
+}
+
+test "leaving a case ends its trial, so Back shows the result at once" {
+  (shop, rival) = each(("Acme", "Doodle"), ("Doodle", "Acme"))
+  tab = reach_round_62(shop, rival)
+  open_from_shelf(tab, "2B-2")
+  tab.back()
+  expect is_at_round(tab, 100)
+  if shop == "Acme" {
+    expect tab.is_visible("Back to earth!") and tab.has_text(css(".remedy"), "is then $5.35.")
+  } else {
+    expect tab.has_text(css(".brief"), "It didn't hold.") and tab.is_visible("1 pin, 1 failed")
+  }
+}
+
+test "a tab catches up with another's pins when its trial ends" {
+  tab = reach_round_62("Doodle", "Acme")
+  another = open_tab("/")
+  pin(another, "Cedar", "100")
+  expect progress(another)[2] == "2 pins, 1 failed"
+  wait(2s)
+  expect progress(tab)[2] == "1 pin"
+    and tab.texts(css("tbody button")) == ["Nobody", "Acme at $100"]
+
+  wait(2s)
+  expect progress(tab)[2] == "2 pins, 1 failed"
+  expect tab.texts(css("tbody button")) == ["Nobody", "Acme at $100", "Cedar at $100"]
+  expect tab.texts(css(".failures li")) == ["Doodle at 100% of Acme hit $999,999,999.99"]
+}
+
+test "earlier failures and the form's advice go while a trial plays" {
+  tab = open_tab("/")
+  try_fix(tab, "Hexa", "Doodle")
+  begin_trial(tab, "Doodle", "Acme")
+  tab.type("Percentage", "49")
+  expect progress(tab)[2] == "0 pins" and tab.count(css(".failures li, .advice")) == 0
+  expect tab.is_visible("The bots are repricing…") and tab.is_disabled("Give up and see the answer")
+  wait(4s)
+  expect progress(tab)[2] == "0 pins, 2 failed" and tab.count(css(".failures li, .advice")) == 3
+}
+
+test "giving up shows the answers at once, while the chart still plays their fix" {
+  tab = open_tab("/")
+  has_failed = each(false, true)
+  if has_failed { try_fix(tab, "Hexa", "Doodle") }
+  give_up(tab)
+  wait_for_round_62(tab)
+  expect tab.has_text(css(".brief"), "Will it hold?") and tab.is_visible("The secret formulas")
+  expect tab.texts(css(".remedy")) == [
+    "One fix is to set Acme to 100% of Cedar. The highest price in the scored rounds is then $4.43.",
+  ]
+  expect progress(tab)[2] == "0 pins"
+
+  wait(4s)
+  expect is_at_round(tab, 100)
+    and tab.has_text(css(".brief"), "It held, through every scored round.")
+  expect progress(tab)[2] == if has_failed { "0 pins, 1 failed" } else { "0 pins" }
+}
+
+test "a tab that hasn't heard of a win plays the winner's fix, and holds back its verdict" {
+  winner = open_tab("/", browser: "other")
+  try_fix(winner, "Folio", "Doodle")
+  tab = open_tab("/")
+  fall_behind(tab, winner)
+  begin_trial(tab, "Hexa", "Doodle")
+  wait_for_round_62(tab)
+  expect tab.texts(css(".brief")) == ["Folio has a new formula. Will it hold?"]
+  expect tab.count(css(".verdict")) == 0
+
+  wait(4s)
+  expect tab.texts(css(".remedy"))
+    == ["You set Folio to 100% of Doodle. The highest price in the scored rounds is then $3.36."]
+  expect progress(tab)[2] == "0 pins"
+}
+
+test "another tab's fix that comes during the opening climb waits for the climb to end" {
+  (shop, result) = each(("Acme", "It held"), ("Hexa", "It didn't hold"))
+  (tab, another) = (open_tab("/"), open_tab("/"))
+  expect not tab.is_disabled("Pin it")
+  begin_trial(another, shop, "Doodle")
+  wait(1s)
+  expect tab.has_text(css(".brief"), "Will it hold?") and tab.is_disabled("Pin it")
+  expect progress(tab)[2] == "0 pins"
+  wait(1.5s)
+  expect is_at_round(tab, 100) and tab.has_text(css(".brief"), result)
 }
 
 // Gives all that a tab shows, but for the rival in its fix and the prices of its trial. Those are
