@@ -6,8 +6,8 @@ import ./ring { Curve, Point, Ring, tall, wide }
 import ./rules/casefile { Casefile }
 import ./rules/shop { Link, Shop, all_links }
 import ./steps/drawing { drag_arrow, has_arrow, has_just_arrows, is_drawn, type_arrow }
-import ./steps/playing { pin }
-import ./steps/saving { put_save, save_with }
+import ./steps/playing { pin, progress, try_fix }
+import ./steps/saving { put_save, save_of, save_with }
 
 with test_tabs
 
@@ -292,6 +292,42 @@ test "a drag runs between the shops that are seen at its ends" {
   }
 }
 
+test "a drop may miss a shop's button by a little, and not by a lot" {
+  (gap, is_near) = each((5.0, true), (25.0, false))
+  tab = open_tab("/")
+  tab.resize(1280, 900)
+  cedar = boxes(tab, ".shop.shop-cedar")[0]
+  tab.point_at(css(".shop-acme .storefront"), 40.0, 30.0)
+  tab.pointer_down()
+  tab.point_at(css(".map"), cedar.x - gap, cedar.y + cedar.height / 2.0)
+  tab.pointer_up()
+  expect if is_near {
+    has_just_arrows(tab, ["Acme watches Cedar"])
+  } else {
+    has_just_arrows(tab, [])
+  }
+}
+
+test "a drag that's let go outside the map is over" {
+  tab = open_map(1280, [])
+  tab.point_at(css(".shop-acme .storefront"), 40.0, 30.0)
+  tab.pointer_down()
+  tab.point_at(css(".ticker"), 10.0, 10.0)
+  expect has_arrow(tab, "A new arrow", "loose")
+  tab.pointer_up()
+  expect has_just_arrows(tab, [])
+}
+
+test "a finger that just misses a shop's button chooses it, and the mouse doesn't" {
+  tab = open_map(1280, [])
+  cedar = boxes(tab, ".shop.shop-cedar")[0]
+  at = Point { x: cedar.x - 1.0, y: cedar.y + cedar.height / 2.0 }
+  click(tab, at)
+  expect tab.value("Shop to pin") == "acme"
+  touch(tab, at)
+  expect tab.value("Shop to pin") == "cedar"
+}
+
 test "a click on a shop's price leaves the keyboard on that shop too" {
   tab = open_map(390, [])
   pin(tab, "Acme", "1,000,000")
@@ -315,6 +351,20 @@ test "a scroll or a drag that begins on an arrow leaves it" {
   expect tab.count(css(".hovered")) == 0
   slide(tab, at, Point { ..at, y: at.y - 60.0 })
   expect has_just_arrows(tab, ["Hexa watches Cedar"])
+}
+
+test "the mouse neither highlights nor rubs out an arrow of a closed case" {
+  tab = open_tab("/")
+  type_arrow(tab, :hexa, :cedar)
+  type_arrow(tab, :folio, :acme)
+  try_fix(tab, "Acme", "Doodle")
+  saved = save_of(tab)
+  head = css(".ink-wrong .head")
+  tab.hover(head)
+  expect tab.count(css(".hovered")) == 0
+  tab.click(head)
+  expect tab.count(css(".hovered")) == 0 and tab.count(css(".arrow")) == 11
+  expect progress(tab)[1] == "1 right, 1 wrong" and save_of(tab) == saved
 }
 
 test "the keyboard draws an arrow without spending a pin" {

@@ -59,6 +59,14 @@ test "a long notebook's later pages have their own experiments' prices" {
     == "Inky at $600 $4.59 $7.00 $1.73 $2.09 ▲ $798.00 fits $5.01 $5.21 $5.60 $600.00"
 }
 
+test "an edited save that repeats a pin has a row for each" {
+  twice = Pin { shop: :inky, price: 500 }
+  tab = open_with_save(save_with_pins([twice, Pin { shop: :acme, price: 1 }, twice]))
+  expect tab.texts(css("tbody button")) == ["Nobody", "Inky at $5", "Acme at 1¢", "Inky at $5"]
+  tab.click("Pinned")
+  expect tab.texts(css("tbody button")) == ["Acme at 1¢", "Inky at $5", "Inky at $5", "Nobody"]
+}
+
 test "the marks and totals follow each pin and each guess" {
   tab = open_tab("/")
   expect tab.texts(css(".opening li")).join(", ")

@@ -1,5 +1,6 @@
 import test_tabs { css, open_tab, role, wait }
-import ./steps/playing { give_up, pin, try_fix }
+import ./steps/guessing { fill_in }
+import ./steps/playing { give_up, open_from_shelf, pin, try_fix }
 
 with test_tabs
 
@@ -33,4 +34,17 @@ test "choosing a case closes the shelf, and Back returns to the earlier one" {
   expect tab.has_text(css(".brief"), "Two loops")
   tab.back()
   expect tab.is_visible("Case 2B-1") and tab.is_visible("1 pin")
+}
+
+test "leaving a case drops its half-written guess and fix" {
+  tab = open_tab("/")
+  fill_in(tab, :acme, :bot(137, :one(:gumbo)))
+  tab.click("Fix a formula")
+  tab.type("Percentage", "85")
+  open_from_shelf(tab, "2B-2")
+  tab.back()
+  tab.click("Fix a formula")
+  expect tab.value("Percentage") == "100"
+  tab.click("Test a theory")
+  expect tab.value("Guessed percentage") == "100" and tab.value("Guessed rival") == ""
 }

@@ -80,6 +80,25 @@ test "a guess that breaks a rule is refused with a reason, and changes nothing" 
   }
 }
 
+test "a guess is asked for each missing part before it's told that its rivals are wrong" {
+  tab = open_tab("/")
+  tab.click("Test a theory")
+  tab.type("Shop to guess", "Cedar")
+  for (field, typed, advice) in [
+    ("Kind of bot", "The bubble chaser", "Choose whom Cedar watches."),
+    ("Guessed rival", "Cedar", "Choose a second rival."),
+    (
+      "Rival that trips it",
+      "Cedar",
+      "Give a threshold in whole cents, from $0.01 to $999,999,999.99.",
+    ),
+    ("Threshold", "$5", "Cedar can't watch itself."),
+  ] {
+    tab.type(field, typed)
+    expect tab.texts(css(".missing")) == [advice]
+  }
+}
+
 test "a shop's form has its guess, or what was half written for it" {
   tab = open_tab("/")
   guess_truly(tab, [:blotto])

@@ -1,6 +1,6 @@
 import test_tabs { css, open_tab, wait }
 import ./rules/money { read_price }
-import ./steps/playing { pin, tags, try_fix }
+import ./steps/playing { fill_in_fix, pin, tags, try_fix }
 
 with test_tabs
 
@@ -96,6 +96,17 @@ test "an unfinished fix says what it needs, and can't be tried" {
     expect tab.texts(css(".advice")) == ["The percentage has to be a whole number from 50 to 200."]
     expect tab.is_disabled("Try this fix")
   }
+}
+
+test "a fix with several faults is asked for its percentage first, and then for its rivals" {
+  tab = open_tab("/")
+  fill_in_fix(tab, "Cedar", "Cedar")
+  tab.type("Kind of formula", "the cheaper of")
+  expect tab.texts(css(".advice")) == ["Choose whom Cedar should watch."]
+  tab.type("Second rival", "Cedar")
+  expect tab.texts(css(".advice")) == ["Cedar can't watch itself."]
+  tab.type("Percentage", "49")
+  expect tab.texts(css(".advice")) == ["The percentage has to be a whole number from 50 to 200."]
 }
 
 test "a half-written fix is still there after a look at the lab" {
