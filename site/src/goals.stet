@@ -42,7 +42,10 @@ view Progress(game: investigation, star: Star) {
     :mapped => "{game.file.arrows.size} drawn"
     :thrifty => {
       {game.file.pins.size.with_noun("pin", "pins")}
-      if not game.is_trying and not game.file.failed_fixes.is_empty() {
+
+      // The count could include the fix that's playing, if another tab tried it. So it waits for
+      // every trial, as the workshop's list does.
+      if not game.is_trial_playing and not game.file.failed_fixes.is_empty() {
         ", {game.file.failed_fixes.size} failed"
       }
     }

@@ -19,17 +19,28 @@ pub table Tool | title: Str {
   study        | "Test a theory"
 }
 
-// A fix whose trial is playing, and the file as it was until that was tried.
-data Trial { fix: Fix, earlier_file: Casefile }
+// What the chart is playing, a round at a time.
+type Playback =
+  | stopped
+  // Whatever the save calls for. That's the opening climb, the fix that's shown on giving up, or a
+  // fix that another tab has tried.
+  | from_save
+  // A fix that this tab has just tried, and the file as it was until then.
+  | own_fix(fix: Fix, earlier_file: Casefile)
 
 pub helper investigation(case: Case) {
   pub live puzzle = dealer.deal(case)
   pub live opening = @puzzle.market.opening
 
+  var playback = Playback.stopped
+
   // A fix is saved at once, but this tab keeps the earlier file until the trial has played. So
   // nothing that's drawn from the file can tell whether it holds.
-  var trial: Trial? = none
-  pub live file = @trial?.earlier_file else archive.file_of(case)
+  pub live file = match @playback {
+    :own_fix(_, earlier_file) => earlier_file
+    :stopped | :from_save => archive.file_of(case)
+  }
+
   pub live drawn_loops = loops.find_loops(@file.arrows)
   pub live guilty_loops = loops.runaway_loops(@puzzle.market)
 
@@ -51,10 +62,9 @@ pub helper investigation(case: Case) {
     Row(@file.theory, @opening, pin, @puzzle.market.experiment(pin))
   }
 
-  // The chart has the latest fix's trial. While it's playing, `playhead` is the round that it has
-  // reached.
+  // The chart has the latest fix's trial, or the opening climb if there's none.
   pub live charted_fix = match @file.outcome {
-    :open => @trial?.fix else @file.failed_fixes.last()
+    :open => if @playback is :own_fix(fix, _) { some(fix) } else { @file.failed_fixes.last() }
     :solved(fix) => some(fix)
     :revealed => some(@puzzle.fix)
   }
@@ -64,18 +74,23 @@ pub helper investigation(case: Case) {
     none => repair.history(@puzzle.market)
   }
 
-  var playhead: Int? = if @charted_fix is none { 0 } else { none }
-  pub live round = min(@playhead else repair.last_round, @rounds.size - 1)
+  // The chart is drawn as far as this round, or to its own end if that's sooner.
+  var playhead: Int = if @charted_fix is none { 0 } else { repair.last_round }
+  pub live round = min(@playhead, @rounds.size - 1)
   pub live played = @rounds[..=@round].list()
 
-  // A trial's verdict is held back until the chart has played it.
-  pub live is_trying = @playhead is not none and @charted_fix is not none
+  // This is true of any fix on the chart, even the one that's shown on giving up.
+  pub live is_trial_playing = @playback is not :stopped and @charted_fix is not none
 
-  pub live takes_moves = @file.is_open() and not @is_trying
+  pub live takes_moves = @file.is_open() and not @is_trial_playing
 
   pub live shows_verdict = match @file.outcome {
     :open => false
-    :solved(_) => not @is_trying
+
+    // Another tab's win isn't held back as this tab's own is, so its verdict has to wait here.
+    :solved(_) => not @is_trial_playing
+
+    // A player who gives up has asked for the answers, so those don't wait.
     :revealed => true
   }
 
@@ -101,49 +116,53 @@ pub helper investigation(case: Case) {
 
   pub fn select(shop: Shop) { @selected = shop }
 
-  pub fn run_experiment(pin: Pin) {
-    if not @takes_moves { return }
-    archive.change(case, it => it.add_pin(pin))
-    @chosen_pin = pin
-  }
-
   pub fn revisit(pin: Pin?) {
     @chosen_pin = pin
     @tool = :lab
     Window.scroll_into_view("board")
   }
 
-  // This goes by the arrow on the screen, since the saved file may be newer.
-  pub fn toggle_arrow(arrow: Link) {
-    if not @takes_moves { return }
-    is_drawn = not @file.arrows.has(arrow)
-    archive.change(case, it => it.set_arrow(arrow, is_drawn))
+  // Every move is saved here, or else is dropped and gives none. A view that disables a move's
+  // button goes by `takes_moves` too, but only to show that the move has to wait.
+  fn make_move<R: Owned>(make_change: pure fn(edit Casefile) -> R) -> R? {
+    if @takes_moves { some(archive.change(case, make_change)) } else { none }
   }
 
-  pub fn write_guess(guess: Guess) { archive.change(case, it => it.write_guess(guess)) }
+  pub fn run_experiment(pin: Pin) {
+    if make_move(it => it.add_pin(pin)) is not none { @chosen_pin = pin }
+  }
 
-  pub fn rub_out_guess(shop: Shop) { archive.change(case, it => it.rub_out_guess(shop)) }
+  // This goes by the arrow on the screen, since the saved file may be newer.
+  pub fn toggle_arrow(arrow: Link) {
+    is_drawn = not @file.arrows.has(arrow)
+    _ = make_move(it => it.set_arrow(arrow, is_drawn))
+  }
+
+  pub fn write_guess(guess: Guess) { _ = make_move(it => it.write_guess(guess)) }
+
+  pub fn rub_out_guess(shop: Shop) { _ = make_move(it => it.rub_out_guess(shop)) }
 
   pub fn try_fix(fix: Fix) {
     market = @puzzle.market
-    earlier_file = archive.change(case, it => {
+    earlier_file = make_move(it => {
       newest = copy it
       it.try_fix(market, fix)
       newest
-    })
+    }) else return
 
     // If another tab had closed the case, it's that tab's fix that plays.
-    if earlier_file.is_open() { @trial = Trial { fix, earlier_file } }
-    play_trial()
+    play_trial(if earlier_file.is_open() { :own_fix(fix, earlier_file) } else { :from_save })
   }
 
+  // Giving up and starting over answer a question that may have been left open, so they don't wait
+  // as moves do. They're put to the saved file, and the player is told if it refuses.
   pub fn give_up(seen: Casefile) {
     if not archive.change(case, it => it.give_up(seen)) {
       toasts.show("This case has changed in another tab, so nothing was given up.")
       return
     }
 
-    play_trial()
+    play_trial(:from_save)
   }
 
   pub fn start_over(seen: Casefile) {
@@ -154,17 +173,20 @@ pub helper investigation(case: Case) {
     }
 
     @tool = :lab
-    play(0, 40ms)
+    play_climb()
   }
 
-  fn play_trial() {
+  fn play_climb() { play(:from_save, 0, 40ms) }
+
+  fn play_trial(chosen: Playback) {
     Window.scroll_into_view("sky")
-    play(repair.today, 80ms)
+    play(chosen, repair.today, 80ms)
   }
 
-  action play(from: Int, pace: Duration) {
+  action play(chosen: Playback, from: Int, pace: Duration) {
     restart if running
 
+    @playback = chosen
     if not Window.matches_media("(prefers-reduced-motion: reduce)") {
       for reached in from..@rounds.size {
         @playhead = reached
@@ -172,12 +194,12 @@ pub helper investigation(case: Case) {
       }
     }
 
-    @playhead = none
-    @trial = none
+    @playback = :stopped
+    @playhead = repair.last_round
   }
 
   // Someone who comes back to a case has already seen its trial.
   task launch {
-    if @charted_fix is none { play(0, 40ms) }
+    if @charted_fix is none { play_climb() }
   }
 }

@@ -46,7 +46,7 @@ view Findings(game: investigation, pin: Pin) {
           type="checkbox"
           aria-label={arrow.in_words()}
           checked={game.file.arrows.has(arrow)}
-          disabled={game.is_trying}
+          disabled={not game.takes_moves}
           on.change={game.toggle_arrow(arrow)}
         />
         <ShopName shop={watcher}/>
@@ -111,7 +111,7 @@ view PinForm(game: investigation) {
           </button>
         }
       </div>
-      <button class="primary" disabled={@price is none or game.is_trying}>
+      <button class="primary" disabled={@price is none or not game.takes_moves}>
         <Icon name={icons.pin}/>"Pin it"
       </button>
     </div>

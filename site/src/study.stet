@@ -59,7 +59,7 @@ view GuessForm(game: investigation, shop: Shop) {
     </div>
     <div class="sentence"><Blanks draft={edit @draft}/></div>
     <div class="sentence">
-      <button class="primary" disabled={@checked is :unready(_) or game.is_trying}>
+      <button class="primary" disabled={@checked is :unready(_) or not game.takes_moves}>
         <Icon name={icons.pencil}/>
         "Write this guess"
       </button>
@@ -144,7 +144,7 @@ view Guesses(game: investigation) {
           class="icon ghost small"
           aria-label="Rub out {shop.title}'s guess"
           title="Rub out"
-          disabled={game.is_trying}
+          disabled={not game.takes_moves}
           on.click={
             game.rub_out_guess(shop)
             focus_form()

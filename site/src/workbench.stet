@@ -38,7 +38,7 @@ view News(game: investigation, case: Case) {
     none => "Nine shops' bots are copying each other.\n{case.grade.brief}"
     some(fix) => {
       "{fix.shop.title} has a new formula.\n"
-      if game.is_trying {
+      if game.is_trial_playing {
         "Will it hold?"
       } else if game.file.is_open() {
         "It didn't hold. The next fix starts from today again."

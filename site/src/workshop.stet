@@ -24,13 +24,14 @@ pub view Workshop(game: investigation) {
   </p>
   <FixForm game={game}/>
   <div role="status">
-    if game.is_trying {
+    // The list could have the fix that's playing, if another tab tried it.
+    if game.is_trial_playing {
       <p class="terms">"The bots are repricing…"</p>
     } else {
       <Failures game={game}/>
     }
   </div>
-  <button class="link" disabled={game.is_trying} on.click={await ask_to_give_up()}>
+  <button class="link" disabled={not game.takes_moves} on.click={await ask_to_give_up()}>
     "Give up and see the answer"
   </button>
 }
@@ -72,11 +73,13 @@ view FixForm(game: investigation) {
       }
     </div>
     <div class="sentence">
-      <button class="primary" disabled={@checked is :unready(_) or game.is_trying}>
+      <button class="primary" disabled={@checked is :unready(_) or not game.takes_moves}>
         <Icon name={icons.wrench}/>
         "Try this fix"
       </button>
-      if @checked is :unready(advice) and not game.is_trying {
+
+      // Nothing in the form would enable the button while moves wait, so there's no advice then.
+      if @checked is :unready(advice) and game.takes_moves {
         <small class="advice">{advice}</small>
       }
     </div>
