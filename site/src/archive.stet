@@ -48,4 +48,7 @@ pub fn change<R: Owned>(case: Case, make_change: pure fn(edit Casefile) -> R) ->
   })
 }
 
-pub fn wipe(case: Case, seen: Casefile) { change(case, it => casefile.start_over(edit it, seen)) }
+// Returns false if that's refused.
+pub fn wipe(case: Case, seen: Casefile) -> Bool {
+  change(case, it => casefile.start_over(edit it, seen))
+}

@@ -166,8 +166,7 @@ pub helper investigation(case: Case) {
   }
 
   pub fn start_over(seen: Casefile) {
-    archive.wipe(case, seen)
-    if not (@file.is_replay and @file.is_untouched()) {
+    if not archive.wipe(case, seen) {
       toasts.show("This case has changed in another tab, so nothing was wiped.")
       return
     }

@@ -129,8 +129,10 @@ pub fn Casefile.give_up(edit self, seen: Casefile) -> Bool {
   true
 }
 
-// `seen` is the file that the player chose to wipe. Another tab may have replaced it since.
-pub fn start_over(edit file: Casefile, seen: Casefile) {
+// `seen` is the file that the player chose to wipe. Returns false if another tab has replaced it
+// since, unless that tab only started over too, which leaves just what the player asked for.
+pub fn start_over(edit file: Casefile, seen: Casefile) -> Bool {
+  claim result == (file == Casefile { ..Casefile(is_replay: true), game_number: file.game_number })
   claim if old file != seen { file == old file }
   claim if old file == seen {
     file == Casefile { ..Casefile(is_replay: true), game_number: file.game_number }
@@ -142,7 +144,7 @@ pub fn start_over(edit file: Casefile, seen: Casefile) {
   // Nobody who has seen the answers gets another first try.
   claim if old file.is_replay or not old file.is_open() { file.is_replay or not file.is_open() }
 
-  if file == seen {
-    file = Casefile { is_replay: true, game_number: seen.game_number + 1 }
-  }
+  if file != seen { return file.is_replay and file.is_untouched() }
+  file = Casefile { is_replay: true, game_number: seen.game_number + 1 }
+  true
 }

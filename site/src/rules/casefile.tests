@@ -25,13 +25,17 @@ test "starting over makes a replay for good, unless the wipe is refused" {
   var file = Casefile()
   if each(true, false) { file.try_fix(sample, good_fix) } else { _ = file.give_up(copy file) }
   first_try = copy file
-  start_over(edit file, Casefile())
+  expect not start_over(edit file, Casefile())
   expect file == first_try and not file.is_replay
 
-  start_over(edit file, first_try)
+  expect start_over(edit file, first_try)
   expect file.is_open() and file.is_replay
+
+  // A second yes to the same question has nothing to wipe, and nothing to complain of.
+  fresh = copy file
+  expect start_over(edit file, first_try) and file == fresh
   file.try_fix(sample, good_fix)
-  start_over(edit file, first_try)
+  expect not start_over(edit file, first_try)
   expect file.outcome == :solved(good_fix) and file.is_replay
 }
 
@@ -57,7 +61,7 @@ test "a closed case's guesses are frozen until it's started over" (first: Guess,
   file.write_guess(late)
   file.rub_out_guess(first.shop)
   expect file == closed
-  start_over(edit file, closed)
+  expect start_over(edit file, closed)
   expect file.theory == Theory()
 }
 
@@ -66,10 +70,10 @@ test "a yes about one replay does nothing to the next, though the two look alike
   asked = copy file
   _ = file.give_up(asked)
   given_up = copy file
-  start_over(edit file, given_up)
+  expect start_over(edit file, given_up)
   expect file.is_untouched() and not file.give_up(asked) and file.is_open()
 
   expect file.give_up(copy file)
-  start_over(edit file, given_up)
+  expect not start_over(edit file, given_up)
   expect file.outcome == :revealed
 }
