@@ -1,7 +1,9 @@
 // What a finger or the mouse is on. The browser can't be asked, since it goes by which of several
 // invisible margins is on top, and not by what the player sees.
 import page
-import ./ring { Curve, Point, Ring }
+import ./geometry/curve { Curve }
+import ./geometry/point { Point }
+import ./geometry/ring { Ring }
 import ./rules/shop { Link, Shop }
 
 pub type Target = shop(Shop) | arrow(Link)

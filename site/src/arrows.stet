@@ -1,7 +1,10 @@
 // The arrows on the map.
 import ./aim { Target }
+import ./geometry/arrowhead
+import ./geometry/curve { Curve }
+import ./geometry/ring { Ring }
+import ./geometry/routing { route }
 import ./investigation { investigation }
-import ./ring { Curve, Ring }
 import ./rules/loops { Loop }
 import ./rules/score
 import ./rules/shop { Link }
@@ -25,7 +28,7 @@ pub view DrawnArrows(game: investigation, curves: Map<Link, Curve>, hovered: Tar
 // The true arrows, and the player's mistakes.
 pub view MarkedArrows(game: investigation, layout: Ring) {
   live marks = score.mark(game.puzzle.market, game.file.arrows)
-  live curves = layout.arrows(@marks.wrong + @marks.missed + @marks.right)
+  live curves = route(layout, @marks.wrong + @marks.missed + @marks.right)
 
   for link in @marks.wrong key link.in_words() {
     <Arrow curve={@curves[link]} ink={:wrong} label="Wrong: {link.in_words()}"/>
@@ -69,7 +72,7 @@ pub view Arrow(curve: Curve, ink: Ink, label: Str) {
     <circle class="tail" cx={curve.start.x} cy={curve.start.y} r="3"/>
     <path
       class="head"
-      d={ring.head_path()}
+      d={arrowhead.path()}
       transform="translate({curve.end.text()}) rotate({curve.degrees().to_fixed(0)})"
     />
   </g>

@@ -2,7 +2,10 @@
 import json
 import random
 import test_tabs { BoundingBox, BrowserTab, css, open_blank_tab, open_tab, role }
-import ./ring { Curve, Point, Ring, tall, wide }
+import ./geometry/curve { Curve }
+import ./geometry/point { Point }
+import ./geometry/ring { Ring, tall, wide }
+import ./geometry/routing { route }
 import ./rules/casefile { Casefile }
 import ./rules/shop { Link, Shop, all_links }
 import ./steps/drawing { drag_arrow, has_arrow, has_just_arrows, is_drawn, type_arrow }
@@ -100,7 +103,7 @@ test "a tap on an arrow rubs out that one, and not one that runs beside it" {
   tab = open_tab("/")
   tab.resize(390, 900)
   for link in links { type_arrow(tab, link.watcher, link.rival) }
-  touch(tab, in_pixels(tab, tall, along(tall.arrows(links)[tapped], each(0.25, 0.5, 0.75))))
+  touch(tab, in_pixels(tab, tall, along(route(tall, links)[tapped], each(0.25, 0.5, 0.75))))
   expect has_just_arrows(tab, ["Etch watches Blotto"])
   tab.reload()
   expect has_just_arrows(tab, ["Etch watches Blotto"])
@@ -110,7 +113,7 @@ test "the mouse highlights the arrow that it's on, and a click rubs out that one
   (clicked, crossing) =
     (Link { watcher: :acme, rival: :gumbo }, Link { watcher: :cedar, rival: :hexa })
   tab = open_map(1280, [clicked, crossing])
-  curves = wide.arrows([clicked, crossing])
+  curves = route(wide, [clicked, crossing])
   [one, another] = [clicked, crossing].map(
     link => List.filled_by(1001, i => along(curves[link], F64(i) / 1000.0))
   ) else panic("there are two")
@@ -173,7 +176,7 @@ test "on a made-up map, the nearest arrow in reach is rubbed out, and no other" 
   scale = in_pixels(tab, layout, Point { x: 1.0, y: 1.0 }).x
 
   while links.size > 16 {
-    curves = layout.arrows(links)
+    curves = route(layout, links)
     near = along(curves[links[rng.below(links.size)]], rng.float())
     point = Point { x: near.x + rng.float() * 24.0 - 12.0, y: near.y + rng.float() * 24.0 - 12.0 }
     at = Point { x: point.x * scale, y: point.y * scale }
@@ -201,7 +204,7 @@ test "on a crowded map, an arrow can be rubbed out where it crosses a shop's mar
   (buttons, drawings) = (boxes(tab, ".shop"), boxes(tab, ".shop .storefront, .shop .tag"))
   scale = in_pixels(tab, tall, Point { x: 1.0, y: 1.0 }).x
   link = Link { watcher: :etch, rival: :doodle }
-  point = along(tall.arrows(all_links())[link], 0.86)
+  point = along(route(tall, all_links())[link], 0.86)
   at = Point { x: point.x * scale, y: point.y * scale }
   expect buttons.any(box => is_in(box, at, -3.0)) and not drawings.any(box => is_in(box, at, 1.0))
 
@@ -341,7 +344,7 @@ test "a click on a shop's price leaves the keyboard on that shop too" {
 test "a scroll or a drag that begins on an arrow leaves it" {
   link = Link { watcher: :hexa, rival: :cedar }
   tab = open_map(390, [link])
-  at = in_pixels(tab, tall, along(tall.arrows([link])[link], 0.5))
+  at = in_pixels(tab, tall, along(route(tall, [link])[link], 0.5))
   tab.point_at(css(".map"), at.x, at.y)
   expect tab.count(css(".erasable.hovered")) == 1
   tab.pointer_down()

@@ -1,9 +1,12 @@
 // The ring of shops, and the taps and drags that choose them and draw arrows between them.
 import ./aim { Aim, Target }
 import ./arrows { Arrow, DrawnArrows, MarkedArrows }
+import ./geometry/curve { Curve }
+import ./geometry/point { Point }
+import ./geometry/ring { Ring }
+import ./geometry/routing { loose_arrow, route }
 import ./investigation { investigation }
 import ./reading { PriceTag }
-import ./ring { Curve, Point, Ring }
 import ./rules/market { Pin }
 import ./rules/movement { Reading }
 import ./rules/shop { Link, Shop }
@@ -18,7 +21,7 @@ const slip = 10.0
 
 pub view ShopMap(game: investigation) {
   var layout = fitting_ring()
-  live curves = @layout.arrows(game.file.arrows)
+  live curves = route(@layout, game.file.arrows)
 
   var press: Press? = none
   var mouse: Aim? = none
@@ -145,8 +148,8 @@ fn dragged_link(layout: Ring, press: Press) -> Link? {
 }
 
 fn dragged_curve(layout: Ring, from: Shop, press: Press, drawn: [Link]) -> Curve {
-  link = dragged_link(layout, press) else return layout.loose_arrow(from, press.now.point)
-  layout.arrows(drawn + [link])[link]
+  link = dragged_link(layout, press) else return loose_arrow(layout, from, press.now.point)
+  route(layout, drawn + [link])[link]
 }
 
 fn fitting_ring() -> Ring {

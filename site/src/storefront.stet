@@ -1,5 +1,5 @@
 // A shop as it's drawn on the map, with its bot looking out of the window.
-import ./ring { Point }
+import ./geometry/point { Point }
 import ./rules/shop { Shop }
 
 // `gaze` is how far the bot's eyes are turned from straight ahead.

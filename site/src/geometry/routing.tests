@@ -1,7 +1,8 @@
 import random
-import ./rules/cases
-import ./rules/dealer
-import ./rules/shop { all_links }
+import ../rules/cases
+import ../rules/dealer
+import ../rules/shop { all_links }
+import ./ring { tall, wide }
 
 fn expect_clear_path(layout: Ring, link: Link, curve: Curve) {
   expect curve.start.distance(layout.place(link.watcher)) < layout.shop_size * 0.7
@@ -18,7 +19,7 @@ fn expect_clear_path(layout: Ring, link: Link, curve: Curve) {
 }
 
 test "an arrow runs from its watcher to its rival, and passes no other shop" (link: Link) {
-  for layout in [wide, tall] { expect_clear_path(layout, link, layout.arrows([link])[link]) }
+  for layout in [wide, tall] { expect_clear_path(layout, link, route(layout, [link])[link]) }
 }
 
 // Gives the corners of a head, as arrows.stet draws it.
@@ -42,7 +43,7 @@ fn are_apart(one: [Point], another: [Point]) -> Bool {
 fn expect_tidy(links: [Link]) {
   for layout in [wide, tall] {
     var heads = List<List<Point>>()
-    for link, curve in layout.arrows(links) {
+    for link, curve in route(layout, links) {
       expect_clear_path(layout, link, curve)
       expect Shop.all.min_by(shop => layout.place(shop).distance(curve.end).sort_key())
         == link.rival
