@@ -37,12 +37,11 @@ pub view ShopMap(game: investigation) {
     }
   }
 
-  // `nearby` is the shop that the browser chose, which allows for a finger that just misses.
-  fn start_press(event: PointerEvent, nearby: Shop?) {
+  fn start_press(event: PointerEvent, heard_by: Shop?) {
     @tapped = none
     if event.button != 0 or game.shows_verdict { return }
     now = aim.measure(@layout, event)
-    target = now.target(@curves) else Target.shop(nearby else return)
+    target = now.pressed(@curves, heard_by) else return
     @press = Press { target, pointer: event.id, start: now.point, now }
   }
 
@@ -60,7 +59,7 @@ pub view ShopMap(game: investigation) {
     if held.pointer != event.id { return }
     @press = none
     if held.has_left {
-      if dragged_link(@layout, held) is some(link) { game.toggle_arrow(link) }
+      if dragged_link(held) is some(link) { game.toggle_arrow(link) }
     } else {
       // A finger that slides along a price has no click either, so a shop is chosen now.
       if held.target is :shop(shop) { game.select(shop) }
@@ -141,14 +140,14 @@ pub view ShopMap(game: investigation) {
 
 fn is_by_key(click: PointerEvent) -> Bool { click.click_count == 0 }
 
-fn dragged_link(layout: Ring, press: Press) -> Link? {
+fn dragged_link(press: Press) -> Link? {
   :shop(watcher) = press.target else return none
-  rival = try press.now.landing(layout)
+  rival = try press.now.landing()
   if rival == watcher { none } else { Link { watcher, rival } }
 }
 
 fn dragged_curve(layout: Ring, from: Shop, press: Press, drawn: [Link]) -> Curve {
-  link = dragged_link(layout, press) else return loose_arrow(layout, from, press.now.point)
+  link = dragged_link(press) else return loose_arrow(layout, from, press.now.point)
   route(layout, drawn + [link])[link]
 }
 

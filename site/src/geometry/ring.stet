@@ -19,12 +19,6 @@ pub fn Ring.place(self, shop: Shop) -> Point {
   }
 }
 
-// Gives the shop that a point is on, with some slack for a careless drop.
-pub fn Ring.shop_at(self, point: Point) -> Shop? {
-  nearest = try Shop.all.min_by(shop => @place(shop).distance(point).sort_key())
-  if @place(nearest).distance(point) <= @shop_size * 0.6 { nearest } else { none }
-}
-
 // A bot looks toward the rival of its newest arrow.
 pub fn Ring.gaze(self, shop: Shop, arrows: [Link]) -> Point {
   link = arrows.last_where(arrow => arrow.watcher == shop) else return Point { x: 0.0, y: 0.0 }
