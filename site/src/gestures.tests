@@ -1,5 +1,4 @@
 // What a tap, a click, a drag or a key on the map acts on.
-import json
 import random
 import test_tabs { BoundingBox, BrowserTab, css, open_blank_tab, open_tab, role }
 import ./geometry/curve { Curve }
@@ -227,9 +226,9 @@ test "a tap at either end of Acme's price chooses Acme, even if the finger slips
   (end, inward) = each((price.x, 1.0), (price.x + price.width, -1.0))
   for inside in [1.0, 3.0] {
     at = Point { x: end + inward * inside, y: price.y + price.height / 2.0 }
-    for slip in [0.0, 1.0] {
+    for drift in [0.0, 1.0] {
       tab.tap(css(".shop.shop-cedar"))
-      if slip == 0.0 { touch(tab, at) } else { slide(tab, at, Point { ..at, x: at.x + inward }) }
+      if drift == 0.0 { touch(tab, at) } else { slide(tab, at, Point { ..at, x: at.x + inward }) }
       expect tab.value("Shop to pin") == "acme" and has_just_arrows(tab, [])
     }
   }
