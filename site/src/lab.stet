@@ -2,8 +2,9 @@
 import icons { Icon }
 import ./investigation { investigation }
 import ./reading { PriceTag }
+import ./rules/form { price_advice }
 import ./rules/market { Pin }
-import ./rules/money { Cents, briefly, dollars, highest_price, million_dollars, read_price }
+import ./rules/money { Cents, briefly, highest_price, million_dollars, read_price }
 import ./rules/shop { Link, Shop }
 import ./storefront { ShopName }
 
@@ -116,9 +117,7 @@ view PinForm(game: investigation) {
       </button>
     </div>
     if @price is none {
-      <p class="problem" role="alert">
-        "Give a price in whole cents, from $0.01 to {dollars(highest_price)}."
-      </p>
+      <p class="problem" role="alert">{price_advice("price")}</p>
     }
   </form>
 }

@@ -3,11 +3,12 @@ import icons { Icon }
 import widgets/dialog
 import ./archive
 import ./investigation { investigation }
-import ./rules/draft { Checked, Choice, Draft }
+import ./rules/draft { Choice, Draft }
+import ./rules/form { Checked }
 import ./rules/formula { Prices }
 import ./rules/money { briefly, dollars }
 import ./rules/rehearsal { Rehearsal, rehearse }
-import ./rules/repair { ceiling, first_scored_round, last_round, today }
+import ./rules/repair { Fix, ceiling, first_scored_round, last_round, today }
 import ./rules/shop { Shop, shop_count }
 import ./rules/theory { Theory }
 
@@ -48,8 +49,8 @@ fn is_sure() -> Bool {
 view FixForm(game: investigation) {
   var draft = Draft {}
   live written = @draft.check(game.selected)
-  live checked = match @written {
-    :ready(fix) if game.file.failed_fixes.has(fix) => Checked.unready("You've tried this one.")
+  live checked: Checked<Fix> = match @written {
+    :ready(fix) if game.file.failed_fixes.has(fix) => :unready("You've tried this one.")
     other => other
   }
 
@@ -93,7 +94,7 @@ view FixForm(game: investigation) {
   </form>
 }
 
-view Rehearse(guesses: Theory, opening: Prices, written: Checked) {
+view Rehearse(guesses: Theory, opening: Prices, written: Checked<Fix>) {
   // A rehearsal saves nothing, so it can't close the case or count against it.
   claim never uses archive.change
 

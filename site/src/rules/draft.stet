@@ -1,6 +1,6 @@
 // Which new formulas a player may try.
+import ./form { Checked, percent_advice, read_percent, rivals_advice }
 import ./formula { Watch }
-import ./money { Percent }
 import ./repair { Fix }
 import ./shop { Shop }
 
@@ -18,10 +18,7 @@ pub data Draft {
   second: Shop? = none,
 }
 
-// A draft is either a fix, or has something that the player still needs to do.
-pub type Checked = ready(fix: Fix) | unready(advice: Text)
-
-pub fn Draft.check(self, shop: Shop) -> Checked {
+pub fn Draft.check(self, shop: Shop) -> Checked<Fix> {
   spec has_percent = @percent.trim().to_int() is some(number) and 50 <= number <= 200
   spec has_first = @first is not none and @first != shop
   spec has_second = @second is not none and @second != shop and @second != @first
@@ -38,11 +35,9 @@ pub fn Draft.check(self, shop: Shop) -> Checked {
     }
   }
 
-  percent = Percent.of(@percent.trim().to_int() else 0)
-    else return :unready("The percentage has to be a whole number from 50 to 200.")
+  percent = read_percent(@percent) else return :unready(percent_advice)
   watch = @watch() else return :unready("Choose whom {shop.title} should watch.")
-  if watch.rivals().has(shop) { return :unready("{shop.title} can't watch itself.") }
-  if @choice != :one and @first == @second { return :unready("Choose two different rivals.") }
+  if rivals_advice(shop, watch) is some(advice) { return :unready(advice) }
   :ready(Fix { shop, percent, watch })
 }
 

@@ -1,6 +1,7 @@
 // The form in which a player writes a guess.
+import ./form { Checked, percent_advice, price_advice, read_percent, rivals_advice }
 import ./formula { Formula, Watch }
-import ./money { Percent, briefly, dollars, highest_price, read_price }
+import ./money { briefly, read_price }
 import ./shop { Shop }
 import ./theory { Guess }
 
@@ -41,9 +42,7 @@ pub fn draft_of(formula: Formula) -> GuessDraft {
   }
 }
 
-pub type CheckedGuess = ready(guess: Guess) | unready(advice: Text)
-
-pub fn GuessDraft.check(self, shop: Shop) -> CheckedGuess {
+pub fn GuessDraft.check(self, shop: Shop) -> Checked<Guess> {
   spec has_percent = @percent.trim().to_int() is some(number) and 50 <= number <= 200
   spec has_first = @first is not none and @first != shop
   spec has_second = @second is not none and @second != shop and @second != @first
@@ -58,12 +57,11 @@ pub fn GuessDraft.check(self, shop: Shop) -> CheckedGuess {
   claim if result is :ready(guess) { guess.shop == shop and is_filled_in(self, guess.formula) }
 
   if @bot == :old_timer {
-    price = read_price(@price) else return ask_for("steady price")
+    price = read_price(@price) else return :unready(price_advice("steady price"))
     return :ready(Guess { shop, formula: :steady(price) })
   }
 
-  percent = Percent.of(@percent.trim().to_int() else 0)
-    else return :unready("The percentage has to be a whole number from 50 to 200.")
+  percent = read_percent(@percent) else return :unready(percent_advice)
   first = @first else return :unready("Choose whom {shop.title} watches.")
   watch: Watch = match (@bot, @second, read_price(@price)) {
     (:copycat, _, _) => :one(first)
@@ -72,16 +70,11 @@ pub fn GuessDraft.check(self, shop: Shop) -> CheckedGuess {
     (:snob, some(second), _) => :dearer(first, second)
     (:chaser, some(second), some(above)) => :spike(first, second, above)
     (:warrior, some(second), some(below)) => :crash(first, second, below)
-    else => return ask_for("threshold")
+    else => return :unready(price_advice("threshold"))
   }
 
-  if watch.rivals().has(shop) { return :unready("{shop.title} can't watch itself.") }
-  if @bot != :copycat and @first == @second { return :unready("Choose two different rivals.") }
+  if rivals_advice(shop, watch) is some(advice) { return :unready(advice) }
   :ready(Guess { shop, formula: :bot(percent, watch) })
-}
-
-fn ask_for(price_name: Str) -> CheckedGuess {
-  :unready("Give a {price_name} in whole cents, from $0.01 to {dollars(highest_price)}.")
 }
 
 // Whether this is the formula that's in the form.

@@ -6,7 +6,7 @@ pub const highest_price = 99_999_999_999
 pub const million_dollars = 100_000_000
 
 pub type Cents = Int where lowest_price <= it <= highest_price
-pub type Percent = Int where 50 <= it <= 200, "Choose a whole number from 50 to 200."
+pub type Percent = Int where 50 <= it <= 200
 
 // The other claims take these limits for granted.
 pub proof fn limits_are_as_published(number: Int) {
