@@ -6,6 +6,7 @@ import ./rules/form { price_advice }
 import ./rules/market { Pin }
 import ./rules/money { Cents, briefly, highest_price, million_dollars, read_price }
 import ./rules/shop { Link, Shop }
+import ./shop_select { ShopSelect }
 import ./storefront { ShopName }
 
 const suggested_prices: List<Cents> = [1, 100, 10_000, million_dollars]
@@ -87,9 +88,7 @@ view PinForm(game: investigation) {
   <form class="pin-form" on.submit={run()}>
     <div class="sentence">
       "Pin"
-      <select aria-label="Shop to pin" value={game.selected} on.change={game.select(value)}>
-        for shop in Shop.all { <option value={shop.name}>{shop.title}</option> }
-      </select>
+      <ShopSelect label="Shop to pin" game={game}/>
       "at"
       <input
         class="price"

@@ -5,15 +5,13 @@ import ./rules/guess_draft { Bot, GuessDraft, draft_of }
 import ./rules/prediction
 import ./rules/shop { Shop }
 import ./rules/theory { Guess }
+import ./shop_select { RivalSelect, ShopSelect }
 import ./storefront { ShopName }
-import ./workshop { RivalSelect }
 
 pub view Study(game: investigation) {
   <div id="guess-form" class="sentence" tabindex="-1">
     "Guess the formula of"
-    <select aria-label="Shop to guess" value={game.selected} on.change={game.select(value)}>
-      for shop in Shop.all { <option value={shop.name}>{shop.title}</option> }
-    </select>
+    <ShopSelect label="Shop to guess" game={game}/>
   </div>
 
   // Each shop keeps its own half-filled form, until its guess changes.

@@ -11,6 +11,7 @@ import ./rules/rehearsal { Rehearsal, rehearse }
 import ./rules/repair { Fix, ceiling, first_scored_round, last_round, today }
 import ./rules/shop { Shop, shop_count }
 import ./rules/theory { Theory }
+import ./shop_select { RivalSelect, ShopSelect }
 
 pub view Workshop(game: investigation) {
   fn ask_to_give_up() {
@@ -56,9 +57,7 @@ view FixForm(game: investigation) {
 
   <form on.submit={if @checked is :ready(fix) { game.try_fix(fix) }}>
     <div class="sentence">
-      <select aria-label="Shop to fix" value={game.selected} on.change={game.select(value)}>
-        for shop in Shop.all { <option value={shop.name}>{shop.title}</option> }
-      </select>
+      <ShopSelect label="Shop to fix" game={game}/>
       "will charge"
       <input class="price" aria-label="Percentage" inputmode="numeric" value={edit @draft.percent}/>
       "% of"
@@ -126,13 +125,6 @@ view Rehearse(guesses: Theory, opening: Prices, written: Checked<Fix>) {
       </p>
     }
   </div>
-}
-
-pub view RivalSelect(label: Str, edit rival: Shop?) {
-  <select aria-label={label} value={edit @rival}>
-    <option value="">"Choose…"</option>
-    for shop in Shop.all { <option value={shop.name}>{shop.title}</option> }
-  </select>
 }
 
 view Failures(game: investigation) {
