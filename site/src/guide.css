@@ -1,6 +1,4 @@
-.guide { width: min(44rem, 100vw - 1rem); max-width: none }
-header { display: flex; align-items: center; justify-content: space-between }
-h2 { margin: 0; font-size: 1.5rem }
+.guide { --dialog-width: 44rem }
 h3 { margin: 1rem 0 0 }
 p { margin: .25rem 0 0 }
 

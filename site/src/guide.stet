@@ -1,15 +1,11 @@
 // How to play, and the kinds of bot that a player may meet.
-import widgets/dialog
 import ./rules/guess_draft { Bot }
 import ./rules/money { briefly, dollars, highest_price }
 import ./rules/repair { ceiling, first_scored_round, last_round, today }
+import ./titled_dialog { TitledDialog }
 
 pub view Guide(on.close) {
-  <dialog.Dialog class="guide" aria-label="How to play" on.close={on.close()}>
-    <header>
-      <h2>"How to play"</h2>
-      <button on.click={on.close()}>"Close"</button>
-    </header>
+  <TitledDialog class="guide" title="How to play" on.close={on.close()}>
     <p>
       "In 2011, two booksellers' bots copied each other until a book about flies cost "
       "$23,698,655.93. Now it's happening to a pencil."
@@ -60,5 +56,5 @@ pub view Guide(on.close) {
       "nearest cent, with half a cent going up, and stays between $0.01 and {dollars(highest_price)}. "
       "Every case has a one-shop fix that's been tested."
     </p>
-  </dialog.Dialog>
+  </TitledDialog>
 }

@@ -1,7 +1,5 @@
-.shelf { width: min(46rem, 100vw - 1rem); max-width: none }
-header { display: flex; align-items: center; justify-content: space-between }
-h2, h3, p { margin: 0 }
-h2 { font-size: 1.5rem }
+.shelf { --dialog-width: 46rem }
+h3, p { margin: 0 }
 section { margin-top: .75rem }
 p { color: var(--muted-foreground) }
 

@@ -1,18 +1,14 @@
 // The list of all the cases, with the stars that each has earned.
-import widgets/dialog
 import ./archive
 import ./goals { StarIcon }
 import ./rules/casefile { Casefile }
 import ./rules/cases { Case, Grade }
 import ./rules/dealer
 import ./rules/score
+import ./titled_dialog { TitledDialog }
 
 pub view Shelf(current: Case, current_file: Casefile, on.close) {
-  <dialog.Dialog class="shelf" aria-label="Cases" on.close={on.close()}>
-    <header>
-      <h2>"Cases"</h2>
-      <button on.click={on.close()}>"Close"</button>
-    </header>
+  <TitledDialog class="shelf" title="Cases" on.close={on.close()}>
     for grade in Grade.all {
       <section>
         <h3>"{grade.lead} · {grade.title}"</h3>
@@ -29,7 +25,7 @@ pub view Shelf(current: Case, current_file: Casefile, on.close) {
         </div>
       </section>
     }
-  </dialog.Dialog>
+  </TitledDialog>
 }
 
 view CaseLink(case: Case, file: Casefile, ...a) {

@@ -25,8 +25,7 @@ pub view ShopMap(game: investigation) {
   }
 
   // Stet follows a pointer off the map only if the element that heard `on.pointerdown` also has an
-  // `on.pointermove`. So the arrows and each shop have an empty one, and their moves bubble up
-  // here.
+  // `on.pointermove`. So the arrows and each shop have an empty one, whose moves bubble up here.
   <div
     class="map"
     role="presentation"

@@ -1,6 +1,4 @@
-.working { width: min(38rem, 100vw - 1rem); max-width: none }
-header { display: flex; align-items: center; justify-content: space-between }
-h2 { margin: 0; font-size: 1.5rem }
+.working { --dialog-width: 38rem }
 .fault { font-weight: 600 }
 
 .working :global(:is(td, th)) { height: auto; padding-block: .4rem }

@@ -2,7 +2,6 @@
 import fields
 import icons { Icon }
 import extra/data_table
-import widgets/dialog
 import ./rules/fault { differs, find_fault }
 import ./rules/formula { Prices }
 import ./rules/market { Pin }
@@ -13,6 +12,7 @@ import ./rules/shop { Shop }
 import ./rules/theory { Theory }
 import ./rules/working { Stage, work_out }
 import ./storefront { ShopName }
+import ./titled_dialog { TitledDialog }
 
 // Names one price in the notebook.
 pub fn price_name(shop: Shop, pin: Pin?) -> Text {
@@ -29,11 +29,7 @@ pub view Working(
   shop: Shop,
   on.close,
 ) {
-  <dialog.Dialog class="working" aria-label="The working" on.close={on.close()}>
-    <header>
-      <h2>"The working"</h2>
-      <button on.click={on.close()}>"Close"</button>
-    </header>
+  <TitledDialog class="working" title="The working" on.close={on.close()}>
     if row is some(found) and found.predicted.at(shop) is some(predicted) {
       <p>
         <b>"{price_name(shop, found.pin)}. "</b>
@@ -50,7 +46,7 @@ pub view Working(
     } else {
       <p>"Your theory no longer predicts this price."</p>
     }
-  </dialog.Dialog>
+  </TitledDialog>
 }
 
 data Line { round: Round, shop: Shop }
