@@ -91,41 +91,8 @@ pub fn pinned(prices: Prices, pin: Pin?) -> Prices {
   changed
 }
 
-// An experiment never misleads: if nobody watches a shop, then pinning it moves nobody else.
-pub proof fn unwatched_pin_moves_nobody(market: Market, pin: Pin) {
-  require every shop: Shop { not market.formula(shop).rivals().has(pin.shop) }
-  claim agree_apart_from(pin.shop, market.experiment(pin), market.experiment(none))
-
-  (held, free) = (pinned(market.opening, pin), pinned(market.opening, none))
-  still_agree(market, pin, held, free)
-  (held_1, free_1) = (market.pinned_round(held, pin), market.pinned_round(free, none))
-
-  // They agreed after one round, so they agree after the second.
-  still_agree(market, pin, held_1, free_1)
-
-  // The two markets agreed after two rounds, so they agree after the third.
-  still_agree(market, pin, market.pinned_round(held_1, pin), market.pinned_round(free_1, none))
-}
-
-proof fn still_agree(market: Market, pin: Pin, held: Prices, free: Prices) {
-  require every shop: Shop { not market.formula(shop).rivals().has(pin.shop) }
-  require agree_apart_from(pin.shop, held, free)
-  claim agree_apart_from(pin.shop, market.pinned_round(held, pin), market.pinned_round(free, none))
-
-  // The markets differ only at the pinned shop, which no formula reads.
-  prove every shop: Shop {
-    market.formula(shop).price(held) == market.formula(shop).price(free)
-  } by {
-    // Each of this shop's rivals has the same price in both.
-    reads_only_its_rivals(market.formula(shop), held, free)
-  }
-}
-
-spec fn agree_apart_from(exception: Shop, one: Prices, another: Prices) -> Bool {
-  every shop: Shop { shop == exception or one.at(shop) == another.at(shop) }
-}
-
-// A shop that's shown to have moved is at most three true arrows from the pin.
+// An experiment never misleads: a shop that's shown to have moved is at most three true arrows from
+// the pin. So pinning a shop that nobody watches moves nobody else.
 pub proof fn only_followers_move(market: Market, pin: Pin, shop: Shop) {
   claim if market.experiment(pin).at(shop) != market.experiment(none).at(shop) {
     follows(market, shop, pin.shop, 3)
