@@ -2,7 +2,7 @@
 import ./accuracy { judge }
 import ./fault { find_fault }
 import ./formula { Prices }
-import ./market { Market, Pin, pinned }
+import ./market { Market, Pin }
 import ./observation { observe }
 import ./prediction { Forecast, Row, comes_next, needs, predict }
 import ./rehearsal { Rehearsal, imagine, rehearse }
@@ -30,11 +30,10 @@ pub proof fn exact_guesses_never_miss(theory: Theory, market: Market, pin: Pin?,
   claim if is_complete(theory) and pin?.shop != shop { mark == :fit }
 
   forecasts = predict(theory, market.opening, pin)
-  start = pinned(market.opening, pin)
-  first = market.pinned_round(start, pin)
-  stays_true(theory, market, pin, forecasts[0], forecasts[1], start)
-  stays_true(theory, market, pin, forecasts[1], forecasts[2], first)
-  stays_true(theory, market, pin, forecasts[2], forecasts[3], market.pinned_round(first, pin))
+  real = market.experiment_rounds(pin)
+  stays_true(theory, market, pin, forecasts[0], forecasts[1], real[0])
+  stays_true(theory, market, pin, forecasts[1], forecasts[2], real[1])
+  stays_true(theory, market, pin, forecasts[2], forecasts[3], real[2])
 }
 
 // Each price is the real one, or else is unknown for want of a guess.

@@ -50,26 +50,26 @@ pub fn Market.run(self, start: Prices, rounds: u8) -> List<Prices> {
   history
 }
 
-// Gives the prices three rounds after the opening, with one shop pinned throughout, or with none.
-pub fn Market.experiment(self, pin: Pin?) -> Prices {
-  spec start = pinned(@opening, pin)
-  claim result == @pinned_round(@pinned_round(@pinned_round(start, pin), pin), pin)
-  claim if pin is some(held) { result.at(held.shop) == held.price }
-
-  var prices = pinned(@opening, pin)
-  for _ in 0..3 { prices = @pinned_round(prices, pin) }
-  prices
-}
-
-// Gives the prices in each round of that experiment, from the opening to round 3.
+// Gives the prices in each round of an experiment, from the opening to round 3. One shop is pinned
+// throughout, or none is.
 pub fn Market.experiment_rounds(self, pin: Pin?) -> [Prices; 4] {
-  claim result[0] == pinned(@opening, pin) and result[3] == @experiment(pin)
+  claim result[0] == pinned(@opening, pin)
   claim every round in 1..=3 { result[round] == @pinned_round(result[round - 1], pin) }
 
   start = pinned(@opening, pin)
   first = @pinned_round(start, pin)
   second = @pinned_round(first, pin)
   [start, first, second, @pinned_round(second, pin)]
+}
+
+// Gives the experiment's last round, which is the one in the notebook.
+pub fn Market.experiment(self, pin: Pin?) -> Prices {
+  spec start = pinned(@opening, pin)
+  claim result == @pinned_round(@pinned_round(@pinned_round(start, pin), pin), pin)
+  claim result == @experiment_rounds(pin)[3]
+  claim if pin is some(held) { result.at(held.shop) == held.price }
+
+  @experiment_rounds(pin)[3]
 }
 
 pub fn Market.pinned_round(self, previous: Prices, pin: Pin?) -> Prices {
@@ -98,17 +98,11 @@ pub proof fn only_followers_move(market: Market, pin: Pin, shop: Shop) {
     follows(market, shop, pin.shop, 3)
   }
 
-  (held, free) = (pinned(market.opening, pin), pinned(market.opening, none))
-  spreads_one_arrow(market, pin, held, free, 0)
-  (held_1, free_1) = (market.pinned_round(held, pin), market.pinned_round(free, none))
-  spreads_one_arrow(market, pin, held_1, free_1, 1)
-  spreads_one_arrow(
-    market,
-    pin,
-    market.pinned_round(held_1, pin),
-    market.pinned_round(free_1, none),
-    2,
-  )
+  // The difference starts at the pin, and spreads by one arrow in each round.
+  (held, free) = (market.experiment_rounds(pin), market.experiment_rounds(none))
+  spreads_one_arrow(market, pin, held[0], free[0], 0)
+  spreads_one_arrow(market, pin, held[1], free[1], 1)
+  spreads_one_arrow(market, pin, held[2], free[2], 2)
 }
 
 proof fn spreads_one_arrow(market: Market, pin: Pin, held: Prices, free: Prices, arrows: Int) {
