@@ -20,9 +20,13 @@ claim before archive.wipe(_, _) { dialog.confirm returned true }
 claim never uses Storage.set except [archive.change]
 claim never uses casefile.start_over except [archive.wipe]
 
-// No experiment runs with a fix put in. The dealer and par change a formula only to see whether an
-// arrow shows.
-claim never uses market.Market.with_formula except [dealer.deal, repair.trial, puzzle.Puzzle.par]
+// No experiment runs with a fix put in. The dealer and the allowance change a formula only to see
+// whether an arrow shows.
+claim never uses market.Market.with_formula except [
+  dealer.deal,
+  repair.trial,
+  puzzle.Puzzle.allowance,
+]
 
 // This is read once, so that play in another tab doesn't switch this one's case.
 var usual_case = archive.latest_case()

@@ -56,7 +56,7 @@ test "the page deals every case as it's recorded" {
   for case in cases.all_cases() {
     puzzle = dealer.deal(case)
     expect tab.texts(css(".formulas dd")) == puzzle.market.formulas.map(it => it.in_words())
-    expect tab.has_text(css(".goals"), "At most {puzzle.par()} pins")
+    expect tab.has_text(css(".goals"), "At most {puzzle.allowance()} pins")
     for shop in Shop.all {
       expect tab.attribute(css("polyline.shop-{shop.name}"), "points")
         == chart.line_points(repair.trial(puzzle.market, puzzle.fix), shop)

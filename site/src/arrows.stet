@@ -26,18 +26,18 @@ pub view DrawnArrows(game: investigation, curves: Map<Link, Curve>, hovered: Tar
 }
 
 // The true arrows, and the player's mistakes.
-pub view MarkedArrows(game: investigation, layout: Ring) {
-  live marks = score.mark(game.puzzle.market, game.file.arrows)
-  live curves = route(layout, @marks.wrong + @marks.missed + @marks.right)
+pub view JudgedArrows(game: investigation, layout: Ring) {
+  live judged = score.judge_map(game.puzzle.market, game.file.arrows)
+  live curves = route(layout, @judged.wrong + @judged.missed + @judged.right)
 
-  for link in @marks.wrong key link.in_words() {
+  for link in @judged.wrong key link.in_words() {
     <Arrow curve={@curves[link]} ink={:wrong} label="Wrong: {link.in_words()}"/>
   }
-  for link in @marks.missed key link.in_words() {
+  for link in @judged.missed key link.in_words() {
     ink = if is_on_any(game.guilty_loops, link) { Ink.missed_loop } else { Ink.missed }
     <Arrow curve={@curves[link]} ink={ink} label="Missed: {link.in_words()}"/>
   }
-  for link in @marks.right key link.in_words() {
+  for link in @judged.right key link.in_words() {
     ink = if is_on_any(game.guilty_loops, link) { Ink.looped } else { Ink.pencil }
     <Arrow curve={@curves[link]} ink={ink} label={link.in_words()}/>
   }

@@ -22,7 +22,7 @@ pub view Goals(game: investigation) {
             match star {
               :grounded => "Bring the pencil back to earth"
               :mapped => "Draw all {game.puzzle.market.links().size} arrows, and no others"
-              :thrifty => "At most {game.puzzle.par()} pins, and no failed fix"
+              :thrifty => "At most {game.puzzle.allowance()} pins, and no failed fix"
             }
           </span>
           <span class="progress"><Progress game={game} star={star}/></span>
@@ -36,8 +36,8 @@ view Progress(game: investigation, star: Star) {
   match star {
     :grounded => {}
     :mapped if game.shows_verdict => {
-      marks = score.mark(game.puzzle.market, game.file.arrows)
-      "{marks.right.size} right, {marks.wrong.size} wrong"
+      judged = score.judge_map(game.puzzle.market, game.file.arrows)
+      "{judged.right.size} right, {judged.wrong.size} wrong"
     }
     :mapped => "{game.file.arrows.size} drawn"
     :thrifty => {

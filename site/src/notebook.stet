@@ -10,7 +10,7 @@ import ./rules/movement { compare }
 import ./rules/prediction { Mark }
 import ./rules/shop { Shop, shop_count }
 import ./storefront { ShopName }
-import ./workings { Working, price_name }
+import ./working_dialog { WorkingDialog, price_name }
 
 // Row 0 is the market with no pin, which the others are compared with.
 data Entry { number: Int, pinned: Text, order: Text }
@@ -88,7 +88,7 @@ pub view Notebook(game: investigation) {
     if @table.page_count > 1 { <data_table.Footer table={@table}/> }
   </section>
   if @chosen is some((pin, shop)) {
-    <Working
+    <WorkingDialog
       guesses={game.file.theory}
       opening={game.opening}
       row={game.rows.first_where(row => row.pin == pin)}

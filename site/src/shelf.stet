@@ -41,9 +41,9 @@ view CaseLink(case: Case, file: Casefile, ...a) {
     :open => if file.is_untouched() { "new" } else { "started" }
   }
 
-  live mark = if file.is_replay { ", replay" } else { "" }
+  live replay_note = if file.is_replay { ", replay" } else { "" }
 
-  <a href="?case={case.name()}" aria-label="{case.name()}, {@state}{@mark}" ...>
+  <a href="?case={case.name()}" aria-label="{case.name()}, {@state}{@replay_note}" ...>
     <b>{case.number}</b>
     <small>
       if @stars > 0 {

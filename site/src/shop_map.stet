@@ -1,6 +1,6 @@
 // Draws the ring of shops and their arrows, and passes its events on to gestures.stet.
 import ./aim { Target }
-import ./arrows { Arrow, DrawnArrows, MarkedArrows }
+import ./arrows { Arrow, DrawnArrows, JudgedArrows }
 import ./geometry/point { Point }
 import ./geometry/ring { Ring }
 import ./geometry/routing { route }
@@ -47,7 +47,7 @@ pub view ShopMap(game: investigation) {
       on.pointermove={}
     >
       if game.shows_verdict {
-        <MarkedArrows game={game} layout={@layout}/>
+        <JudgedArrows game={game} layout={@layout}/>
       } else {
         <DrawnArrows game={game} curves={@curves} hovered={@input.hovered}/>
       }

@@ -12,7 +12,7 @@ import ./rules/market { Market, Pin }
 import ./rules/money { Cents, dollars, read_price }
 import ./rules/repair { Fix }
 import ./rules/shop { Shop }
-import ./workings { price_name }
+import ./working_dialog { price_name }
 import ./steps/guessing { guess, no_telling, totals, working_of }
 import ./steps/playing { fill_in_fix, give_up, pick, pin, progress }
 

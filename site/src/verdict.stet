@@ -85,8 +85,8 @@ view Receipt(game: investigation, case: Case, fix: Fix, stars: Int) {
 
     site = "{window.location.origin}{window.location.pathname}"
     rating = "★".repeat(stars) + "☆".repeat(3 - stars)
-    mark = if game.file.is_replay { " (replay)" } else { "" }
-    text = "The Million Dollar Pencil, case {case.name()} {rating}{mark}\n"
+    replay_note = if game.file.is_replay { " (replay)" } else { "" }
+    text = "The Million Dollar Pencil, case {case.name()} {rating}{replay_note}\n"
       + "{@summary} in {game.file.pins.size.with_noun("pin", "pins")}\n{site}?case={case.name()}"
     if await Clipboard.write(text) {
       tell("Copied. Send it to a friend.")

@@ -21,7 +21,7 @@ test "a perfect game earns three stars, and explains the loop" {
     == ["Acme", "133% of Gumbo", "Folio", "159% of Acme", "Gumbo", "99% of Folio"]
 }
 
-test "a sloppy game earns one star, and its map is marked" {
+test "a sloppy game earns one star, and its map is judged" {
   tab = open_tab("/")
   pin(tab, "Acme", "100")
   tick(tab, "Acme", ["Folio", "Hexa"])
@@ -50,19 +50,19 @@ test "the verdict has the scored rounds' peak, and the receipt has the last roun
   expect tab.texts(css(".receipt .price")) == ["$8,748,892.36 → $2.09"]
 }
 
-test "the goals give the case's arrows and par, and a repeated pin is free" {
+test "the goals give the case's arrows and allowance, and a repeated pin is free" {
   tab = open_tab("/")
   pin(tab, "Acme", "100")
   pin(tab, "Acme", "$100.00")
   pin(tab, "Acme", "101")
 
-  // Par is nine high pins, a low one each for Doodle and Gumbo, and four to spare.
+  // The allowance is nine high pins, a low one each for Doodle and Gumbo, and four to spare.
   expect tab.texts(css(".goals .aim"))[1..]
     == ["Draw all 10 arrows, and no others", "At most 15 pins, and no failed fix"]
   expect progress(tab) == ["", "0 drawn", "2 pins"]
 }
 
-test "the star for thrift is earned at par, and lost one pin later" {
+test "the star for thrift is earned at the allowance, and lost one pin later" {
   set_time_limit(120s)
   (pins, stars) = each((15, "2 of 3 stars"), (16, "1 of 3 stars"))
   tab = open_tab("/")

@@ -114,7 +114,7 @@ fn expect_notes(tab: BrowserTab, market: Market, notes: Notes) {
   expect says_replay(tab) == notes.has_started_over
 }
 
-// An open case gives nothing away: its arrows are the player's own, with no marks.
+// An open case gives nothing away: its arrows are the player's own, and aren't judged.
 fn expect_open(tab: BrowserTab, market: Market, notes: Notes) {
   expect tab.count(css(".formulas, .verdict, .lit, .ink-wrong, .ink-missed, .ink-missed_loop")) == 0
   expect tab.count(css(".arrow")) == notes.arrows.size
@@ -140,7 +140,7 @@ fn expect_closed(tab: BrowserTab, puzzle: Puzzle, notes: Notes, fix: Fix) {
   expect tab.count(css(".arrow.ink-missed, .arrow.ink-missed_loop")) == market.links().size - right
 
   is_mapped = wrong == 0 and right == market.links().size
-  is_thrifty = notes.pins.size <= puzzle.par() and notes.failed.is_empty()
+  is_thrifty = notes.pins.size <= puzzle.allowance() and notes.failed.is_empty()
   stars = if notes.has_given_up { 0 } else { [true, is_mapped, is_thrifty].count(it => it) }
   expect tab.is_visible(role(:img, "{stars} of 3 stars"))
   if notes.has_given_up { return }

@@ -111,8 +111,9 @@ test "the cases stay as they were first dealt" {
 }
 
 // Each line has all that a case means: every shop's opening price and formula, the fix that's shown
-// to a player who gives up, and the allowance of pins. If the test fails, mend the code, and leave
-// this record as it is. It has a notation of its own, so that rewording the page doesn't touch it.
+// to a player who gives up, and the allowance of pins, as "par". If the test fails, mend the code,
+// and leave this record as it is. It has a notation of its own, so that rewording the page doesn't
+// touch it.
 const first_dealt: [u8] = embed "first_dealt.txt"
 
 fn initial(shop: Shop) -> Str { shop.title[..1] }
@@ -135,10 +136,10 @@ fn record(case: Case) -> Text {
   })
 
   fix = "fix {initial(puzzle.fix.shop)} {notation(puzzle.fix.formula())}"
-  "{case.name()} | {shops.join(" | ")} | {fix} | par {puzzle.par()}"
+  "{case.name()} | {shops.join(" | ")} | {fix} | par {puzzle.allowance()}"
 }
 
-test "every case has the prices, formulas, fix and par that it was first dealt with" {
+test "every case has the prices, formulas, fix and allowance that it was first dealt with" {
   lines = first_dealt.utf8_lossy().lines()
   expect lines.size == all_cases().size
   for i, case in all_cases() { expect record(case) == lines[i] }

@@ -66,7 +66,7 @@ fn without(market: Market, link: Link) -> Market {
 }
 
 // A look-alike is a formula that leaves out one of the shop's true rivals, and yet gives the same
-// prices at every extreme pin. A player who drew it would be marked wrong for no fault of theirs.
+// prices at every extreme pin. A player who drew it would be judged wrong for no fault of theirs.
 fn has_look_alike(market: Market, shop: Shop) -> Bool {
   claim result
     == (market.formula(shop) is :bot(own_percent, own_watch)

@@ -36,8 +36,9 @@ fn runs_away(market: Market) -> Bool {
   market.opening.highest() <= ceiling and million_dollars <= peak < 100 * million_dollars
 }
 
-// Par allows a high pin for each shop, a low one for each shop that needs it, and four to waste.
-pub fn Puzzle.par(self) -> Int {
+// The star for thrift allows a high pin for each shop, a low one for each shop that needs it, and
+// four to waste.
+pub fn Puzzle.allowance(self) -> Int {
   spec pinned_low = Shop.all.filter(shop => needs_low_pin(@market, shop))
   claim result == 9 + pinned_low.size + 4
 

@@ -1,11 +1,11 @@
 import ./samples { sample }
 
-test "the sample is kept, with a fix and a par" {
+test "the sample is kept, with a fix and an allowance" {
   puzzle = keep(sample) else panic("it should be kept")
   expect puzzle.fix.shop == :acme
 
   // Acme, Etch and Folio each have a watcher that only a low pin shows.
-  expect puzzle.par() == 9 + 3 + 4
+  expect puzzle.allowance() == 9 + 3 + 4
 }
 
 test "a market that doesn't reach a million is thrown away" {

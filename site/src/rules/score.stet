@@ -1,12 +1,12 @@
-// Marking a player's map, and awarding stars.
+// Judging a player's map, and awarding stars.
 import ./casefile { Casefile }
 import ./market { Market }
 import ./puzzle { Puzzle }
 import ./shop { Link }
 
-pub data Marks { right: List<Link>, wrong: List<Link>, missed: List<Link> }
+pub data JudgedMap { right: List<Link>, wrong: List<Link>, missed: List<Link> }
 
-pub fn mark(market: Market, arrows: [Link]) -> Marks {
+pub fn judge_map(market: Market, arrows: [Link]) -> JudgedMap {
   claim every link: Link {
     spec is_true = market.formula(link.watcher).rivals().has(link.rival)
     spec is_drawn = arrows.has(link)
@@ -16,7 +16,7 @@ pub fn mark(market: Market, arrows: [Link]) -> Marks {
   }
 
   truth = market.links()
-  Marks {
+  JudgedMap {
     right: truth.filter(link => arrows.has(link)),
     wrong: arrows.filter(link => not truth.has(link)),
     missed: truth.filter(link => not arrows.has(link)),
@@ -30,7 +30,7 @@ pub fn earns(puzzle: Puzzle, file: Casefile, star: Star) -> Bool {
   claim if result { file.outcome is :solved(_) }
   claim if star == :grounded { result == (file.outcome is :solved(_)) }
   claim if star == :thrifty and file.outcome is :solved(_) {
-    result == (file.pins.size <= puzzle.par() and file.failed_fixes.size == 0)
+    result == (file.pins.size <= puzzle.allowance() and file.failed_fixes.size == 0)
   }
 
   // Whatever the case, thirteen pins are never too many, and twenty-three always are.
@@ -43,11 +43,11 @@ pub fn earns(puzzle: Puzzle, file: Casefile, star: Star) -> Bool {
   }
 
   if file.outcome is not :solved(_) { return false }
-  marks = mark(puzzle.market, file.arrows)
+  judged = judge_map(puzzle.market, file.arrows)
   match star {
     :grounded => true
-    :mapped => marks.wrong.is_empty() and marks.missed.is_empty()
-    :thrifty => file.pins.size <= puzzle.par() and file.failed_fixes.is_empty()
+    :mapped => judged.wrong.is_empty() and judged.missed.is_empty()
+    :thrifty => file.pins.size <= puzzle.allowance() and file.failed_fixes.is_empty()
   }
 }
 

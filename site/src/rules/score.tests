@@ -16,9 +16,9 @@ fn stars(arrows: [Link], pins: u8 = 0, failures: u8 = 0) -> List<Star> {
 }
 
 test "an arrow that's drawn backward is wrong, and its link is missed" {
-  marks = mark(sample, sample.links()[1..] + [backward])
-  expect marks.right.size == 10 and marks.wrong == [backward]
-  expect marks.missed == [Link { watcher: :acme, rival: :cedar }]
+  judged = judge_map(sample, sample.links()[1..] + [backward])
+  expect judged.right.size == 10 and judged.wrong == [backward]
+  expect judged.missed == [Link { watcher: :acme, rival: :cedar }]
 }
 
 test "the map's star needs every arrow and no others" {
@@ -27,7 +27,7 @@ test "the map's star needs every arrow and no others" {
   expect stars(sample.links() + [backward]) == [:grounded, :thrifty]
 }
 
-test "the star for thrift allows par, and no failed fix" {
+test "the star for thrift needs the pins to be within the allowance, and no failed fix" {
   expect stars([], pins: 16) == [:grounded, :thrifty]
   expect stars([], pins: 17) == [:grounded]
   expect stars([], failures: each(1, 2)) == [:grounded]

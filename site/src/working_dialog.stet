@@ -21,7 +21,7 @@ pub fn price_name(shop: Shop, pin: Pin?) -> Text {
 }
 
 // Another tab may rub out a guess while this is open, or wipe the row.
-pub view Working(
+pub view WorkingDialog(
   guesses: Theory,
   opening: Prices,
   row: Row?,
