@@ -12,23 +12,29 @@ import ./rules/shop { Shop, shop_count }
 import ./storefront { ShopName }
 import ./working_dialog { WorkingDialog, price_name }
 
-// Row 0 is the market with no pin, which the others are compared with.
-data Entry { number: Int, pinned: Text, order: Text }
+// What the table has of one experiment. `position` is its place in the game's rows, and tells two
+// apart even if an edited save repeats a pin. The table sorts only by a field, so there's a key.
+data Entry { position: Int, pin: Pin?, sort_key: Text }
 Entry is fields.Fields
 
+// The first is the market with no pin, which the others are compared with.
 fn entries(pins: [Pin]) -> List<Entry> {
-  var rows: List<Entry> = [Entry { number: 0, pinned: "Nobody", order: order_of(none) }]
-  for i, pin in pins {
-    pinned = "{pin.shop.title} at {briefly(pin.price)}"
-    rows.push(Entry { number: i + 1, pinned, order: order_of(pin) })
+  var found: List<Entry> = [Entry { position: 0, pin: none, sort_key: sort_key(none) }]
+  for pin in pins {
+    found.push(Entry { position: found.size, pin, sort_key: sort_key(pin) })
   }
 
-  rows
+  found
+}
+
+fn pin_name(pin: Pin?) -> Text {
+  held = pin else return "Nobody"
+  "{held.shop.title} at {briefly(held.price)}"
 }
 
 // Rows sort by shop and then by price, with nobody last. This is twelve digits and not a number,
 // since the table would align a number's column to the right.
-fn order_of(pin: Pin?) -> Text {
+fn sort_key(pin: Pin?) -> Text {
   held = pin else return "{shop_count}{0.zero_pad(11)}"
   "{Int(held.shop)}{held.price.zero_pad(11)}"
 }
@@ -38,11 +44,11 @@ fn columns() -> List<data_table.Column> {
     data_table.column(shop.name, shop.title, sortable: false, numeric: true, has_data: false)
   })
 
-  [data_table.column("order", "Pinned")] + prices
+  [data_table.column("sort_key", "Pinned")] + prices
 }
 
 pub view Notebook(game: investigation) {
-  live table = data_table.table(entries(game.file.pins), entry => "{entry.number}", columns())
+  live table = data_table.table(entries(game.file.pins), entry => "{entry.position}", columns())
 
   // The price whose working is open.
   var chosen: (Pin?, Shop)? = none
@@ -65,8 +71,8 @@ pub view Notebook(game: investigation) {
     </p>
     <data_table.Table table={@table} label="Experiments" cards={false} class="pin-first">
       view cell(entry, field) {
-        row = game.rows.get(entry.number) else return
-        pin = row.pin
+        pin = entry.pin
+        row = game.rows.get(entry.position) else return
         if Shop.from_name(field) is some(shop) {
           <div class="cell">
             <PriceTag reading={compare(shop, pin, row.real, game.unpinned_prices)}/>
@@ -78,10 +84,10 @@ pub view Notebook(game: investigation) {
           </div>
         } else if game.file.is_open() {
           <button class="link" aria-current={pin == game.shown_pin} on.click={game.revisit(pin)}>
-            {entry.pinned}
+            {pin_name(pin)}
           </button>
         } else {
-          {entry.pinned}
+          {pin_name(pin)}
         }
       }
     </data_table.Table>
