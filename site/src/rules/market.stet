@@ -53,7 +53,7 @@ pub fn Market.run(self, start: Prices, rounds: u8) -> List<Prices> {
 // Gives the prices in each round of an experiment, from the opening to round 3. One shop is pinned
 // throughout, or none is.
 pub fn Market.experiment_rounds(self, pin: Pin?) -> [Prices; 4] {
-  claim result[0] == pinned(@opening, pin)
+  claim result[0] == pinned(@opening, pin) and result[3] == @experiment(pin)
   claim every round in 1..=3 { result[round] == @pinned_round(result[round - 1], pin) }
 
   start = pinned(@opening, pin)
@@ -66,7 +66,6 @@ pub fn Market.experiment_rounds(self, pin: Pin?) -> [Prices; 4] {
 pub fn Market.experiment(self, pin: Pin?) -> Prices {
   spec start = pinned(@opening, pin)
   claim result == @pinned_round(@pinned_round(@pinned_round(start, pin), pin), pin)
-  claim result == @experiment_rounds(pin)[3]
   claim if pin is some(held) { result.at(held.shop) == held.price }
 
   @experiment_rounds(pin)[3]
