@@ -1,10 +1,11 @@
 import json
-import test_tabs { css, open_tab, wait }
+import test_tabs { BrowserTab, css, open_tab, role, wait }
 import ./chart
 import ./rules/casefile { Casefile }
 import ./rules/dealer
 import ./rules/shop { Shop }
-import ./steps/guessing { guess, open_with_guesses, true_theory }
+import ./steps/drawing { tick }
+import ./steps/guessing { cell, guess, open_with_guesses, true_theory }
 import ./steps/playing { pin, try_fix }
 import ./steps/saving { open_with_save, write_save }
 
@@ -17,6 +18,32 @@ test "the address chooses the case" {
   tab.visit("/?case=nonsense")
   wait(3s)
   expect tab.texts(css(".headline")) == ["$8,748,892.36"]
+}
+
+fn tick_at_price(tab: BrowserTab, rival: Str, watcher: Str, price: Str) {
+  expect tab.texts(css(".findings label")).has("{watcher} ▲ {price}")
+  tick(tab, rival, [watcher])
+}
+
+test "the short game in README.md runs as it's shown there" {
+  tab = open_tab("/?case=2B-1")
+  tab.click("Pin it")
+  expect tab.texts(css("legend")) == ["6 shops moved. Who watches Acme directly?"]
+  tick_at_price(tab, "Acme", "Folio", "$1,590,000.00")
+
+  pin(tab, "Folio", "$1,000,000")
+  tick_at_price(tab, "Folio", "Blotto", "$1,330,000.00")
+  tick_at_price(tab, "Folio", "Gumbo", "$990,000.00")
+  tick_at_price(tab, "Folio", "Inky", "$870,000.00")
+
+  pin(tab, "Gumbo", "$1,000,000")
+  tick_at_price(tab, "Gumbo", "Acme", "$1,330,000.00")
+  expect tab.texts(css(".board footer")) == ["Your map has 1 loop: Acme → Gumbo → Folio → Acme"]
+  expect [1, 2, 3].all(row => cell(tab, row, :doodle) == "$2.09")
+
+  try_fix(tab, "Acme", "Doodle")
+  expect tab.is_visible("Back to earth!") and tab.has_text(css(".remedy"), "is then $5.35.")
+  expect tab.is_visible(role(:img, "2 of 3 stars")) and tab.is_visible("5 of 10 arrows drawn")
 }
 
 test "the guide opens and closes, and leaves the game as it was" {
