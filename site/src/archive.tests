@@ -1,5 +1,5 @@
 import json
-import test_tabs { css, open_tab, role, wait }
+import test_tabs { open_tab, role, wait }
 import ./rules/dealer
 import ./rules/market { Pin }
 import ./rules/repair { Fix }

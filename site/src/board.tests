@@ -1,4 +1,4 @@
-import test_tabs { BrowserTab, css, open_tab, role }
+import test_tabs { css, open_tab }
 import ./steps/drawing { drag_arrow, has_arrow, tick }
 import ./steps/guessing { open_with_guesses, true_theory }
 import ./steps/playing { pin, try_fix }

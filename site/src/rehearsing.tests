@@ -1,17 +1,11 @@
 // Rehearsing a fix on the player's theory.
 import test_tabs { BrowserTab, css, open_tab, wait }
 import ./rules/shop { Shop }
-import ./steps/guessing { guess, guess_truly, open_with_guesses, true_theory }
-import ./steps/playing { fill_in_fix, progress, try_fix }
+import ./steps/guessing { guess, guess_truly, open_with_guesses, rehearse, true_theory }
+import ./steps/playing { progress, try_fix }
 import ./steps/saving { save_of }
 
 with test_tabs
-
-fn rehearse(tab: BrowserTab, shop: Str, percent: Str, rival: Str) {
-  fill_in_fix(tab, shop, rival)
-  tab.type("Percentage", percent)
-  tab.click("Rehearse on my theory")
-}
 
 fn answer(tab: BrowserTab) -> List<Text> { tab.texts(css(".rehearsal")) }
 

@@ -1,5 +1,5 @@
 // How a case that has been started over is marked.
-import test_tabs { BrowserTab, css, open_blank_tab, open_tab, role, wait }
+import test_tabs { css, open_tab, role }
 import ./steps/playing { copied_lines, give_up, pin, says_replay, start_over, tile, try_fix }
 import ./steps/saving { fall_behind }
 

@@ -1,4 +1,4 @@
-import test_tabs { css, open_tab, role, wait }
+import test_tabs { css, open_tab, role }
 import ./steps/guessing { fill_in }
 import ./steps/playing { give_up, open_from_shelf, pin, try_fix }
 

@@ -1,4 +1,4 @@
-import test_tabs { BrowserTab, css, open_blank_tab, open_tab }
+import test_tabs { css, open_tab }
 import ./rules/formula { Formula }
 import ./steps/drawing { has_just_arrows, type_arrow }
 import ./steps/guessing { fill_in, guess, guess_truly, guesses, totals }

@@ -13,8 +13,8 @@ import ./rules/money { Cents, dollars, read_price }
 import ./rules/repair { Fix }
 import ./rules/shop { Shop }
 import ./working_dialog { price_name }
-import ./steps/guessing { guess, no_telling, totals, working_of }
-import ./steps/playing { fill_in_fix, give_up, pick, pin, progress }
+import ./steps/guessing { guess, no_telling, rehearse, totals, working_of }
+import ./steps/playing { give_up, pick, pin, progress }
 
 with test_tabs
 
@@ -124,8 +124,7 @@ fn expect_rehearsal(tab: BrowserTab, guesses: [Formula?], fix: Fix) {
     imagined.formulas[i] = guesses[i] else panic("every shop has a guess")
   }
 
-  fill_in_fix(tab, fix.shop.title, fix.watch.rivals()[0].title)
-  tab.click("Rehearse on my theory")
+  rehearse(tab, fix.shop.title, "{fix.percent}", fix.watch.rivals()[0].title)
   highest = peak(imagined, fix)
   outcome = if highest <= 2000 { "hold" } else { "fail" }
   expect tab.has_text(css(".rehearsal"), "would {outcome}, with a peak of {dollars(highest)}.")

@@ -1,4 +1,4 @@
-import test_tabs { css, open_tab, wait }
+import test_tabs { css, open_tab }
 import ./rules/formula { Formula }
 import ./steps/guessing {
   guess, guess_truly, no_telling, open_with_guesses, shown, totals, working_of,

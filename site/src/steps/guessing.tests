@@ -1,10 +1,11 @@
 // Steps for writing a theory, and for reading what comes of it.
-import test_tabs { BrowserTab, css, open_blank_tab }
+import test_tabs { BrowserTab, css }
 import ../rules/casefile { Casefile }
 import ../rules/formula { Formula }
 import ../rules/money { dollars }
 import ../rules/shop { Shop }
 import ../rules/theory { Guess }
+import ./playing { fill_in_fix }
 import ./saving { open_with_save, save_with }
 
 // The first case's formulas, from Acme to Inky.
@@ -65,6 +66,12 @@ pub fn guess(tab: BrowserTab, shop: Shop, formula: Formula) {
 
 pub fn guess_truly(tab: BrowserTab, shops: [Shop]) {
   for shop in shops { guess(tab, shop, true_theory[Int(shop)]) }
+}
+
+pub fn rehearse(tab: BrowserTab, shop: Str, percent: Str, rival: Str) {
+  fill_in_fix(tab, shop, rival)
+  tab.type("Percentage", percent)
+  tab.click("Rehearse on my theory")
 }
 
 pub fn guesses(tab: BrowserTab) -> List<Text> {

@@ -1,6 +1,6 @@
 // Steps for playing a case. Most tests play the first, whose formulas are in guessing.tests.
 import random { Rng }
-import test_tabs { BrowserTab, css, role, wait }
+import test_tabs { BrowserTab, css, wait }
 
 pub fn pin(tab: BrowserTab, shop: Str, price: Str) {
   if not tab.is_visible("Pin it") { tab.click("Pin a price") }
