@@ -81,7 +81,7 @@ pub fn Market.pinned_round(self, previous: Prices, pin: Pin?) -> Prices {
   pinned(@next_round(previous), pin)
 }
 
-pub fn pinned(prices: Prices, pin: Pin?) -> Prices {
+pub fn pinned(take prices: Prices, pin: Pin?) -> Prices {
   claim every shop: Shop { pin?.shop == shop or result.at(shop) == prices.at(shop) }
   claim if pin is some(held) { result.at(held.shop) == held.price }
 
